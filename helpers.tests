@@ -1,0 +1,39 @@
+// What the tests share. The arithmetic here is plain, and uses none of the package's.
+import random
+import ./matrix { Matrix }
+
+// Entries are spread evenly between -1 and 1.
+pub fn random_matrix(seed: u32, height: Size, width: Size) -> Matrix {
+  var rng = random.new(seed)
+  Matrix.filled_by(height, width, (_, _) => 2.0 * rng.float() - 1.0)
+}
+
+pub fn plain_product(a: Matrix, b: Matrix) -> Matrix {
+  Matrix.filled_by(a.height(), b.width, (i, j) => {
+    var total = 0.0
+    for k in 0..a.width { total += a.at(i, k) * b.at(k, j) }
+    total
+  })
+}
+
+// Whether every entry is right to within the tolerance, as a share of the largest expected one.
+pub fn is_close(actual: Matrix, expected: Matrix, tolerance: F64) -> Bool {
+  largest = expected.rows.flatten().map(x => x.abs()).max() else 0.0
+  differs_by_at_most(actual, expected, _ => tolerance * largest)
+}
+
+// Whether every entry is right to within the tolerance, as a share of that entry.
+pub fn is_each_close(actual: Matrix, expected: Matrix, tolerance: F64) -> Bool {
+  differs_by_at_most(actual, expected, entry => tolerance * entry.abs())
+}
+
+fn differs_by_at_most(actual: Matrix, expected: Matrix, allowed: fn(F64) -> F64) -> Bool {
+  if actual.height() != expected.height() or actual.width != expected.width { return false }
+  for i, row in expected.rows {
+    for j, entry in row {
+      if not ((actual.at(i, j) - entry).abs() <= allowed(entry)) { return false }
+    }
+  }
+
+  true
+}

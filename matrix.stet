@@ -1,0 +1,115 @@
+// Dense matrices of floats, and the arithmetic that the other modules are built from.
+import ./problem { Problem }
+
+pub type Matrix { pub readonly rows: List<List<F64>>, pub readonly width: Size }
+  where every row in rows { row.size == width }
+
+pub Matrix is Equal
+
+pub Matrix is Shown {
+  fn text(self) -> Text { "{@rows}" }
+}
+
+pub fn Matrix.new(take rows: List<List<F64>>) -> Matrix fails Problem {
+  width = rows.first()?.size else 0
+  if rows.any(row => row.size != width) { fail :ragged_rows }
+  Matrix { rows, width }
+}
+
+// Builds a matrix from a function of each entry's row and column.
+pub inline fn Matrix.filled_by(height: Size, width: Size, entry: fn(Int, Int) -> F64) -> Matrix {
+  Matrix { rows: List.filled_by(height, i => List.filled_by(width, j => entry(i, j))), width }
+}
+
+pub fn Matrix.zero(height: Size, width: Size) -> Matrix {
+  Matrix.filled_by(height, width, (_, _) => 0.0)
+}
+
+pub fn Matrix.identity(size: Size) -> Matrix {
+  Matrix.filled_by(size, size, (i, j) => if i == j { 1.0 } else { 0.0 })
+}
+
+pub fn Matrix.height(self) -> Size { @rows.size }
+
+pub fn Matrix.is_square(self) -> Bool { @rows.size == @width }
+
+pub fn Matrix.at(self, row: Int, column: Int) -> F64 {
+  require 0 <= row < @rows.size, 0 <= column < @width
+
+  @rows[row][column]
+}
+
+pub fn Matrix.is_finite(self) -> Bool { @rows.all(row => row.all(x => x.is_finite())) }
+
+pub fn Matrix.scaled(self, factor: F64) -> Matrix {
+  Matrix.filled_by(@height(), @width, (i, j) => factor * @at(i, j))
+}
+
+// Returns self + factor * other.
+pub fn Matrix.plus(self, other: Matrix, factor: F64 = 1.0) -> Matrix {
+  require other.rows.size == @rows.size, other.width == @width
+
+  Matrix.filled_by(@height(), @width, (i, j) => @at(i, j) + factor * other.at(i, j))
+}
+
+pub fn Matrix.minus(self, other: Matrix) -> Matrix {
+  require other.rows.size == @rows.size, other.width == @width
+
+  @plus(other, -1.0)
+}
+
+pub fn Matrix.times(self, other: Matrix) -> Matrix {
+  require other.rows.size == @width
+
+  rows = @rows.map(weights => {
+    var row = List.filled(other.width, 0.0)
+    add_weighted_rows(edit row, weights, other.rows)
+    row
+  })
+
+  Matrix { rows, width: other.width }
+}
+
+// The largest magnitude of any entry, or NaN if there's one among them.
+internal fn Matrix.largest_entry(self) -> F64 {
+  var largest = 0.0
+  for row in @rows {
+    for x in row {
+      if x.is_nan() { return x }
+      if x.abs() > largest { largest = x.abs() }
+    }
+  }
+
+  largest
+}
+
+// The largest sum of magnitudes along a row, which bounds how fast the matrix's powers can grow.
+internal fn Matrix.norm(self) -> F64 { @rows.map(row => row.sum(x => x.abs())).max() else 0.0 }
+
+// Adds weights[k] * rows[k] to total, for each k. Nearly all of the package's time is spent here.
+// Taking four rows in a pass saves most of the loads and stores of total.
+internal simd fn add_weighted_rows(edit total: [F64], weights: [F64], rows: [List<F64>]) {
+  require weights.size == rows.size
+
+  size = total.size
+  var k = 0
+  while k + 4 <= rows.size {
+    (a, b, c, d) = (weights[k], weights[k + 1], weights[k + 2], weights[k + 3])
+    if a != 0.0 or b != 0.0 or c != 0.0 or d != 0.0 {
+      (p, q, r, s) =
+        (rows[k][..size], rows[k + 1][..size], rows[k + 2][..size], rows[k + 3][..size])
+      for j in 0..size { total[j] += (a * p[j] + b * q[j]) + (c * r[j] + d * s[j]) }
+    }
+
+    k += 4
+  }
+
+  for last in k..rows.size { add_multiple(edit total, weights[last], rows[last]) }
+}
+
+internal simd fn add_multiple(edit total: [F64], weight: F64, row: [F64]) {
+  require row.size == total.size
+
+  if weight == 0.0 { return }
+  for j in 0..total.size { total[j] += weight * row[j] }
+}
