@@ -16,6 +16,12 @@ pub fn Matrix.new(take rows: List<List<F64>>) -> Matrix fails Problem {
   Matrix { rows, width }
 }
 
+internal fn Matrix.of_width(width: Size, take rows: List<List<F64>>) -> Matrix {
+  require every row in rows { row.size == width }
+
+  Matrix { rows, width }
+}
+
 // Builds a matrix from a function of each entry's row and column.
 pub inline fn Matrix.filled_by(height: Size, width: Size, entry: fn(Int, Int) -> F64) -> Matrix {
   Matrix { rows: List.filled_by(height, i => List.filled_by(width, j => entry(i, j))), width }
