@@ -1,0 +1,35 @@
+// Scaling takes a matrix very near to the identity, where a diagonal entry such as 1 + 1e-20 would
+// be rounded to 1. A slow rate in the same block as a fast one would then be lost altogether. So
+// each diagonal entry's excess over 1 is kept as a float of its own.
+import ./matrix { Matrix }
+
+pub type NearIdentity { pub readonly matrix: Matrix, excess: List<F64> }
+
+// Beyond this distance from 1, a diagonal entry is at least as accurate as its excess.
+const near = 0.5
+
+pub fn NearIdentity.identity_plus(difference: Matrix) -> NearIdentity {
+  NearIdentity {
+    matrix: difference.plus(Matrix.identity(difference.width)),
+    excess: List.filled_by(difference.width, i => difference.at(i, i)),
+  }
+}
+
+pub fn NearIdentity.squared(self) -> NearIdentity {
+  square = @matrix.times(@matrix)
+  excess = List.filled_by(square.width, i => {
+    if not ((square.at(i, i) - 1.0).abs() < near) { return square.at(i, i) - 1.0 }
+    @excess[i] * (2.0 + @excess[i]) + detours(@matrix, i).sum()
+  })
+
+  matrix = Matrix.filled_by(square.width, square.width, (i, j) => {
+    if i == j and excess[i].abs() < near { 1.0 + excess[i] } else { square.at(i, j) }
+  })
+
+  NearIdentity { matrix, excess }
+}
+
+// The terms that the other indexes add to entry (i, i) of the matrix's square.
+fn detours(matrix: Matrix, i: Int) -> List<F64> {
+  List.filled_by(matrix.width, k => if k == i { 0.0 } else { matrix.at(i, k) * matrix.at(k, i) })
+}
