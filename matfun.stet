@@ -2,8 +2,33 @@
 
 pub module
 
+import ./answer
+import ./blocks
+import ./evaluate { evaluate }
 import ./matrix
 import ./problem
 
+pub type Answer = answer.Answer
+pub type Block = answer.Block
+pub type Function = answer.Function
 pub type Matrix = matrix.Matrix
+pub type Method = answer.Method
 pub type Problem = problem.Problem
+
+// Works out a function of a square matrix, one independent block at a time.
+pub fn apply(square: Matrix, function: Function) -> Answer fails Problem {
+  if not square.is_square() { fail :not_square }
+  if not square.is_finite() { fail :not_finite }
+
+  labels = blocks.label(square)
+  var value = Matrix.zero(square.width, square.width), found = List<Block>()
+  for first, label in labels {
+    if label != first { continue }
+    indexes = blocks.members(labels, label)
+    outcome = evaluate(square.select(indexes), function)
+    value.place(indexes, outcome.value)
+    found.push(Block { indexes, method: outcome.method })
+  }
+
+  Answer { value, blocks: found }
+}

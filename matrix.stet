@@ -76,6 +76,18 @@ pub fn Matrix.times(self, other: Matrix) -> Matrix {
   Matrix { rows, width: other.width }
 }
 
+// The square matrix that's made of these rows and the same columns, in this order.
+internal fn Matrix.select(self, indexes: [Int]) -> Matrix {
+  Matrix.filled_by(indexes.size, indexes.size, (i, j) => @at(indexes[i], indexes[j]))
+}
+
+// Overwrites the entries that `select` would read.
+internal fn Matrix.place(edit self, indexes: [Int], block: Matrix) {
+  for i, row in indexes {
+    for j, column in indexes { @rows[row][column] = block.at(i, j) }
+  }
+}
+
 // The largest magnitude of any entry, or NaN if there's one among them.
 internal fn Matrix.largest_entry(self) -> F64 {
   var largest = 0.0

@@ -2,6 +2,9 @@
 
 pub type Problem =
   | ragged_rows
+  | not_square
+  // An entry is infinite or NaN.
+  | not_finite
   // The answer, or a value on the way to it, is too large to hold.
   | overflow
 
@@ -9,6 +12,8 @@ pub Problem is Shown {
   fn text(self) -> Text {
     match self {
       :ragged_rows => "the rows of the matrix aren't all the same length"
+      :not_square => "the matrix isn't square"
+      :not_finite => "an entry of the matrix isn't a finite number"
       :overflow => "the answer, or a value on the way to it, is too large to hold"
     }
   }

@@ -1,0 +1,22 @@
+// What a caller asks for, and what comes back.
+import ./matrix { Matrix }
+
+pub type Function = exp
+
+pub data Answer {
+  value: Matrix,
+  // The independent blocks, in order of their first indexes.
+  blocks: List<Block>,
+}
+
+pub data Block {
+  // The rows, and so the columns, that the block is made of, in rising order.
+  indexes: List<Int>,
+  method: Method,
+}
+
+pub type Method =
+  // The block is a single number.
+  | scalar
+  // The block was halved until a Padé approximant was accurate, and that was squared as often.
+  | scaling_and_squaring(degree: Int, squarings: Int)

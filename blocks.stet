@@ -1,0 +1,47 @@
+// Splits a square matrix into independent blocks, and puts results for them back together.
+import graph
+import ./matrix { Matrix }
+
+// Gives each index the label of its block, which is the block's smallest index. Two indexes share a
+// block if a chain of nonzero entries links them, whichever way those point.
+pub fn label(square: Matrix) -> List<Int> {
+  require square.is_square()
+
+  var labels = List.filled_by(square.width, i => i)
+  for i in 0..square.width {
+    for j in 0..square.width {
+      if square.at(i, j) != 0.0 and labels[i] != labels[j] {
+        (kept, dropped) = (min(labels[i], labels[j]), max(labels[i], labels[j]))
+        labels = labels.map(each => if each == dropped { kept } else { each })
+      }
+    }
+  }
+
+  labels
+}
+
+// The indexes that have this label, in rising order.
+pub fn members(labels: [Int], wanted: Int) -> List<Int> {
+  var found = List<Int>()
+  for index, each in labels {
+    if each == wanted { found.push(index) }
+  }
+
+  found
+}
+
+// An order of the indexes that makes the matrix as nearly upper triangular as it can be. In that
+// order, elimination never exchanges rows across the triangle's steps, so no rounding error leaks
+// into a zero below them, such as the chance of leaving an absorbing state.
+pub fn triangular_order(square: Matrix) -> List<Int> {
+  links = graph.Graph.of(square.rows, (edit edges, row) => {
+    for column, entry in row {
+      if entry != 0.0 { edges.add(column) }
+    }
+  })
+
+  links.strongly_connected_components().order.reversed().map(index => Int(index))
+}
+
+// The order that undoes this one.
+pub fn inverse_order(order: [Int]) -> List<Int> { order.sorted_indexes((a, b) => a < b) }

@@ -1,0 +1,31 @@
+// Chooses a method for one independent block, and runs it.
+import ./answer { Function, Method }
+import ./blocks
+import ./exponential { exponential }
+import ./matrix { Matrix }
+import ./problem { Problem }
+
+pub data Outcome { value: Matrix, method: Method }
+
+pub fn evaluate(block: Matrix, function: Function) -> Outcome fails Problem {
+  order = blocks.triangular_order(block)
+  outcome = compute(block.select(order), function)
+  if not outcome.value.is_finite() { fail :overflow }
+  Outcome { ..outcome, value: outcome.value.select(blocks.inverse_order(order)) }
+}
+
+fn compute(block: Matrix, function: Function) -> Outcome fails Problem {
+  match function {
+    :exp => exp(block)
+  }
+}
+
+fn exp(block: Matrix) -> Outcome fails Problem {
+  if block.width == 1 { return scalar(block.at(0, 0).exp()) }
+  found = exponential(block)
+  Outcome { value: found.value, method: :scaling_and_squaring(found.degree, found.squarings) }
+}
+
+fn scalar(value: F64) -> Outcome {
+  Outcome { value: Matrix.filled_by(1, 1, (_, _) => value), method: :scalar }
+}
