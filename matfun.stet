@@ -5,6 +5,7 @@ pub module
 import ./answer
 import ./blocks
 import ./evaluate { evaluate }
+import ./integers
 import ./matrix
 import ./problem
 
@@ -31,4 +32,12 @@ pub fn apply(square: Matrix, function: Function) -> Answer fails Problem {
   }
 
   Answer { value, blocks: found }
+}
+
+// Raises a matrix of Ints to a power of 0 or more. The answer is exact, or else the call fails with
+// `:overflow`.
+pub fn integer_power(rows: [List<Int>], exponent: Int) -> List<List<Int>> fails Problem {
+  if not integers.is_square(rows) { fail :not_square }
+  if exponent < 0 { fail :bad_exponent }
+  integers.power(rows, exponent)
 }

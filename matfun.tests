@@ -59,3 +59,10 @@ test "an absorbing state is never left, wherever it's listed" {
   rates = Matrix([[0, 0, 0], [9, -10, 1], [7, 3, -10]])
   expect apply(rates, :exp).value.rows[0] == [1.0, 0.0, 0.0]
 }
+
+test "an integer power needs a square matrix and an exponent of 0 or more" {
+  expect integer_power([[1, 2], [3, 4]], 2) == [[7, 10], [15, 22]]
+  expect integer_power([], 5) == []
+  expect integer_power([[1, 2], [3]], 2) fails :not_square
+  expect integer_power([[1]], -1) fails :bad_exponent
+}

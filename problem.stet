@@ -7,6 +7,8 @@ pub type Problem =
   | not_finite
   // The answer, or a value on the way to it, is too large to hold.
   | overflow
+  // An exponent isn't within an Int's range, or `integer_power` was given a negative one.
+  | bad_exponent
 
 pub Problem is Shown {
   fn text(self) -> Text {
@@ -15,6 +17,7 @@ pub Problem is Shown {
       :not_square => "the matrix isn't square"
       :not_finite => "an entry of the matrix isn't a finite number"
       :overflow => "the answer, or a value on the way to it, is too large to hold"
+      :bad_exponent => "the exponent is out of range"
     }
   }
 }
