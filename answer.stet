@@ -1,7 +1,7 @@
 // What a caller asks for, and what comes back.
 import ./matrix { Matrix }
 
-pub type Function = exp
+pub type Function = exp | power(F64)
 
 pub data Answer {
   value: Matrix,
@@ -20,3 +20,7 @@ pub type Method =
   | scalar
   // The block was halved until a Padé approximant was accurate, and that was squared as often.
   | scaling_and_squaring(degree: Int, squarings: Int)
+  // A whole power, in floating point.
+  | repeated_squaring
+  // A whole power of an integer matrix, with no rounding.
+  | exact_integers

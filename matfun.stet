@@ -8,6 +8,7 @@ import ./evaluate { evaluate }
 import ./integers
 import ./matrix
 import ./problem
+import ./task { Task }
 
 pub type Answer = answer.Answer
 pub type Block = answer.Block
@@ -20,13 +21,14 @@ pub type Problem = problem.Problem
 pub fn apply(square: Matrix, function: Function) -> Answer fails Problem {
   if not square.is_square() { fail :not_square }
   if not square.is_finite() { fail :not_finite }
+  task = Task.of(function, square)
 
   labels = blocks.label(square)
   var value = Matrix.zero(square.width, square.width), found = List<Block>()
   for first, label in labels {
     if label != first { continue }
     indexes = blocks.members(labels, label)
-    outcome = evaluate(square.select(indexes), function)
+    outcome = evaluate(square.select(indexes), task)
     value.place(indexes, outcome.value)
     found.push(Block { indexes, method: outcome.method })
   }

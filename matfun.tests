@@ -36,7 +36,7 @@ fn grouped_matrix(seed: u32, groups: [Group]) -> Matrix {
 
 test "independent blocks stay apart, and come out as they would alone" (seed: u32, all: [Group]) {
   groups = all.first_items(9)
-  function: Function = :exp
+  function = each(Function.exp, :power(3.0), :power(-2.0))
   square = grouped_matrix(seed, groups)
   found = apply(square, function)
   for i, row in found.value.rows {
@@ -65,4 +65,48 @@ test "an integer power needs a square matrix and an exponent of 0 or more" {
   expect integer_power([], 5) == []
   expect integer_power([[1, 2], [3]], 2) fails :not_square
   expect integer_power([[1]], -1) fails :bad_exponent
+}
+
+test "a whole power of floats that are all integers is exact, or overflows" {
+  step = Matrix([[1, 1], [1, 0]])
+  found = apply(step, :power(77))
+  expect found.value.at(0, 0) == 8944394323791464.0 and found.blocks[0].method == :exact_integers
+
+  // This has an odd entry above 2^53.
+  expect apply(step, :power(78)) fails :overflow
+  expect apply(step, :power(1000)) fails :overflow
+  expect apply(Matrix([[2]]), :power(62)).value == Matrix([[4611686018427387904.0]])
+}
+
+test "the powers 0 and 1 never overflow" {
+  huge = Matrix([[1e300, 1], [0, 0]])
+  expect apply(huge, :power(0)).value == Matrix.identity(2)
+  expect apply(huge, :power(1)).value == huge
+  expect apply(huge, :power(2)) fails :overflow
+}
+
+test "one entry that isn't an integer lets every block be rounded" {
+  found = apply(Matrix([[3, 0], [0, 0.5]]), :power(100))
+  expect (found.value.at(0, 0) / 3.0.pow(100.0)).is_near(1.0, 1e-14)
+  expect found.blocks.all(block => block.method == :repeated_squaring)
+  expect apply(Matrix([[3, 0], [0, 0.5]]), :power(1000)) fails :overflow
+}
+
+test "a whole power matches repeated multiplication" (seed: u32, exponent: u8) {
+  a = grouped_matrix(seed, [:a, :a, :a, :a])
+  var expected = Matrix.identity(4)
+  for _ in 0..exponent % 40 { expected = plain_product(expected, a) }
+  expect is_close(apply(a, :power(F64(exponent % 40))).value, expected, 1e-12)
+}
+
+test "a negative power needs an inverse" {
+  expect apply(Matrix([[2, 1], [1, 1]]), :power(-2)).value == Matrix([[2, -3], [-3, 5]])
+  expect apply(Matrix([[1, 2], [2, 4]]), :power(-1)) fails :singular
+  expect apply(Matrix([[0]]), :power(-1)) fails :singular
+}
+
+test "an exponent must be within an Int's range" {
+  exponent = each(F64.nan(), F64.infinity(), 1e19, -1e19)
+  expect apply(Matrix.identity(1), :power(exponent)) fails :bad_exponent
+  expect apply(Matrix.identity(1), :power(F64(Int.min_value()))).value == Matrix.identity(1)
 }

@@ -9,6 +9,8 @@ pub type Problem =
   | overflow
   // An exponent isn't within an Int's range, or `integer_power` was given a negative one.
   | bad_exponent
+  // The matrix has no inverse, and the function needs one.
+  | singular
 
 pub Problem is Shown {
   fn text(self) -> Text {
@@ -18,6 +20,7 @@ pub Problem is Shown {
       :not_finite => "an entry of the matrix isn't a finite number"
       :overflow => "the answer, or a value on the way to it, is too large to hold"
       :bad_exponent => "the exponent is out of range"
+      :singular => "the matrix is singular"
     }
   }
 }

@@ -1,0 +1,39 @@
+// Whole powers of a matrix of floats.
+import ./integers
+import ./lu
+import ./matrix { Matrix }
+import ./problem { Problem }
+
+// Repeated squaring, in floating point. A negative exponent needs an inverse.
+pub fn rounded_power(square: Matrix, exponent: Int) -> Matrix fails Problem {
+  if exponent >= 0 { return natural_power(square, u64(exponent)) }
+  factors = lu.factor(square) else fail :singular
+  natural_power(factors.inverse(), u64(-i128(exponent)))
+}
+
+pub fn natural_power(square: Matrix, exponent: u64) -> Matrix {
+  if exponent == 0 { return Matrix.identity(square.width) }
+  var power = copy square
+  for bit in reverse 0..63 - exponent.leading_zeros() {
+    power = power.times(power)
+    if ((exponent >> bit) & 1) == 1 { power = power.times(square) }
+  }
+
+  power
+}
+
+// The power of a matrix whose entries are all integers. Nothing is rounded, so an entry that a
+// float can't hold exactly is an overflow.
+pub fn exact_power(square: Matrix, exponent: Int) -> Matrix fails Problem {
+  require exponent >= 0
+
+  // These two need no arithmetic, so the entries needn't fit an Int.
+  if exponent <= 1 { return natural_power(square, u64(exponent)) }
+  rows = square.rows.map(row => row.map(x => x.to_int() else fail Problem.overflow))
+  Matrix(integers.power(rows, exponent).map(row => row.map(n => exact_float(n))))
+}
+
+fn exact_float(n: Int) -> F64 fails Problem {
+  if F64(n).to_int() != n { fail :overflow }
+  F64(n)
+}
