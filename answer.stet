@@ -1,18 +1,22 @@
 // What a caller asks for, and what comes back.
 import ./matrix { Matrix }
 
-pub type Function = exp | power(F64)
+pub type Function = exp | sqrt | power(F64)
 
 pub data Answer {
   value: Matrix,
   // The independent blocks, in order of their first indexes.
   blocks: List<Block>,
+  // The largest of the blocks' residuals, or none if the function has no round trip.
+  residual: F64?,
 }
 
 pub data Block {
   // The rows, and so the columns, that the block is made of, in rising order.
   indexes: List<Int>,
   method: Method,
+  // How far undoing the function lands from the block, as a share of the block's largest entry.
+  residual: F64?,
 }
 
 pub type Method =
@@ -24,3 +28,5 @@ pub type Method =
   | repeated_squaring
   // A whole power of an integer matrix, with no rounding.
   | exact_integers
+  // An iteration for the square root.
+  | denman_beavers(iterations: Int)

@@ -5,20 +5,23 @@ import ./exponential { exponential }
 import ./matrix { Matrix }
 import ./powers { exact_power, rounded_power }
 import ./problem { Problem }
+import ./round_trip
+import ./square_root { square_root }
 import ./task { Task }
 
-pub data Outcome { value: Matrix, method: Method }
+pub data Outcome { value: Matrix, method: Method, residual: F64? = none }
 
-pub fn evaluate(block: Matrix, task: Task) -> Outcome fails Problem {
+pub fn evaluate(block: Matrix, task: Task, tolerance: F64) -> Outcome fails Problem {
   order = blocks.triangular_order(block)
-  outcome = compute(block.select(order), task)
+  outcome = compute(block.select(order), task, tolerance)
   if not outcome.value.is_finite() { fail :overflow }
   Outcome { ..outcome, value: outcome.value.select(blocks.inverse_order(order)) }
 }
 
-fn compute(block: Matrix, task: Task) -> Outcome fails Problem {
+fn compute(block: Matrix, task: Task, tolerance: F64) -> Outcome fails Problem {
   match task {
     :exp => exp(block)
+    :sqrt => checked_sqrt(block, tolerance)
     :exact_power(n) => Outcome { value: exact_power(block, n), method: :exact_integers }
     :rounded_power(n) => Outcome { value: rounded_power(block, n), method: :repeated_squaring }
   }
@@ -28,6 +31,23 @@ fn exp(block: Matrix) -> Outcome fails Problem {
   if block.width == 1 { return scalar(block.at(0, 0).exp()) }
   found = exponential(block)
   Outcome { value: found.value, method: :scaling_and_squaring(found.degree, found.squarings) }
+}
+
+fn checked_sqrt(block: Matrix, tolerance: F64) -> Outcome fails Problem {
+  outcome = sqrt(block)
+  returned = outcome.value.times(outcome.value)
+  Outcome { ..outcome, residual: round_trip.check(block, returned, tolerance) }
+}
+
+fn sqrt(block: Matrix) -> Outcome fails Problem {
+  if block.width == 1 { return scalar(not_negative(block).sqrt()) }
+  found = square_root(block)
+  Outcome { value: found.value, method: :denman_beavers(found.iterations) }
+}
+
+fn not_negative(single: Matrix) -> F64 fails Problem {
+  if single.at(0, 0) < 0.0 { fail :negative_eigenvalue }
+  single.at(0, 0)
 }
 
 fn scalar(value: F64) -> Outcome {

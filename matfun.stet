@@ -17,10 +17,15 @@ pub type Matrix = matrix.Matrix
 pub type Method = answer.Method
 pub type Problem = problem.Problem
 
-// Works out a function of a square matrix, one independent block at a time.
-pub fn apply(square: Matrix, function: Function) -> Answer fails Problem {
+pub const default_tolerance = 1e-10
+
+// Works out a function of a square matrix, one independent block at a time. A root or a logarithm
+// fails unless each block's round-trip residual is within the tolerance.
+pub fn apply(square: Matrix, function: Function, tolerance: F64 = default_tolerance) -> Answer
+    fails Problem {
   if not square.is_square() { fail :not_square }
   if not square.is_finite() { fail :not_finite }
+  if not (tolerance.is_finite() and tolerance >= 0.0) { fail :bad_tolerance }
   task = Task.of(function, square)
 
   labels = blocks.label(square)
@@ -28,12 +33,13 @@ pub fn apply(square: Matrix, function: Function) -> Answer fails Problem {
   for first, label in labels {
     if label != first { continue }
     indexes = blocks.members(labels, label)
-    outcome = evaluate(square.select(indexes), task)
+    outcome = evaluate(square.select(indexes), task, tolerance)
     value.place(indexes, outcome.value)
-    found.push(Block { indexes, method: outcome.method })
+    found.push(Block { indexes, method: outcome.method, residual: outcome.residual })
   }
 
-  Answer { value, blocks: found }
+  worst = found.filter_map(block => block.residual).max() else 0.0
+  Answer { value, blocks: found, residual: if task.has_round_trip() { worst } else { none } }
 }
 
 // Raises a matrix of Ints to a power of 0 or more. The answer is exact, or else the call fails with

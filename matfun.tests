@@ -15,8 +15,8 @@ expect apply(Matrix([[710]]), :exp) fails :overflow
 test "each block gets a method of its own" {
   found = apply(Matrix([[0, 0, -40], [0, 2, 0], [40, 0, 0]]), :exp)
   expect found.blocks == [
-    Block { indexes: [0, 2], method: :scaling_and_squaring(13, 3) },
-    Block { indexes: [1], method: :scalar },
+    Block { indexes: [0, 2], method: :scaling_and_squaring(13, 3), residual: none },
+    Block { indexes: [1], method: :scalar, residual: none },
   ]
 
   (cos, sin) = (40.0.cos(), 40.0.sin())
@@ -36,7 +36,7 @@ fn grouped_matrix(seed: u32, groups: [Group]) -> Matrix {
 
 test "independent blocks stay apart, and come out as they would alone" (seed: u32, all: [Group]) {
   groups = all.first_items(9)
-  function = each(Function.exp, :power(3.0), :power(-2.0))
+  function = each(Function.exp, :sqrt, :power(3.0), :power(-2.0))
   square = grouped_matrix(seed, groups)
   found = apply(square, function)
   for i, row in found.value.rows {
@@ -110,3 +110,25 @@ test "an exponent must be within an Int's range" {
   expect apply(Matrix.identity(1), :power(exponent)) fails :bad_exponent
   expect apply(Matrix.identity(1), :power(F64(Int.min_value()))).value == Matrix.identity(1)
 }
+
+test "a square root comes with the residual of squaring it" {
+  square = Matrix([[4, 1, 0], [2, 3, 0], [0, 0, 9]])
+  found = apply(square, :sqrt)
+  expect found.blocks[0].method is :denman_beavers(_) and found.value.at(2, 2) == 3.0
+  missed = plain_product(found.value, found.value).minus(square).largest_entry() / 4.0
+  expect missed < 1e-15 and found.residual == missed
+  expect found.blocks.map(block => block.residual) == [some(missed), some(0.0)]
+  expect apply(square, :exp).residual is none
+}
+
+test "a large block doesn't hide a small one's failed round trip" {
+  expect apply(Matrix([[4e100, 0], [0, 2]]), :sqrt, 1e-30) fails :failed_round_trip(_)
+  expect apply(Matrix([[4, 0], [0, 0]]), :sqrt, 0.0).residual == 0.0
+}
+
+test "a tolerance can't turn the check off" {
+  tolerance = each(-1.0, F64.nan(), F64.infinity())
+  expect apply(Matrix.identity(1), :sqrt, tolerance) fails :bad_tolerance
+}
+
+expect apply(Matrix([[-4]]), :sqrt) fails :negative_eigenvalue

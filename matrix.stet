@@ -101,6 +101,12 @@ internal fn Matrix.largest_entry(self) -> F64 {
   largest
 }
 
+// The largest difference from `expected`, as a share of its largest entry.
+internal fn Matrix.relative_error(self, expected: Matrix) -> F64 {
+  difference = @minus(expected).largest_entry()
+  if difference == 0.0 { 0.0 } else { difference / expected.largest_entry() }
+}
+
 // The largest sum of magnitudes along a row, which bounds how fast the matrix's powers can grow.
 internal fn Matrix.norm(self) -> F64 { @rows.map(row => row.sum(x => x.abs())).max() else 0.0 }
 

@@ -11,6 +11,14 @@ pub type Problem =
   | bad_exponent
   // The matrix has no inverse, and the function needs one.
   | singular
+  // A tolerance is negative, infinite or NaN.
+  | bad_tolerance
+  // The matrix has no real principal root or logarithm.
+  | negative_eigenvalue
+  // The iteration for a root didn't settle, as happens if eigenvalues are on the negative axis.
+  | no_convergence
+  // An answer was found, but undoing it missed the matrix by more than the tolerance.
+  | failed_round_trip(residual: F64)
 
 pub Problem is Shown {
   fn text(self) -> Text {
@@ -21,6 +29,10 @@ pub Problem is Shown {
       :overflow => "the answer, or a value on the way to it, is too large to hold"
       :bad_exponent => "the exponent is out of range"
       :singular => "the matrix is singular"
+      :bad_tolerance => "the tolerance must be a finite number of 0 or more"
+      :negative_eigenvalue => "the matrix has a negative eigenvalue"
+      :no_convergence => "no root was found, so the matrix probably has negative eigenvalues"
+      :failed_round_trip(residual) => "the round trip missed by {residual}"
     }
   }
 }

@@ -1,0 +1,12 @@
+// The check that a root or a logarithm leads back to the matrix that it came from.
+import ./matrix { Matrix }
+import ./problem { Problem }
+
+// Returns the residual, if it's within the tolerance.
+pub fn check(original: Matrix, returned: Matrix, tolerance: F64) -> F64 fails Problem {
+  residual = returned.relative_error(original)
+
+  // This is written so that a NaN fails.
+  if not (residual <= tolerance) { fail :failed_round_trip(residual) }
+  residual
+}
