@@ -1,7 +1,7 @@
 // What a caller asks for, and what comes back.
 import ./matrix { Matrix }
 
-pub type Function = exp | sqrt | power(F64)
+pub type Function = exp | log | sqrt | power(F64)
 
 pub data Answer {
   value: Matrix,
@@ -30,3 +30,5 @@ pub type Method =
   | exact_integers
   // An iteration for the square root.
   | denman_beavers(iterations: Int)
+  // Square roots were taken until a Padé approximant of the logarithm was accurate.
+  | inverse_scaling_and_squaring(square_roots: Int)

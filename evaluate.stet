@@ -2,6 +2,7 @@
 import ./answer { Method }
 import ./blocks
 import ./exponential { exponential }
+import ./logarithm { logarithm }
 import ./matrix { Matrix }
 import ./powers { exact_power, rounded_power }
 import ./problem { Problem }
@@ -21,6 +22,7 @@ pub fn evaluate(block: Matrix, task: Task, tolerance: F64) -> Outcome fails Prob
 fn compute(block: Matrix, task: Task, tolerance: F64) -> Outcome fails Problem {
   match task {
     :exp => exp(block)
+    :log => checked_log(block, tolerance)
     :sqrt => checked_sqrt(block, tolerance)
     :exact_power(n) => Outcome { value: exact_power(block, n), method: :exact_integers }
     :rounded_power(n) => Outcome { value: rounded_power(block, n), method: :repeated_squaring }
@@ -31,6 +33,21 @@ fn exp(block: Matrix) -> Outcome fails Problem {
   if block.width == 1 { return scalar(block.at(0, 0).exp()) }
   found = exponential(block)
   Outcome { value: found.value, method: :scaling_and_squaring(found.degree, found.squarings) }
+}
+
+fn checked_log(block: Matrix, tolerance: F64) -> Outcome fails Problem {
+  outcome = log(block)
+  Outcome { ..outcome, residual: round_trip.check(block, exp(outcome.value).value, tolerance) }
+}
+
+fn log(block: Matrix) -> Outcome fails Problem {
+  if block.width == 1 {
+    if block.at(0, 0) == 0.0 { fail :singular }
+    return scalar(not_negative(block).ln())
+  }
+
+  found = logarithm(block)
+  Outcome { value: found.value, method: :inverse_scaling_and_squaring(found.square_roots) }
 }
 
 fn checked_sqrt(block: Matrix, tolerance: F64) -> Outcome fails Problem {

@@ -36,7 +36,7 @@ fn grouped_matrix(seed: u32, groups: [Group]) -> Matrix {
 
 test "independent blocks stay apart, and come out as they would alone" (seed: u32, all: [Group]) {
   groups = all.first_items(9)
-  function = each(Function.exp, :sqrt, :power(3.0), :power(-2.0))
+  function = each(Function.exp, :log, :sqrt, :power(3.0), :power(-2.0))
   square = grouped_matrix(seed, groups)
   found = apply(square, function)
   for i, row in found.value.rows {
@@ -132,3 +132,24 @@ test "a tolerance can't turn the check off" {
 }
 
 expect apply(Matrix([[-4]]), :sqrt) fails :negative_eigenvalue
+
+test "a logarithm comes with the residual of its exponential" {
+  square = Matrix([[4, 1], [2, 3]])
+  found = apply(square, :log)
+  expect found.blocks[0].method == :inverse_scaling_and_squaring(3)
+  missed = apply(found.value, :exp).value.minus(square).largest_entry() / 4.0
+  expect 0.0 < missed < 1e-14 and found.residual == missed
+  expect apply(square, :log, missed / 2.0) fails :failed_round_trip(_)
+}
+
+test "the logarithm of the identity is exactly zero" {
+  found = apply(Matrix.identity(3), :log)
+  expect found.value == Matrix.zero(3, 3) and found.residual == 0.0
+}
+
+test "some matrices have no logarithm" {
+  expect apply(Matrix([[0]]), :log) fails :singular
+  expect apply(Matrix([[1, 2], [2, 4]]), :log) fails :singular
+  expect apply(Matrix([[-1]]), :log) fails :negative_eigenvalue
+  expect apply(Matrix([[1, 2], [3, 4]]), :log) fails :negative_eigenvalue
+}

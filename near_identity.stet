@@ -8,11 +8,22 @@ pub type NearIdentity { pub readonly matrix: Matrix, excess: List<F64> }
 // Beyond this distance from 1, a diagonal entry is at least as accurate as its excess.
 const near = 0.5
 
+pub fn NearIdentity.of(take matrix: Matrix) -> NearIdentity {
+  excess = List.filled_by(matrix.width, i => matrix.at(i, i) - 1.0)
+  NearIdentity { matrix, excess }
+}
+
 pub fn NearIdentity.identity_plus(difference: Matrix) -> NearIdentity {
   NearIdentity {
     matrix: difference.plus(Matrix.identity(difference.width)),
     excess: List.filled_by(difference.width, i => difference.at(i, i)),
   }
+}
+
+pub fn NearIdentity.minus_identity(self) -> Matrix {
+  Matrix.filled_by(@matrix.width, @matrix.width, (i, j) => {
+    if i == j { @excess[i] } else { @matrix.at(i, j) }
+  })
 }
 
 pub fn NearIdentity.squared(self) -> NearIdentity {
@@ -27,6 +38,19 @@ pub fn NearIdentity.squared(self) -> NearIdentity {
   })
 
   NearIdentity { matrix, excess }
+}
+
+// Undoes `squared`, given the square root of the matrix.
+pub fn NearIdentity.with_square_root(self, take root: Matrix) -> NearIdentity {
+  excess = List.filled_by(root.width, i => {
+    (entry, terms) = (root.at(i, i), detours(root, i))
+
+    // Large terms would cancel, and lose more than subtracting 1 does.
+    is_near = (entry - 1.0).abs() < near and terms.sum(term => term.abs()) < near
+    if is_near { (@excess[i] - terms.sum()) / (1.0 + entry) } else { entry - 1.0 }
+  })
+
+  NearIdentity { matrix: root, excess }
 }
 
 // The terms that the other indexes add to entry (i, i) of the matrix's square.

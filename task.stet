@@ -3,12 +3,13 @@ import ./answer { Function }
 import ./matrix { Matrix }
 import ./problem { Problem }
 
-pub type Task = exp | sqrt | exact_power(Int) | rounded_power(Int)
+pub type Task = exp | log | sqrt | exact_power(Int) | rounded_power(Int)
 
 // Whether a power has to be exact depends on the whole matrix, so it's settled before the split.
 pub fn Task.of(function: Function, square: Matrix) -> Task fails Problem {
   match function {
     :exp => :exp
+    :log => :log
     :sqrt => :sqrt
     :power(exponent) => {
       whole = exponent.floor().to_int() else fail :bad_exponent
@@ -21,7 +22,7 @@ pub fn Task.of(function: Function, square: Matrix) -> Task fails Problem {
 
 pub fn Task.has_round_trip(self) -> Bool {
   match self {
-    :sqrt => true
+    :log | :sqrt => true
     :exp | :exact_power(_) | :rounded_power(_) => false
   }
 }

@@ -1,0 +1,25 @@
+import ./exponential { exponential }
+import ./helpers { is_close, is_each_close, random_matrix }
+
+test "it undoes the exponential" (seed: u32, count: u8) {
+  // The norm is under pi, so this is the principal logarithm.
+  size = 2 + count % 6
+  a = random_matrix(seed, size, size).scaled(3.0 / F64(size))
+  expect is_close(logarithm(exponential(a).value).value, a, 1e-12)
+}
+
+test "the approximant is accurate up to its limit, on both sides of 1" {
+  x = each(-pade_norm, -1e-9, 1e-9, pade_norm)
+  expect is_close(pade(Matrix([[x]])), Matrix([[x.log1p()]]), 5e-16)
+}
+
+test "a huge entry off the diagonal doesn't spoil the others" {
+  found = logarithm(Matrix([[2, 1e30], [0, 3]]))
+  expected = Matrix([[2.0.ln(), 1e30 * 1.5.ln()], [0, 3.0.ln()]])
+  expect is_each_close(found.value, expected, 1e-13) and found.square_roots > 90
+}
+
+test "a rate that has all but died out in one step is recovered" {
+  found = logarithm(Matrix([[1, 1], [0, (-200.0).exp()]]))
+  expect is_each_close(found.value, Matrix([[0, 200], [0, -200]]), 1e-13)
+}
