@@ -7,9 +7,13 @@ import ./problem { Problem }
 pub data Exponential { value: Matrix, degree: Int, squarings: Int }
 
 // Each degree of Padé approximant is as accurate as a float up to the norm beside it.
-const low_degrees: List<(Int, F64)> = [(3, 0.0149), (5, 0.2539), (7, 0.9504), (9, 2.0978)]
-const top_degree = 13
-const top_degree_norm = 5.3719
+const low_degrees: List<(Int, F64)> = [(3, 0.0149), (5, 0.2539)]
+
+// Higham goes on to degree 13. But up to this norm the denominator's diagonal outweighs the rest of
+// each column, so solving exchanges no rows. An exchange would swamp the small entries of a matrix
+// whose states are in very different units.
+const top_degree = 7
+const top_degree_norm = 0.9504
 
 pub fn exponential(square: Matrix) -> Exponential fails Problem {
   require square.is_square()

@@ -5,9 +5,9 @@ test "each degree is accurate up to its limit, and squaring takes over from ther
     (0.0149, 3, 0),
     (0.2539, 5, 0),
     (0.9504, 7, 0),
-    (2.0978, 9, 0),
-    (5.3719, 13, 0),
-    (40.0, 13, 3),
+    (2.0978, 7, 2),
+    (5.3719, 7, 3),
+    (40.0, 7, 6),
   )
 
   found = exponential(Matrix([[0, -angle], [angle, 0]]))
@@ -67,4 +67,12 @@ test "hard cases match a reference" {
     [6.405838260151992e-44, 3.706376665952494e-44],
   ])
   expect is_each_close(exponential(Matrix([[-100, 1], [2, -101]])).value, tiny, 1e-12)
+}
+
+test "the units that the states are in make no difference" (seed: u32) {
+  a = random_matrix(seed, 4, 4)
+  units = [1.0, 1e20, 1e10, 1e30]
+  in_units = exponential(Matrix.filled_by(4, 4, (i, j) => a.at(i, j) * units[i] / units[j])).value
+  converted = Matrix.filled_by(4, 4, (i, j) => in_units.at(i, j) * units[j] / units[i])
+  expect is_close(converted, taylor_series(a), 1e-13)
 }

@@ -15,7 +15,7 @@ expect apply(Matrix([[710]]), :exp) fails :overflow
 test "each block gets a method of its own" {
   found = apply(Matrix([[0, 0, -40], [0, 2, 0], [40, 0, 0]]), :exp)
   expect found.blocks == [
-    Block { indexes: [0, 2], method: :scaling_and_squaring(13, 3), residual: none },
+    Block { indexes: [0, 2], method: :scaling_and_squaring(7, 6), residual: none },
     Block { indexes: [1], method: :scalar, residual: none },
   ]
 

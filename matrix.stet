@@ -107,8 +107,15 @@ internal fn Matrix.relative_error(self, expected: Matrix) -> F64 {
   if difference == 0.0 { 0.0 } else { difference / expected.largest_entry() }
 }
 
-// The largest sum of magnitudes along a row, which bounds how fast the matrix's powers can grow.
-internal fn Matrix.norm(self) -> F64 { @rows.map(row => row.sum(x => x.abs())).max() else 0.0 }
+// The largest sum of magnitudes down a column, which bounds how fast the matrix's powers can grow.
+internal fn Matrix.norm(self) -> F64 {
+  var sums = List.filled(@width, 0.0)
+  for row in @rows {
+    for j, x in row { sums[j] += x.abs() }
+  }
+
+  sums.max() else 0.0
+}
 
 // Adds weights[k] * rows[k] to total, for each k. Nearly all of the package's time is spent here.
 // Taking four rows in a pass saves most of the loads and stores of total.

@@ -22,7 +22,7 @@ test "a product of any shape matches the plain one" (seed: u32, shape: (u8, u8, 
 
 test "sizes of a matrix" {
   a = Matrix([[1, -2], [-4, 3]])
-  expect a.largest_entry() == 4.0 and a.norm() == 7.0
+  expect a.largest_entry() == 4.0 and a.norm() == 5.0
 }
 
 test "a NaN isn't hidden by a later entry" {
