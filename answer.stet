@@ -28,7 +28,7 @@ pub type Method =
   | repeated_squaring
   // A whole power of an integer matrix, with no rounding.
   | exact_integers
-  // An iteration for the square root.
-  | denman_beavers(iterations: Int)
+  // An iteration for the square root, and then any corrections by Newton's method.
+  | denman_beavers(iterations: Int, corrections: Int)
   // Square roots were taken until a Padé approximant of the logarithm was accurate.
   | inverse_scaling_and_squaring(square_roots: Int)

@@ -59,7 +59,7 @@ fn checked_sqrt(block: Matrix, tolerance: F64) -> Outcome fails Problem {
 fn sqrt(block: Matrix) -> Outcome fails Problem {
   if block.width == 1 { return scalar(not_negative(block).sqrt()) }
   found = square_root(block)
-  Outcome { value: found.value, method: :denman_beavers(found.iterations) }
+  Outcome { value: found.value, method: :denman_beavers(found.iterations, found.corrections) }
 }
 
 fn not_negative(single: Matrix) -> F64 fails Problem {

@@ -114,7 +114,7 @@ test "an exponent must be within an Int's range" {
 test "a square root comes with the residual of squaring it" {
   square = Matrix([[4, 1, 0], [2, 3, 0], [0, 0, 9]])
   found = apply(square, :sqrt)
-  expect found.blocks[0].method is :denman_beavers(_) and found.value.at(2, 2) == 3.0
+  expect found.blocks[0].method is :denman_beavers(_, 0) and found.value.at(2, 2) == 3.0
   missed = plain_product(found.value, found.value).minus(square).largest_entry() / 4.0
   expect missed < 1e-15 and found.residual == missed
   expect found.blocks.map(block => block.residual) == [some(missed), some(0.0)]

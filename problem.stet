@@ -15,7 +15,8 @@ pub type Problem =
   | bad_tolerance
   // The matrix has no real principal root or logarithm.
   | negative_eigenvalue
-  // The iteration for a root didn't settle, as happens if eigenvalues are on the negative axis.
+  // The iteration for a root didn't settle. Either some eigenvalues are negative, or they're so
+  // sensitive that rounding hides where they are.
   | no_convergence
   // An answer was found, but undoing it missed the matrix by more than the tolerance.
   | failed_round_trip(residual: F64)
@@ -31,7 +32,7 @@ pub Problem is Shown {
       :singular => "the matrix is singular"
       :bad_tolerance => "the tolerance must be a finite number of 0 or more"
       :negative_eigenvalue => "the matrix has a negative eigenvalue"
-      :no_convergence => "no root was found, so the matrix probably has negative eigenvalues"
+      :no_convergence => "no root was found: there may be negative eigenvalues"
       :failed_round_trip(residual) => "the round trip missed by {residual}"
     }
   }

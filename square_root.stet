@@ -1,9 +1,10 @@
-// The principal square root, by the Denman-Beavers iteration (Higham, Functions of Matrices, 6.3).
+// The principal square root, by the Denman-Beavers iteration (Higham, Functions of Matrices, 6.3),
+// and then Newton's method where that leaves something to correct.
 import ./lu
 import ./matrix { Matrix }
 import ./problem { Problem }
 
-pub data SquareRoot { value: Matrix, iterations: Int }
+pub data SquareRoot { value: Matrix, iterations: Int, corrections: Int }
 
 // The iteration doubles its correct digits, so after a change this small it has them all.
 const settled = 1e-9
@@ -11,13 +12,38 @@ const settled = 1e-9
 // Below this, a change that doesn't halve is rounding noise, and more iterations won't help.
 const nearly_settled = 1e-3
 
+// Newton's method also doubles the correct digits, so this many steps can get from one to all.
+const max_corrections = 5
+
 pub fn square_root(square: Matrix) -> SquareRoot fails Problem {
   require square.is_square()
 
+  limit = iteration_limit(square)
+  (estimate, iterations) = denman_beavers(square, limit)
+
+  // The iteration inverts the matrix, so it loses digits if that's nearly singular.
+  var root = estimate, gap = square.minus(root.times(root)), corrections = 0
+  while corrections < max_corrections and is_more_than_rounding(gap, root) {
+    next = root.plus(newton_step(root, gap, limit) else break)
+    next_gap = square.minus(next.times(next))
+    if not (next_gap.largest_entry() < gap.largest_entry()) { break }
+    (root, gap) = (next, next_gap)
+    corrections += 1
+  }
+
+  SquareRoot { value: root, iterations, corrections }
+}
+
+fn is_more_than_rounding(gap: Matrix, root: Matrix) -> Bool {
+  gap.largest_entry() > 8.0 * F64.epsilon() * root.norm() * root.largest_entry()
+}
+
+// Returns the root, and the number of iterations that it took.
+fn denman_beavers(square: Matrix, limit: Int) -> (Matrix, Int) fails Problem {
   // These tend to the root and to its inverse.
   var root = copy square, inverse = Matrix.identity(square.width)
   var last_change = F64.infinity()
-  for count in 1..=iteration_limit(square) {
+  for count in 1..=limit {
     root_factors = lu.factor(root) else break
     inverse_factors = lu.factor(inverse) else break
 
@@ -32,14 +58,34 @@ pub fn square_root(square: Matrix) -> SquareRoot fails Problem {
       + inverse.relative_error(next_inverse)
       + diagonal_error(next_root, next_inverse)
     (root, inverse) = (next_root, next_inverse)
-    if change <= settled or (change <= nearly_settled and change > last_change / 2.0) {
-      return SquareRoot { value: root, iterations: count }
-    }
-
+    if has_settled(change, last_change) { return (root, count) }
     last_change = change
   }
 
   fail :no_convergence
+}
+
+// Solves root * step + step * root = gap, by Roberts' iteration. That takes [root, gap; 0, -root]
+// to its sign, which is [1, 2 * step; 0, -1].
+fn newton_step(root: Matrix, gap: Matrix, limit: Int) -> Matrix? {
+  identity = Matrix.identity(root.width)
+  var diagonal = copy root, corner = copy gap, last_distance = F64.infinity()
+  for _ in 0..limit {
+    factors = try lu.factor(diagonal)
+    inverse = factors.inverse()
+    scale = (-factors.log_determinant() / F64(root.width)).exp()
+    corner = corner.scaled(0.5 * scale).plus(inverse.times(corner).times(inverse), 0.5 / scale)
+    diagonal = diagonal.scaled(0.5 * scale).plus(inverse, 0.5 / scale)
+    distance = diagonal.relative_error(identity)
+    if has_settled(distance, last_distance) { return corner.scaled(0.5) }
+    last_distance = distance
+  }
+
+  none
+}
+
+fn has_settled(change: F64, last_change: F64) -> Bool {
+  change <= settled or (change <= nearly_settled and change > last_change / 2.0)
 }
 
 // At worst, an iteration only halves the distance to the root, so the limit grows with the spread

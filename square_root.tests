@@ -33,3 +33,19 @@ test "negative eigenvalues are refused" {
   expect square_root(Matrix([[0, 1], [1, 0]])) fails :negative_eigenvalue
   expect square_root(Matrix([[-1, 1, 1], [0, -3, 1], [0, 0, 7]])) fails :no_convergence
 }
+
+test "a nearly singular matrix has its root corrected to full accuracy" {
+  hilbert = Matrix.filled_by(11, 11, (i, j) => 1.0 / F64(i + j + 1))
+  found = square_root(hilbert)
+  expect found.corrections > 0
+  expect is_close(plain_product(found.value, found.value), hilbert, 1e-14)
+}
+
+test "so does a rotation by almost half a turn" {
+  found = square_root(rotation(3.14159264))
+  expect found.corrections > 0
+  expect is_close(plain_product(found.value, found.value), rotation(3.14159264), 1e-14)
+
+  // This root is 10^8 times as sensitive as its square.
+  expect is_close(found.value, rotation(3.14159264 / 2.0), 1e-8)
+}
