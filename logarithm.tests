@@ -23,3 +23,11 @@ test "a rate that has all but died out in one step is recovered" {
   found = logarithm(Matrix([[1, 1], [0, (-200.0).exp()]]))
   expect is_each_close(found.value, Matrix([[0, 200], [0, -200]]), 1e-13)
 }
+
+test "the units that the states are in make no difference" (seed: u32) {
+  a = random_matrix(seed, 4, 4).scaled(0.7)
+  (stepped, units) = (exponential(a).value, [1.0, 1e20, 1e10, 1e30])
+  in_units = Matrix.filled_by(4, 4, (i, j) => stepped.at(i, j) * units[i] / units[j])
+  found = logarithm(in_units).value
+  expect is_close(Matrix.filled_by(4, 4, (i, j) => found.at(i, j) * units[j] / units[i]), a, 1e-12)
+}

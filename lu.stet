@@ -5,16 +5,20 @@ import ./matrix { Matrix, add_multiple, add_weighted_rows }
 // and above the diagonal, and L below it. L's diagonal is all ones.
 pub type Factors { rows: List<List<F64>>, order: List<Int>, has_odd_exchanges: Bool }
 
+const max_balancing_sweeps = 30
+
 // Returns none if a pivot is exactly zero.
 pub fn factor(square: Matrix) -> Factors? {
   require square.is_square()
 
   size = square.width
   var rows = copy square.rows, order = List.filled_by(size, i => i), has_odd_exchanges = false
+  units = balancing_units(square)
   for k in 0..size {
     var best = k
     for i in k + 1..size {
-      if rows[i][k].abs() > rows[best][k].abs() { best = i }
+      is_larger = rows[i][k].abs() / units[order[i]] > rows[best][k].abs() / units[order[best]]
+      if is_larger or rows[best][k] == 0.0 { best = i }
     }
 
     if rows[best][k] == 0.0 { return none }
@@ -34,6 +38,36 @@ pub fn factor(square: Matrix) -> Factors? {
   }
 
   Factors { rows, order, has_odd_exchanges }
+}
+
+// A unit for each index, in which the rest of its row and its column are about the same size
+// (Osborne's balancing). Pivots are compared in these, so an entry isn't chosen merely because one
+// state is in nanometers and another in kilometers. They only guide that choice, so they can be
+// rough.
+fn balancing_units(square: Matrix) -> List<F64> {
+  var units = List.filled(square.width, 1.0)
+  for _ in 0..max_balancing_sweeps {
+    var has_changed = false
+    for i, row in square.rows {
+      var row_size = 0.0, column_size = 0.0
+      for j, entry in row {
+        if j == i { continue }
+        row_size += entry.abs() * (units[j] / units[i])
+        column_size += square.at(j, i).abs() * (units[i] / units[j])
+      }
+
+      // An empty row or column gives a ratio of 0, infinity or NaN, and is left alone.
+      ratio = row_size.sqrt() / column_size.sqrt()
+      if (ratio < 0.5 or ratio > 2.0) and 1e-150 < units[i] * ratio < 1e150 {
+        units[i] *= ratio
+        has_changed = true
+      }
+    }
+
+    if not has_changed { break }
+  }
+
+  units
 }
 
 // Returns the X for which the factored matrix times X is `right`.
