@@ -1,7 +1,8 @@
 // What a caller asks for, and what comes back.
 import ./matrix { Matrix }
 
-pub type Function = exp | log | sqrt | power(F64)
+// Roots, logarithms and fractional powers are the principal ones.
+pub type Function = exp | log | sqrt | root(order: Int) | power(exponent: F64)
 
 pub data Answer {
   value: Matrix,
@@ -32,3 +33,5 @@ pub type Method =
   | denman_beavers(iterations: Int, corrections: Int)
   // Square roots were taken until a Padé approximant of the logarithm was accurate.
   | inverse_scaling_and_squaring(square_roots: Int)
+  // The logarithm was found in that way, and a multiple of it was exponentiated.
+  | exp_of_log(square_roots: Int)

@@ -4,7 +4,7 @@ import ./blocks
 import ./exponential { exponential }
 import ./logarithm { logarithm }
 import ./matrix { Matrix }
-import ./powers { exact_power, rounded_power }
+import ./powers { exact_power, natural_power, rounded_power }
 import ./problem { Problem }
 import ./round_trip
 import ./square_root { square_root }
@@ -23,7 +23,8 @@ fn compute(block: Matrix, task: Task, tolerance: F64) -> Outcome fails Problem {
   match task {
     :exp => exp(block)
     :log => checked_log(block, tolerance)
-    :sqrt => checked_sqrt(block, tolerance)
+    :root(order) => checked_root(block, order, tolerance)
+    :fractional_power(whole, fraction) => checked_power(block, whole, fraction, tolerance)
     :exact_power(n) => Outcome { value: exact_power(block, n), method: :exact_integers }
     :rounded_power(n) => Outcome { value: rounded_power(block, n), method: :repeated_squaring }
   }
@@ -50,16 +51,44 @@ fn log(block: Matrix) -> Outcome fails Problem {
   Outcome { value: found.value, method: :inverse_scaling_and_squaring(found.square_roots) }
 }
 
-fn checked_sqrt(block: Matrix, tolerance: F64) -> Outcome fails Problem {
-  outcome = sqrt(block)
-  returned = outcome.value.times(outcome.value)
+fn checked_root(block: Matrix, order: u64, tolerance: F64) -> Outcome fails Problem {
+  outcome = match order {
+    1 => Outcome { value: block, method: :repeated_squaring }
+    2 => sqrt(block)
+    else => fractional_powers(block, 1.0 / F64(order)).0
+  }
+
+  returned = natural_power(outcome.value, order)
   Outcome { ..outcome, residual: round_trip.check(block, returned, tolerance) }
+}
+
+// Raising the answer to the opposite power could land on another branch, so it isn't a fair check.
+// Instead, the fraction's power times the power that's left up to 1 has to give the block.
+fn checked_power(block: Matrix, whole: Int, fraction: F64, tolerance: F64) -> Outcome
+    fails Problem {
+  whole_power = rounded_power(block, whole)
+  (part, rest) = fractional_powers(block, fraction)
+  residual = round_trip.check(block, part.value.times(rest), tolerance)
+  Outcome { value: whole_power.times(part.value), method: part.method, residual }
 }
 
 fn sqrt(block: Matrix) -> Outcome fails Problem {
   if block.width == 1 { return scalar(not_negative(block).sqrt()) }
   found = square_root(block)
   Outcome { value: found.value, method: :denman_beavers(found.iterations, found.corrections) }
+}
+
+// The block to the power of the fraction, and to the power of 1 less the fraction.
+fn fractional_powers(block: Matrix, fraction: F64) -> (Outcome, Matrix) fails Problem {
+  if block.width == 1 {
+    base = not_negative(block)
+    return (scalar(base.pow(fraction)), scalar(base.pow(1.0 - fraction)).value)
+  }
+
+  found = logarithm(block)
+  part = exponential(found.value.scaled(fraction)).value
+  rest = exponential(found.value.scaled(1.0 - fraction)).value
+  (Outcome { value: part, method: :exp_of_log(found.square_roots) }, rest)
 }
 
 fn not_negative(single: Matrix) -> F64 fails Problem {

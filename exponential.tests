@@ -1,4 +1,4 @@
-import ./helpers { is_close, is_each_close, plain_product, random_matrix }
+import ./helpers { is_close, is_each_close, plain_product, random_matrix, rotation }
 
 test "each degree is accurate up to its limit, and squaring takes over from there" {
   (angle, degree, squarings) = each(
@@ -12,8 +12,7 @@ test "each degree is accurate up to its limit, and squaring takes over from ther
 
   found = exponential(Matrix([[0, -angle], [angle, 0]]))
   expect found.degree == degree and found.squarings == squarings
-  rotation = Matrix([[angle.cos(), -angle.sin()], [angle.sin(), angle.cos()]])
-  expect is_close(found.value, rotation, 1e-14)
+  expect is_close(found.value, rotation(angle), 1e-14)
 }
 
 fn taylor_series(a: Matrix) -> Matrix {

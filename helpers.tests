@@ -8,6 +8,10 @@ pub fn random_matrix(seed: u32, height: Size, width: Size) -> Matrix {
   Matrix.filled_by(height, width, (_, _) => 2.0 * rng.float() - 1.0)
 }
 
+pub fn rotation(angle: F64) -> Matrix {
+  Matrix([[angle.cos(), -angle.sin()], [angle.sin(), angle.cos()]])
+}
+
 pub fn plain_product(a: Matrix, b: Matrix) -> Matrix {
   Matrix.filled_by(a.height(), b.width, (i, j) => {
     var total = 0.0

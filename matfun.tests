@@ -1,4 +1,4 @@
-import ./helpers { is_close, plain_product, random_matrix }
+import ./helpers { is_close, is_each_close, plain_product, random_matrix, rotation }
 
 test "the exponential of zero is exactly the identity" {
   size = each(0..6)
@@ -36,7 +36,7 @@ fn grouped_matrix(seed: u32, groups: [Group]) -> Matrix {
 
 test "independent blocks stay apart, and come out as they would alone" (seed: u32, all: [Group]) {
   groups = all.first_items(9)
-  function = each(Function.exp, :log, :sqrt, :power(3.0), :power(-2.0))
+  function = each(Function.exp, :log, :sqrt, :root(12), :power(3), :power(-2), :power(2.3))
   square = grouped_matrix(seed, groups)
   found = apply(square, function)
   for i, row in found.value.rows {
@@ -153,3 +153,41 @@ test "some matrices have no logarithm" {
   expect apply(Matrix([[-1]]), :log) fails :negative_eigenvalue
   expect apply(Matrix([[1, 2], [3, 4]]), :log) fails :negative_eigenvalue
 }
+
+test "twelve monthly transitions make the yearly one" {
+  yearly = Matrix([[1, 0, 0], [0.02, 0.9, 0.08], [0.1, 0.1, 0.8]])
+  found = apply(yearly, :root(12))
+  expect found.blocks[0].method is :exp_of_log(_) and found.value.rows[0] == [1.0, 0.0, 0.0]
+  expect found.value.rows.all(row => row.sum().is_near(1.0, 1e-15))
+  var year = Matrix.identity(3)
+  for _ in 0..12 { year = plain_product(year, found.value) }
+  expect is_each_close(year, yearly, 1e-13)
+  expect found.residual == apply(found.value, :power(12)).value.minus(yearly).largest_entry()
+}
+
+test "a fractional power of a rotation turns that share of the way, even past half a turn" {
+  exponent = each(-2.5, -0.3, 1e-9, 0.25, 0.5, 0.99, 7.25)
+  found = apply(rotation(3.0), :power(exponent))
+  expect is_close(found.value, rotation(3.0 * exponent), 1e-13)
+  expect found.residual is some(residual) and residual < 1e-14
+}
+
+test "a root of a single number is the usual one" {
+  expect apply(Matrix([[8, 0], [0, 0]]), :root(3)).value == Matrix([[2, 0], [0, 0]])
+  expect apply(Matrix([[16, 0], [0, 0]]), :power(1.25)).value == Matrix([[32, 0], [0, 0]])
+  expect apply(Matrix([[0]]), :power(-0.5)) fails :singular
+  expect apply(Matrix([[-8]]), each(Function.root(3), :power(0.3))) fails :negative_eigenvalue
+}
+
+test "a first root is the matrix itself, and there are none lower" {
+  swap = Matrix([[0, 1], [1, 0]])
+  expect apply(swap, :root(1)).value == swap
+  expect apply(swap, :root(each(0, -1, Int.min_value()))) fails :bad_order
+}
+
+test "a root so high that it rounds to the identity fails its round trip" {
+  expect apply(Matrix([[4, 1], [2, 3]]), :root(Int.max_value())) fails :failed_round_trip(_)
+  expect apply(Matrix([[2]]), :root(1 << 60)) fails :failed_round_trip(_)
+}
+
+expect apply(Matrix([[4, 1], [2, 3]]), :power(0.3), 1e-20) fails :failed_round_trip(_)

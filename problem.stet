@@ -20,6 +20,8 @@ pub type Problem =
   | no_convergence
   // An answer was found, but undoing it missed the matrix by more than the tolerance.
   | failed_round_trip(residual: F64)
+  // The order of a root is less than 1.
+  | bad_order
 
 pub Problem is Shown {
   fn text(self) -> Text {
@@ -34,6 +36,7 @@ pub Problem is Shown {
       :negative_eigenvalue => "the matrix has a negative eigenvalue"
       :no_convergence => "no root was found: there may be negative eigenvalues"
       :failed_round_trip(residual) => "the round trip missed by {residual}"
+      :bad_order => "the order of a root must be 1 or more"
     }
   }
 }

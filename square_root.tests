@@ -1,4 +1,4 @@
-import ./helpers { is_close, is_each_close, plain_product, random_matrix }
+import ./helpers { is_close, is_each_close, plain_product, random_matrix, rotation }
 
 test "it finds the principal root of a square" (seed: u32, count: u8) {
   size = 1 + count % 8
@@ -9,10 +9,6 @@ test "it finds the principal root of a square" (seed: u32, count: u8) {
 test "the root of a rotation turns half as far" {
   angle = each(0.1, 1.5707963267948966, 3.0)
   expect is_close(square_root(rotation(angle)).value, rotation(angle / 2.0), 1e-14)
-}
-
-fn rotation(angle: F64) -> Matrix {
-  Matrix([[angle.cos(), -angle.sin()], [angle.sin(), angle.cos()]])
 }
 
 test "a matrix needn't have a full set of eigenvectors, or be near 1 in size" {

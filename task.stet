@@ -3,17 +3,26 @@ import ./answer { Function }
 import ./matrix { Matrix }
 import ./problem { Problem }
 
-pub type Task = exp | log | sqrt | exact_power(Int) | rounded_power(Int)
+pub type Task =
+  | exp
+  | log
+  | root(order: u64)
+  | exact_power(Int)
+  | rounded_power(Int)
+  // The exponent is the sum of these, and the fraction is between 0 and 1.
+  | fractional_power(whole: Int, fraction: F64)
 
 // Whether a power has to be exact depends on the whole matrix, so it's settled before the split.
 pub fn Task.of(function: Function, square: Matrix) -> Task fails Problem {
   match function {
     :exp => :exp
     :log => :log
-    :sqrt => :sqrt
+    :sqrt => :root(2)
+    :root(order) => if order >= 1 { :root(u64(order)) } else { fail :bad_order }
     :power(exponent) => {
       whole = exponent.floor().to_int() else fail :bad_exponent
-      if not is_integer(exponent) { fail :bad_exponent }
+      if exponent == 0.5 { return :root(2) }
+      if not is_integer(exponent) { return :fractional_power(whole, exponent - exponent.floor()) }
       has_only_integers = square.rows.all(row => row.all(x => is_integer(x)))
       if whole >= 0 and has_only_integers { :exact_power(whole) } else { :rounded_power(whole) }
     }
@@ -22,7 +31,7 @@ pub fn Task.of(function: Function, square: Matrix) -> Task fails Problem {
 
 pub fn Task.has_round_trip(self) -> Bool {
   match self {
-    :log | :sqrt => true
+    :log | :root(_) | :fractional_power(_, _) => true
     :exp | :exact_power(_) | :rounded_power(_) => false
   }
 }
