@@ -34,13 +34,25 @@ pub fn members(labels: [Int], wanted: Int) -> List<Int> {
 // order, elimination never exchanges rows across the triangle's steps, so no rounding error leaks
 // into a zero below them, such as the chance of leaving an absorbing state.
 pub fn triangular_order(square: Matrix) -> List<Int> {
+  strong_components(square).order.reversed().map(index => Int(index))
+}
+
+// Keeps only the entries that are on a cycle of links. The eigenvalues depend on no others.
+pub fn cycles_only(square: Matrix) -> Matrix {
+  labels = strong_components(square).labels
+  Matrix.filled_by(square.width, square.width, (i, j) => {
+    if labels[i] == labels[j] { square.at(i, j) } else { 0.0 }
+  })
+}
+
+fn strong_components(square: Matrix) -> graph.Components {
   links = graph.Graph.of(square.rows, (edit edges, row) => {
     for column, entry in row {
       if entry != 0.0 { edges.add(column) }
     }
   })
 
-  links.strongly_connected_components().order.reversed().map(index => Int(index))
+  links.strongly_connected_components()
 }
 
 // The order that undoes this one.

@@ -6,6 +6,7 @@ import ./logarithm { logarithm }
 import ./matrix { Matrix }
 import ./powers { exact_power, natural_power, rounded_power }
 import ./problem { Problem }
+import ./rank
 import ./round_trip
 import ./square_root { square_root }
 import ./task { Task }
@@ -42,11 +43,8 @@ fn checked_log(block: Matrix, tolerance: F64) -> Outcome fails Problem {
 }
 
 fn log(block: Matrix) -> Outcome fails Problem {
-  if block.width == 1 {
-    if block.at(0, 0) == 0.0 { fail :singular }
-    return scalar(not_negative(block).ln())
-  }
-
+  if rank.is_singular(block) { fail :singular }
+  if block.width == 1 { return scalar(not_negative(block).ln()) }
   found = logarithm(block)
   Outcome { value: found.value, method: :inverse_scaling_and_squaring(found.square_roots) }
 }
@@ -74,8 +72,10 @@ fn checked_power(block: Matrix, whole: Int, fraction: F64, tolerance: F64) -> Ou
 
 fn sqrt(block: Matrix) -> Outcome fails Problem {
   if block.width == 1 { return scalar(not_negative(block).sqrt()) }
-  found = square_root(block)
-  Outcome { value: found.value, method: :denman_beavers(found.iterations, found.corrections) }
+  reduced = rank.reduce(block)
+  found = square_root(reduced.core)
+  method = Method.denman_beavers(found.iterations, found.corrections)
+  Outcome { value: reduced.expand(found.value), method }
 }
 
 // The block to the power of the fraction, and to the power of 1 less the fraction.
@@ -85,9 +85,10 @@ fn fractional_powers(block: Matrix, fraction: F64) -> (Outcome, Matrix) fails Pr
     return (scalar(base.pow(fraction)), scalar(base.pow(1.0 - fraction)).value)
   }
 
-  found = logarithm(block)
-  part = exponential(found.value.scaled(fraction)).value
-  rest = exponential(found.value.scaled(1.0 - fraction)).value
+  reduced = rank.reduce(block)
+  found = logarithm(reduced.core)
+  part = reduced.expand(exponential(found.value.scaled(fraction)).value)
+  rest = reduced.expand(exponential(found.value.scaled(1.0 - fraction)).value)
   (Outcome { value: part, method: :exp_of_log(found.square_roots) }, rest)
 }
 

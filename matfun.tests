@@ -191,3 +191,24 @@ test "a root so high that it rounds to the identity fails its round trip" {
 }
 
 expect apply(Matrix([[4, 1], [2, 3]]), :power(0.3), 1e-20) fails :failed_round_trip(_)
+
+test "a transition that forgets where it started is its own root" {
+  forgetful = Matrix([[0.1, 0.2, 0.7], [0.1, 0.2, 0.7], [0.1, 0.2, 0.7]])
+  function = each(Function.sqrt, :root(12), :power(2.7))
+  expect is_close(apply(forgetful, function).value, forgetful, 1e-15)
+}
+
+test "a covariance of too few samples has a square root" (seed: u32, count: u8) {
+  samples = random_matrix(seed, 6, 1 + count % 5)
+  covariance =
+    plain_product(samples, Matrix.filled_by(samples.width, 6, (i, j) => samples.at(j, i)))
+  root = apply(covariance, :sqrt).value
+  expect is_close(plain_product(root, root), covariance, 1e-12)
+}
+
+test "rounding doesn't give a singular matrix a logarithm or an inverse" {
+  square = Matrix([[0.1, 0.2, 0.3], [0.4, 0.5, 0.6], [0.7, 0.8, 0.9]])
+  expect apply(square, each(Function.log, :power(-1), :power(-0.5))) fails :singular
+}
+
+expect apply(Matrix([[0, 1], [0, 0]]), each(Function.sqrt, :root(3))) fails :singular

@@ -3,10 +3,12 @@ import ./integers
 import ./lu
 import ./matrix { Matrix }
 import ./problem { Problem }
+import ./rank
 
 // Repeated squaring, in floating point. A negative exponent needs an inverse.
 pub fn rounded_power(square: Matrix, exponent: Int) -> Matrix fails Problem {
   if exponent >= 0 { return natural_power(square, u64(exponent)) }
+  if rank.is_singular(square) { fail :singular }
   factors = lu.factor(square) else fail :singular
   natural_power(factors.inverse(), u64(-i128(exponent)))
 }

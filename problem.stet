@@ -9,7 +9,8 @@ pub type Problem =
   | overflow
   // An exponent isn't within an Int's range, or `integer_power` was given a negative one.
   | bad_exponent
-  // The matrix has no inverse, and the function needs one.
+  // The matrix has no inverse, to within rounding. That rules out a logarithm and a negative power.
+  // It only rules out a root if the zero eigenvalues lack a full set of eigenvectors.
   | singular
   // A tolerance is negative, infinite or NaN.
   | bad_tolerance
