@@ -50,24 +50,26 @@ fn log(block: Matrix) -> Outcome fails Problem {
 }
 
 fn checked_root(block: Matrix, order: u64, tolerance: F64) -> Outcome fails Problem {
-  outcome = match order {
-    1 => Outcome { value: block, method: :repeated_squaring }
-    2 => sqrt(block)
-    else => fractional_powers(block, 1.0 / F64(order)).0
-  }
-
+  outcome = root(block, order)
   returned = natural_power(outcome.value, order)
   Outcome { ..outcome, residual: round_trip.check(block, returned, tolerance) }
 }
 
-// Raising the answer to the opposite power could land on another branch, so it isn't a fair check.
-// Instead, the fraction's power times the power that's left up to 1 has to give the block.
+fn root(block: Matrix, order: u64) -> Outcome fails Problem {
+  if order == 1 { return Outcome { value: block, method: :repeated_squaring } }
+  if order == 2 { return sqrt(block) }
+  (powers, method) = fractional_powers(block, [1.0 / F64(order)])
+  Outcome { value: powers[0], method }
+}
+
+// Raising the answer to 1 / exponent could land on another branch, so that isn't a fair check.
+// Instead, the block's powers f and 1 - f have to multiply to the block, for the fraction's size f.
 fn checked_power(block: Matrix, whole: Int, fraction: F64, tolerance: F64) -> Outcome
     fails Problem {
-  whole_power = rounded_power(block, whole)
-  (part, rest) = fractional_powers(block, fraction)
-  residual = round_trip.check(block, part.value.times(rest), tolerance)
-  Outcome { value: whole_power.times(part.value), method: part.method, residual }
+  if fraction < 0.0 and rank.is_singular(block) { fail :singular }
+  (powers, method) = fractional_powers(block, [fraction, fraction.abs(), 1.0 - fraction.abs()])
+  residual = round_trip.check(block, powers[1].times(powers[2]), tolerance)
+  Outcome { value: rounded_power(block, whole).times(powers[0]), method, residual }
 }
 
 fn sqrt(block: Matrix) -> Outcome fails Problem {
@@ -78,18 +80,17 @@ fn sqrt(block: Matrix) -> Outcome fails Problem {
   Outcome { value: reduced.expand(found.value), method }
 }
 
-// The block to the power of the fraction, and to the power of 1 less the fraction.
-fn fractional_powers(block: Matrix, fraction: F64) -> (Outcome, Matrix) fails Problem {
+// The block to each of these powers, which share one logarithm.
+fn fractional_powers(block: Matrix, exponents: [F64]) -> (List<Matrix>, Method) fails Problem {
   if block.width == 1 {
     base = not_negative(block)
-    return (scalar(base.pow(fraction)), scalar(base.pow(1.0 - fraction)).value)
+    return (exponents.map(exponent => scalar(base.pow(exponent)).value), :scalar)
   }
 
   reduced = rank.reduce(block)
   found = logarithm(reduced.core)
-  part = reduced.expand(exponential(found.value.scaled(fraction)).value)
-  rest = reduced.expand(exponential(found.value.scaled(1.0 - fraction)).value)
-  (Outcome { value: part, method: :exp_of_log(found.square_roots) }, rest)
+  powers = exponents.map(exponent => exponential(found.value.scaled(exponent)).value)
+  (powers.map(power => reduced.expand(power)), :exp_of_log(found.square_roots))
 }
 
 fn not_negative(single: Matrix) -> F64 fails Problem {

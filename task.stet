@@ -9,7 +9,8 @@ pub type Task =
   | root(order: u64)
   | exact_power(Int)
   | rounded_power(Int)
-  // The exponent is the sum of these, and the fraction is between 0 and 1.
+  // The exponent is the sum of these. They never have opposite signs, since the powers of an
+  // ill-conditioned matrix would then cancel.
   | fractional_power(whole: Int, fraction: F64)
 
 // Whether a power has to be exact depends on the whole matrix, so it's settled before the split.
@@ -20,9 +21,9 @@ pub fn Task.of(function: Function, square: Matrix) -> Task fails Problem {
     :sqrt => :root(2)
     :root(order) => if order >= 1 { :root(u64(order)) } else { fail :bad_order }
     :power(exponent) => {
-      whole = exponent.floor().to_int() else fail :bad_exponent
+      whole = exponent.trunc().to_int() else fail :bad_exponent
       if exponent == 0.5 { return :root(2) }
-      if not is_integer(exponent) { return :fractional_power(whole, exponent - exponent.floor()) }
+      if not is_integer(exponent) { return :fractional_power(whole, exponent - exponent.trunc()) }
       has_only_integers = square.rows.all(row => row.all(x => is_integer(x)))
       if whole >= 0 and has_only_integers { :exact_power(whole) } else { :rounded_power(whole) }
     }
