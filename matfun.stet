@@ -8,14 +8,18 @@ import ./evaluate { evaluate }
 import ./integers
 import ./matrix
 import ./problem
+import ./systems
 import ./task { Task }
 
 pub type Answer = answer.Answer
 pub type Block = answer.Block
+pub type Continuous = systems.Continuous
+pub type Conversion<System> = systems.Conversion<System>
 pub type Function = answer.Function
 pub type Matrix = matrix.Matrix
 pub type Method = answer.Method
 pub type Problem = problem.Problem
+pub type Stepped = systems.Stepped
 
 pub const default_tolerance = 1e-10
 

@@ -23,6 +23,9 @@ pub type Problem =
   | failed_round_trip(residual: F64)
   // The order of a root is less than 1.
   | bad_order
+  // A system's b doesn't have a row for each state.
+  | mismatched_inputs
+  | bad_step
 
 pub Problem is Shown {
   fn text(self) -> Text {
@@ -38,6 +41,8 @@ pub Problem is Shown {
       :no_convergence => "no root was found: there may be negative eigenvalues"
       :failed_round_trip(residual) => "the round trip missed by {residual}"
       :bad_order => "the order of a root must be 1 or more"
+      :mismatched_inputs => "b must have as many rows as a"
+      :bad_step => "the step must be a finite number above 0"
     }
   }
 }

@@ -1,0 +1,102 @@
+import ./helpers { is_close, is_each_close, plain_product, random_matrix }
+
+test "a pushed mass moves by half the step squared, though its matrix is singular" {
+  mass = Continuous { a: Matrix([[0, 1], [0, 0]]), b: Matrix([[0], [1]]) }
+  stepped = mass.to_stepped(0.5).system
+  expect stepped.a == Matrix([[1, 0.5], [0, 1]])
+  expect is_each_close(stepped.b, Matrix([[0.125], [0.5]]), 1e-15)
+  back = stepped.to_continuous().system
+  expect is_close(back.a, mass.a, 1e-15) and is_close(back.b, mass.b, 1e-15)
+}
+
+test "a system with no dynamics just adds up its input" {
+  stepped = Continuous { a: Matrix.zero(2, 2), b: Matrix([[1], [3]]) }.to_stepped(0.25).system
+  expect stepped.a == Matrix.identity(2) and stepped.b == Matrix([[0.25], [0.75]])
+}
+
+test "a shared input doesn't join independent blocks" {
+  tanks = Continuous { a: Matrix([[-1, 0], [0, -2]]), b: Matrix([[1e30], [1]]) }
+  found = tanks.to_stepped(1.0)
+  expect found.blocks.map(block => block.indexes) == [[0], [1]] and found.residual is none
+  expect is_each_close(found.system.a, Matrix([[(-1.0).exp(), 0], [0, (-2.0).exp()]]), 1e-15)
+  filled = Matrix([[-1e30 * (-1.0).expm1()], [-(-2.0).expm1() / 2.0]])
+  expect is_each_close(found.system.b, filled, 1e-15)
+  expect is_each_close(found.system.to_continuous().system.a, tanks.a, 1e-15)
+}
+
+fn random_system(seed: u32, states: Size, inputs: Size) -> Continuous {
+  Continuous { a: random_matrix(seed, states, states), b: random_matrix(seed +% 1, states, inputs) }
+}
+
+// The classical Runge-Kutta method, in steps that are small enough to be nearly exact.
+fn integrate(system: Continuous, start: Matrix, input: Matrix, time: F64) -> Matrix {
+  (push, dt) = (plain_product(system.b, input), time / 200.0)
+  var x = copy start
+  for _ in 0..200 {
+    k1 = plain_product(system.a, x).plus(push)
+    k2 = plain_product(system.a, x.plus(k1, dt / 2.0)).plus(push)
+    k3 = plain_product(system.a, x.plus(k2, dt / 2.0)).plus(push)
+    k4 = plain_product(system.a, x.plus(k3, dt)).plus(push)
+    x = x.plus(k1.plus(k2, 2.0).plus(k3, 2.0).plus(k4), dt / 6.0)
+  }
+
+  x
+}
+
+test "the stepped system meets the continuous one at every step" (seed: u32) {
+  system = random_system(seed, 3, 2)
+  stepped = system.to_stepped(0.4).system
+  var by_steps = random_matrix(seed +% 2, 3, 1)
+  var by_flow = copy by_steps
+  for count in 0..3 {
+    input = random_matrix(seed +% u32(3 + count), 2, 1)
+    by_steps = plain_product(stepped.a, by_steps).plus(plain_product(stepped.b, input))
+    by_flow = integrate(system, by_flow, input, 0.4)
+    expect is_close(by_steps, by_flow, 1e-9)
+  }
+}
+
+test "converting there and back gives the same system" (seed: u32, shape: (u8, u8)) {
+  system = random_system(seed, shape.0 % 6, shape.1 % 3)
+  found = system.to_stepped(0.5).system.to_continuous()
+  expect is_close(found.system.a, system.a, 1e-11) and is_close(found.system.b, system.b, 1e-11)
+  expect found.residual is some(residual) and residual < 1e-13
+}
+
+test "some stepped systems come from no continuous one" {
+  b = Matrix([[1]])
+  expect Stepped { a: Matrix([[0]]), b, step: 1.0 }.to_continuous() fails :singular
+  expect Stepped { a: Matrix([[-0.5]]), b, step: 1.0 }.to_continuous() fails :negative_eigenvalue
+}
+
+test "an input that's lost to underflow fails the round trip" {
+  stepped = Stepped { a: Matrix([[1]]), b: Matrix([[1e-300]]), step: 1e300 }
+  expect stepped.to_continuous() fails :failed_round_trip(_)
+}
+
+test "bad systems are refused in both directions" {
+  (one, wide) = (Matrix([[1]]), Matrix([[1, 1]]))
+  (a, b, step, problem) = each(
+    (wide, one, 1.0, Problem.not_square),
+    (Matrix.identity(2), wide, 1.0, Problem.mismatched_inputs),
+    (one, Matrix([[F64.nan()]]), 1.0, Problem.not_finite),
+    (one, one, 0.0, Problem.bad_step),
+    (one, one, -1.0, Problem.bad_step),
+    (one, one, F64.nan(), Problem.bad_step),
+  )
+
+  expect failure_of(() => { _ = Continuous { a, b }.to_stepped(step) }) == problem
+  expect failure_of(() => { _ = Stepped { a, b, step }.to_continuous() }) == problem
+}
+
+fn failure_of(call: fn() fails Problem) -> Problem? {
+  call() catch problem { return problem }
+  none
+}
+
+test "a system too large for floats is an overflow" {
+  (one, huge) = (Matrix([[1]]), Matrix([[1e308]]))
+  expect Continuous { a: huge, b: one }.to_stepped(10.0) fails :overflow
+  expect Continuous { a: one, b: huge }.to_stepped(10.0) fails :overflow
+  expect Stepped { a: one, b: huge, step: 0.1 }.to_continuous() fails :overflow
+}
