@@ -1,15 +1,22 @@
 // Exact powers of integer matrices.
+import ./exact
 import ./problem { Problem }
 
 // Every power on the way is a lower one than was asked for, so none overflows needlessly, as the
 // last squaring would if the exponent's bits were taken from the other end.
 pub fn power(rows: [List<Int>], exponent: Int) -> List<List<Int>> fails Problem {
   require is_square(rows), exponent >= 0
+  claim terminates
+  claim if succeeds { exact.is_power(result, rows, exponent) } else { fails :overflow }
 
   if exponent == 0 { return identity(rows.size) }
   half = power(rows, exponent / 2)
   even = product(half, half)
-  if exponent % 2 == 0 { even } else { product(even, rows) }
+  proof exact.doubled(rows, exponent / 2, half, even)
+  if exponent % 2 == 0 { return even }
+  odd = product(even, rows)
+  proof exact.one_more(rows, exponent - 1, even, odd)
+  odd
 }
 
 pub fn is_square(rows: [List<Int>]) -> Bool { rows.all(row => row.size == rows.size) }
@@ -19,23 +26,47 @@ fn identity(size: Size) -> List<List<Int>> {
 }
 
 fn product(a: [List<Int>], b: [List<Int>]) -> List<List<Int>> fails Problem {
+  claim if succeeds { exact.is_product(result, a, b) } else { fails :overflow }
+
   var rows = List<List<Int>>()
-  for row in a { rows.push(row_times(row, b)) }
+  for i in 0..a.size {
+    invariant rows.size == i and every done in 0..i { is_product_row(rows[done], a, b, done) }
+
+    rows.push(product_row(a, b, i))
+  }
+
   rows
 }
 
-fn row_times(row: [Int], b: [List<Int>]) -> List<Int> fails Problem {
+spec fn is_product_row(row: [Int], a: [List<Int>], b: [List<Int>], i: Int) -> Bool {
+  row.size == a.size and every j in 0..a.size { row[j] == exact.product_terms(a, b, i, j, a.size) }
+}
+
+fn product_row(a: [List<Int>], b: [List<Int>], i: Int) -> List<Int> fails Problem {
+  claim if succeeds { is_product_row(result, a, b, i) } else { fails :overflow }
+
   var entries = List<Int>()
-  for column in 0..b.size { entries.push(dot(row, b, column)) }
+  for j in 0..a.size {
+    invariant entries.size == j
+    invariant every done in 0..j { entries[done] == exact.product_terms(a, b, i, done, a.size) }
+
+    entries.push(product_entry(a, b, i, j))
+  }
+
   entries
 }
 
 // The sum is kept in 128 bits, since terms that don't fit an Int may cancel.
-fn dot(row: [Int], b: [List<Int>], column: Int) -> Int fails Problem {
+fn product_entry(a: [List<Int>], b: [List<Int>], i: Int, j: Int) -> Int fails Problem {
+  claim if succeeds { result == exact.product_terms(a, b, i, j, a.size) } else { fails :overflow }
+
   var total: i128 = 0
-  for k, weight in row {
+  for k in 0..a.size {
+    invariant total == exact.product_terms(a, b, i, j, k)
+
+    weight = a[i][k]
     if weight == 0 { continue }
-    total = total.checked_add(i128(weight) * i128(b[k][column])) else fail :overflow
+    total = total.checked_add(i128(weight) * i128(b[k][j])) else fail :overflow
   }
 
   Int.of(total) else fail :overflow

@@ -5,6 +5,7 @@ pub module
 import ./answer
 import ./blocks
 import ./evaluate { evaluate }
+import ./exact
 import ./integers
 import ./matrix
 import ./problem
@@ -49,6 +50,9 @@ pub fn apply(square: Matrix, function: Function, tolerance: F64 = default_tolera
 // Raises a matrix of Ints to a power of 0 or more. The answer is exact, or else the call fails with
 // `:overflow`.
 pub fn integer_power(rows: [List<Int>], exponent: Int) -> List<List<Int>> fails Problem {
+  claim if succeeds { exact.is_power(result, rows, exponent) }
+  claim if exact.is_square(rows, rows.size) and exponent >= 0 { succeeds or fails :overflow }
+
   if not integers.is_square(rows) { fail :not_square }
   if exponent < 0 { fail :bad_exponent }
   integers.power(rows, exponent)
