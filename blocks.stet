@@ -2,14 +2,37 @@
 import graph
 import ./matrix { Matrix }
 
+// Whether `side` puts the indexes in two groups with nothing but zeros between them.
+pub spec fn separates(side: [Bool], square: Matrix) -> Bool {
+  square.rows.size == side.size and square.width == side.size and every i in 0..side.size {
+    every j in 0..side.size { side[i] == side[j] or square.rows[i][j] == 0.0 }
+  }
+}
+
+// Whether each label is an index that can't be separated from those that have it.
+pub spec fn joins_only_linked(labels: [Int], square: Matrix) -> Bool {
+  labels.size == square.width
+    and (every i in 0..labels.size { 0 <= labels[i] <= i })
+    and every side: List<Bool> {
+      if separates(side, square) {
+        every i in 0..labels.size { side[labels[i]] == side[i] }
+      }
+    }
+}
+
 // Gives each index the label of its block, which is the block's smallest index. Two indexes share a
 // block if a chain of nonzero entries links them, whichever way those point.
 pub fn label(square: Matrix) -> List<Int> {
   require square.is_square()
+  claim joins_only_linked(result, square)
 
   var labels = List.filled_by(square.width, i => i)
   for i in 0..square.width {
+    invariant joins_only_linked(labels, square)
+
     for j in 0..square.width {
+      invariant joins_only_linked(labels, square)
+
       if square.at(i, j) != 0.0 and labels[i] != labels[j] {
         (kept, dropped) = (min(labels[i], labels[j]), max(labels[i], labels[j]))
         labels = labels.map(each => if each == dropped { kept } else { each })
@@ -22,6 +45,8 @@ pub fn label(square: Matrix) -> List<Int> {
 
 // The indexes that have this label, in rising order.
 pub fn members(labels: [Int], wanted: Int) -> List<Int> {
+  claim every index in result { 0 <= index < labels.size and labels[index] == wanted }
+
   var found = List<Int>()
   for index, each in labels {
     if each == wanted { found.push(index) }

@@ -14,10 +14,13 @@ import ./task { Task }
 pub data Outcome { value: Matrix, method: Method, residual: F64? = none }
 
 pub fn evaluate(block: Matrix, task: Task, tolerance: F64) -> Outcome fails Problem {
+  claim if succeeds { result.value.is_finite() }
+
   order = blocks.triangular_order(block)
   outcome = compute(block.select(order), task, tolerance)
-  if not outcome.value.is_finite() { fail :overflow }
-  Outcome { ..outcome, value: outcome.value.select(blocks.inverse_order(order)) }
+  value = outcome.value.select(blocks.inverse_order(order))
+  if not value.is_finite() { fail :overflow }
+  Outcome { ..outcome, value }
 }
 
 fn compute(block: Matrix, task: Task, tolerance: F64) -> Outcome fails Problem {

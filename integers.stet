@@ -10,6 +10,8 @@ pub fn power(rows: [List<Int>], exponent: Int) -> List<List<Int>> fails Problem 
   claim if succeeds { exact.is_power(result, rows, exponent) } else { fails :overflow }
 
   if exponent == 0 { return identity(rows.size) }
+
+  // allow(deep-input): the exponent halves each time, so there are at most 64 levels.
   half = power(rows, exponent / 2)
   even = product(half, half)
   proof exact.doubled(rows, exponent / 2, half, even)

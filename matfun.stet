@@ -28,6 +28,15 @@ pub const default_tolerance = 1e-10
 // fails unless each block's round-trip residual is within the tolerance.
 pub fn apply(square: Matrix, function: Function, tolerance: F64 = default_tolerance) -> Answer
     fails Problem {
+  // However the matrix can be cut into two independent parts, the answer can be cut the same way.
+  claim if succeeds {
+    every side: List<Bool> {
+      if blocks.separates(side, square) { blocks.separates(side, result.value) }
+    }
+  }
+
+  claim if succeeds { result.value.is_finite() }
+
   if not square.is_square() { fail :not_square }
   if not square.is_finite() { fail :not_finite }
   if not (tolerance.is_finite() and tolerance >= 0.0) { fail :bad_tolerance }
@@ -36,6 +45,13 @@ pub fn apply(square: Matrix, function: Function, tolerance: F64 = default_tolera
   labels = blocks.label(square)
   var value = Matrix.zero(square.width, square.width), found = List<Block>()
   for first, label in labels {
+    invariant value.rows.size == square.width and value.width == square.width
+    invariant every i in 0..square.width {
+      every j in 0..square.width {
+        value.rows[i][j].is_finite() and (labels[i] == labels[j] or value.rows[i][j] == 0.0)
+      }
+    }
+
     if label != first { continue }
     indexes = blocks.members(labels, label)
     outcome = evaluate(square.select(indexes), task, tolerance)

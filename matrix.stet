@@ -83,8 +83,35 @@ internal fn Matrix.select(self, indexes: [Int]) -> Matrix {
 
 // Overwrites the entries that `select` would read.
 internal fn Matrix.place(edit self, indexes: [Int], block: Matrix) {
+  claim @rows.size == old @rows.size and @width == old @width
+  claim @differs_only_by(old self, indexes, block)
+
   for i, row in indexes {
-    for j, column in indexes { @rows[row][column] = block.at(i, j) }
+    invariant @rows.size == old @rows.size and @width == old @width
+    invariant @differs_only_by(old self, indexes, block)
+
+    for j, column in indexes {
+      invariant @rows.size == old @rows.size and @width == old @width
+      invariant @differs_only_by(old self, indexes, block)
+
+      @rows[row][column] = block.at(i, j)
+    }
+  }
+}
+
+internal spec fn Matrix.differs_only_by(
+  self,
+  before: Matrix,
+  indexes: [Int],
+  block: Matrix,
+) -> Bool {
+  every i in 0..@rows.size {
+    every j in 0..@width {
+      identical(@rows[i][j], before.rows[i][j])
+        or (indexes.has(i)
+          and indexes.has(j)
+          and (@rows[i][j].is_finite() or not block.is_finite()))
+    }
   }
 }
 
