@@ -4,6 +4,14 @@ import ./matrix { Matrix }
 // Roots, logarithms and fractional powers are the principal ones.
 pub type Function = exp | log | sqrt | root(order: Int) | power(exponent: F64)
 
+pub spec fn Function.is_root_or_log(self) -> Bool {
+  match self {
+    :log | :sqrt | :root(_) => true
+    :power(exponent) => exponent != exponent.floor()
+    :exp => false
+  }
+}
+
 pub data Answer {
   value: Matrix,
   // The independent blocks, in order of their first indexes.

@@ -15,6 +15,7 @@ pub data Outcome { value: Matrix, method: Method, residual: F64? = none }
 
 pub fn evaluate(block: Matrix, task: Task, tolerance: F64) -> Outcome fails Problem {
   claim if succeeds { result.value.is_finite() }
+  claim if succeeds { has_passed(result.residual, task, tolerance) }
 
   order = blocks.triangular_order(block)
   outcome = compute(block.select(order), task, tolerance)
@@ -23,7 +24,17 @@ pub fn evaluate(block: Matrix, task: Task, tolerance: F64) -> Outcome fails Prob
   Outcome { ..outcome, value }
 }
 
+pub spec fn has_passed(residual: F64?, task: Task, tolerance: F64) -> Bool {
+  if residual is some(size) {
+    task.has_round_trip() and size <= tolerance
+  } else {
+    not task.has_round_trip()
+  }
+}
+
 fn compute(block: Matrix, task: Task, tolerance: F64) -> Outcome fails Problem {
+  claim if succeeds { has_passed(result.residual, task, tolerance) }
+
   match task {
     :exp => exp(block)
     :log => checked_log(block, tolerance)
@@ -41,6 +52,11 @@ fn exp(block: Matrix) -> Outcome fails Problem {
 }
 
 fn checked_log(block: Matrix, tolerance: F64) -> Outcome fails Problem {
+  claim if succeeds { result.residual is some(residual) and residual <= tolerance }
+  claim if succeeds {
+    result.residual == exp(result.value).value.relative_error(block)
+  }
+
   outcome = log(block)
   Outcome { ..outcome, residual: round_trip.check(block, exp(outcome.value).value, tolerance) }
 }
@@ -53,6 +69,11 @@ fn log(block: Matrix) -> Outcome fails Problem {
 }
 
 fn checked_root(block: Matrix, order: u64, tolerance: F64) -> Outcome fails Problem {
+  claim if succeeds { result.residual is some(residual) and residual <= tolerance }
+  claim if succeeds {
+    result.residual == natural_power(result.value, order).relative_error(block)
+  }
+
   outcome = root(block, order)
   returned = natural_power(outcome.value, order)
   Outcome { ..outcome, residual: round_trip.check(block, returned, tolerance) }
@@ -69,6 +90,8 @@ fn root(block: Matrix, order: u64) -> Outcome fails Problem {
 // Instead, the block's powers f and 1 - f have to multiply to the block, for the fraction's size f.
 fn checked_power(block: Matrix, whole: Int, fraction: F64, tolerance: F64) -> Outcome
     fails Problem {
+  claim if succeeds { result.residual is some(residual) and residual <= tolerance }
+
   if fraction < 0.0 and rank.is_singular(block) { fail :singular }
   (powers, method) = fractional_powers(block, [fraction, fraction.abs(), 1.0 - fraction.abs()])
   residual = round_trip.check(block, powers[1].times(powers[2]), tolerance)

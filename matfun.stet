@@ -4,7 +4,7 @@ pub module
 
 import ./answer
 import ./blocks
-import ./evaluate { evaluate }
+import ./evaluate { evaluate, has_passed }
 import ./exact
 import ./integers
 import ./matrix
@@ -36,6 +36,11 @@ pub fn apply(square: Matrix, function: Function, tolerance: F64 = default_tolera
   }
 
   claim if succeeds { result.value.is_finite() }
+  claim if succeeds and function.is_root_or_log() {
+    result.residual is some(worst)
+      and worst <= tolerance
+      and every block in result.blocks { block.residual is some(residual) and residual <= worst }
+  }
 
   if not square.is_square() { fail :not_square }
   if not square.is_finite() { fail :not_finite }
@@ -46,6 +51,7 @@ pub fn apply(square: Matrix, function: Function, tolerance: F64 = default_tolera
   var value = Matrix.zero(square.width, square.width), found = List<Block>()
   for first, label in labels {
     invariant value.rows.size == square.width and value.width == square.width
+    invariant every block in found { has_passed(block.residual, task, tolerance) }
     invariant every i in 0..square.width {
       every j in 0..square.width {
         value.rows[i][j].is_finite() and (labels[i] == labels[j] or value.rows[i][j] == 0.0)

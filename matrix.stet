@@ -117,6 +117,9 @@ internal spec fn Matrix.differs_only_by(
 
 // The largest magnitude of any entry, or NaN if there's one among them.
 internal fn Matrix.largest_entry(self) -> F64 {
+  claim result.is_nan() or @rows.all(row => row.all(x => x.abs() <= result))
+  claim result.is_nan() or result == 0.0 or @rows.any(row => row.any(x => x.abs() == result))
+
   var largest = 0.0
   for row in @rows {
     for x in row {

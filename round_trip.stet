@@ -4,6 +4,13 @@ import ./problem { Problem }
 
 // Returns the residual, if it's within the tolerance.
 pub fn check(original: Matrix, returned: Matrix, tolerance: F64) -> F64 fails Problem {
+  claim succeeds == (returned.relative_error(original) <= tolerance)
+  claim if succeeds {
+    result == returned.relative_error(original)
+  } else {
+    fails :failed_round_trip(_)
+  }
+
   residual = returned.relative_error(original)
 
   // This is written so that a NaN fails.
