@@ -20,18 +20,25 @@ pub spec fn joins_only_linked(labels: [Int], square: Matrix) -> Bool {
     }
 }
 
+pub spec fn are_all_apart(labels: [Int]) -> Bool {
+  every i in 0..labels.size { labels[i] == i }
+}
+
 // Gives each index the label of its block, which is the block's smallest index. Two indexes share a
 // block if a chain of nonzero entries links them, whichever way those point.
 pub fn label(square: Matrix) -> List<Int> {
   require square.is_square()
   claim joins_only_linked(result, square)
+  claim if square.is_zero() { are_all_apart(result) }
 
   var labels = List.filled_by(square.width, i => i)
   for i in 0..square.width {
     invariant joins_only_linked(labels, square)
+    invariant if square.is_zero() { are_all_apart(labels) }
 
     for j in 0..square.width {
       invariant joins_only_linked(labels, square)
+      invariant if square.is_zero() { are_all_apart(labels) }
 
       if square.at(i, j) != 0.0 and labels[i] != labels[j] {
         (kept, dropped) = (min(labels[i], labels[j]), max(labels[i], labels[j]))
@@ -46,9 +53,14 @@ pub fn label(square: Matrix) -> List<Int> {
 // The indexes that have this label, in rising order.
 pub fn members(labels: [Int], wanted: Int) -> List<Int> {
   claim every index in result { 0 <= index < labels.size and labels[index] == wanted }
+  claim if are_all_apart(labels) and 0 <= wanted < labels.size { result == [wanted] }
 
   var found = List<Int>()
   for index, each in labels {
+    invariant if are_all_apart(labels) and wanted >= 0 {
+      found == if index > wanted { [wanted] } else { [] }
+    }
+
     if each == wanted { found.push(index) }
   }
 
@@ -59,6 +71,7 @@ pub fn members(labels: [Int], wanted: Int) -> List<Int> {
 // order, elimination never exchanges rows across the triangle's steps, so no rounding error leaks
 // into a zero below them, such as the chance of leaving an absorbing state.
 pub fn triangular_order(square: Matrix) -> List<Int> {
+  if square.width == 1 { return [0] }
   strong_components(square).order.reversed().map(index => Int(index))
 }
 

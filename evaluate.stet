@@ -16,12 +16,17 @@ pub data Outcome { value: Matrix, method: Method, residual: F64? = none }
 pub fn evaluate(block: Matrix, task: Task, tolerance: F64) -> Outcome fails Problem {
   claim if succeeds { result.value.is_finite() }
   claim if succeeds { has_passed(result.residual, task, tolerance) }
+  claim if is_exp_of_single_zero(block, task) { succeeds and result.value.at(0, 0) == 1.0 }
 
   order = blocks.triangular_order(block)
   outcome = compute(block.select(order), task, tolerance)
   value = outcome.value.select(blocks.inverse_order(order))
   if not value.is_finite() { fail :overflow }
   Outcome { ..outcome, value }
+}
+
+pub spec fn is_exp_of_single_zero(block: Matrix, task: Task) -> Bool {
+  task is :exp and block.rows.size == 1 and block.width == 1 and block.is_zero()
 }
 
 pub spec fn has_passed(residual: F64?, task: Task, tolerance: F64) -> Bool {
@@ -34,6 +39,7 @@ pub spec fn has_passed(residual: F64?, task: Task, tolerance: F64) -> Bool {
 
 fn compute(block: Matrix, task: Task, tolerance: F64) -> Outcome fails Problem {
   claim if succeeds { has_passed(result.residual, task, tolerance) }
+  claim if is_exp_of_single_zero(block, task) { succeeds and result.value.rows == [[1.0]] }
 
   match task {
     :exp => exp(block)
@@ -46,7 +52,11 @@ fn compute(block: Matrix, task: Task, tolerance: F64) -> Outcome fails Problem {
 }
 
 fn exp(block: Matrix) -> Outcome fails Problem {
-  if block.width == 1 { return scalar(block.at(0, 0).exp()) }
+  if block.width == 1 {
+    // Zero is spelled out, so that its exact answer doesn't rest on the library's `exp`.
+    return scalar(if block.at(0, 0) == 0.0 { 1.0 } else { block.at(0, 0).exp() })
+  }
+
   found = exponential(block)
   Outcome { value: found.value, method: :scaling_and_squaring(found.degree, found.squarings) }
 }

@@ -35,6 +35,14 @@ pub fn apply(square: Matrix, function: Function, tolerance: F64 = default_tolera
     }
   }
 
+  claim if function is :exp and square.is_square() and square.is_zero() {
+    if succeeds {
+      result.value.is_identity()
+    } else {
+      fails :bad_tolerance and tolerance != default_tolerance
+    }
+  }
+
   claim if succeeds { result.value.is_finite() }
   claim if succeeds and function.is_root_or_log() {
     result.residual is some(worst)
@@ -52,6 +60,10 @@ pub fn apply(square: Matrix, function: Function, tolerance: F64 = default_tolera
   for first, label in labels {
     invariant value.rows.size == square.width and value.width == square.width
     invariant every block in found { has_passed(block.residual, task, tolerance) }
+    invariant if task is :exp and square.is_zero() {
+      every i in 0..first { value.rows[i][i] == 1.0 }
+    }
+
     invariant every i in 0..square.width {
       every j in 0..square.width {
         value.rows[i][j].is_finite() and (labels[i] == labels[j] or value.rows[i][j] == 0.0)

@@ -47,6 +47,20 @@ pub fn Matrix.at(self, row: Int, column: Int) -> F64 {
 
 pub fn Matrix.is_finite(self) -> Bool { @rows.all(row => row.all(x => x.is_finite())) }
 
+pub spec fn Matrix.is_zero(self) -> Bool {
+  every i in 0..@rows.size {
+    every j in 0..@width { @rows[i][j] == 0.0 }
+  }
+}
+
+pub spec fn Matrix.is_identity(self) -> Bool {
+  @rows.size == @width and every i in 0..@width {
+    every j in 0..@width {
+      @rows[i][j] == if i == j { 1.0 } else { 0.0 }
+    }
+  }
+}
+
 pub fn Matrix.scaled(self, factor: F64) -> Matrix {
   Matrix.filled_by(@height(), @width, (i, j) => factor * @at(i, j))
 }
@@ -85,14 +99,19 @@ internal fn Matrix.select(self, indexes: [Int]) -> Matrix {
 internal fn Matrix.place(edit self, indexes: [Int], block: Matrix) {
   claim @rows.size == old @rows.size and @width == old @width
   claim @differs_only_by(old self, indexes, block)
+  claim if indexes.size == 1 { identical(@at(indexes[0], indexes[0]), block.at(0, 0)) }
 
   for i, row in indexes {
     invariant @rows.size == old @rows.size and @width == old @width
     invariant @differs_only_by(old self, indexes, block)
+    invariant if indexes.size == 1 and i == 1 {
+      identical(@at(indexes[0], indexes[0]), block.at(0, 0))
+    }
 
     for j, column in indexes {
       invariant @rows.size == old @rows.size and @width == old @width
       invariant @differs_only_by(old self, indexes, block)
+      invariant if indexes.size == 1 and j == 1 { identical(@at(row, row), block.at(0, 0)) }
 
       @rows[row][column] = block.at(i, j)
     }
