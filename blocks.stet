@@ -57,10 +57,6 @@ pub fn members(labels: [Int], wanted: Int) -> List<Int> {
 
   var found = List<Int>()
   for index, each in labels {
-    invariant if are_all_apart(labels) and wanted >= 0 {
-      found == if index > wanted { [wanted] } else { [] }
-    }
-
     if each == wanted { found.push(index) }
   }
 

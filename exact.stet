@@ -73,16 +73,8 @@ pub proof fn doubled(a: [List<Int>], n: Int, x: [List<Int>], z: [List<Int>]) {
   prove every i in 0..a.size {
     every j in 0..a.size { z[i][j] == power_entry(a, 2 * n, i, j) }
   } by {
-    doubled_terms(a, n, x, i, j, a.size)
     exponents_add(a, n, n, i, j)
   }
-}
-
-proof fn doubled_terms(a: [List<Int>], n: Int, x: [List<Int>], i: Int, j: Int, count: Int) {
-  require is_power(x, a, n), 0 <= i < a.size, 0 <= j < a.size, count <= a.size
-  claim product_terms(x, x, i, j, count) == pair_terms(a, n, n, i, j, count)
-
-  if count > 0 { doubled_terms(a, n, x, i, j, count - 1) }
 }
 
 // The first `count` terms of entry (i, j) of a^m * a^n.

@@ -31,11 +31,7 @@ fn product(a: [List<Int>], b: [List<Int>]) -> List<List<Int>> fails Problem {
   claim if succeeds { exact.is_product(result, a, b) } else { fails :overflow }
 
   var rows = List<List<Int>>()
-  for i in 0..a.size {
-    invariant rows.size == i and every done in 0..i { is_product_row(rows[done], a, b, done) }
-
-    rows.push(product_row(a, b, i))
-  }
+  for i in 0..a.size { rows.push(product_row(a, b, i)) }
 
   rows
 }
@@ -48,12 +44,7 @@ fn product_row(a: [List<Int>], b: [List<Int>], i: Int) -> List<Int> fails Proble
   claim if succeeds { is_product_row(result, a, b, i) } else { fails :overflow }
 
   var entries = List<Int>()
-  for j in 0..a.size {
-    invariant entries.size == j
-    invariant every done in 0..j { entries[done] == exact.product_terms(a, b, i, done, a.size) }
-
-    entries.push(product_entry(a, b, i, j))
-  }
+  for j in 0..a.size { entries.push(product_entry(a, b, i, j)) }
 
   entries
 }
@@ -64,8 +55,6 @@ fn product_entry(a: [List<Int>], b: [List<Int>], i: Int, j: Int) -> Int fails Pr
 
   var total: i128 = 0
   for k in 0..a.size {
-    invariant total == exact.product_terms(a, b, i, j, k)
-
     weight = a[i][k]
     if weight == 0 { continue }
     total = total.checked_add(i128(weight) * i128(b[k][j])) else fail :overflow

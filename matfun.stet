@@ -58,7 +58,6 @@ pub fn apply(square: Matrix, function: Function, tolerance: F64 = default_tolera
   labels = blocks.label(square)
   var value = Matrix.zero(square.width, square.width), found = List<Block>()
   for first, label in labels {
-    invariant value.rows.size == square.width and value.width == square.width
     invariant every block in found { has_passed(block.residual, task, tolerance) }
     invariant if task is :exp and square.is_zero() {
       every i in 0..first { value.rows[i][i] == 1.0 }

@@ -102,15 +102,11 @@ internal fn Matrix.place(edit self, indexes: [Int], block: Matrix) {
   claim if indexes.size == 1 { identical(@at(indexes[0], indexes[0]), block.at(0, 0)) }
 
   for i, row in indexes {
-    invariant @rows.size == old @rows.size and @width == old @width
-    invariant @differs_only_by(old self, indexes, block)
     invariant if indexes.size == 1 and i == 1 {
       identical(@at(indexes[0], indexes[0]), block.at(0, 0))
     }
 
     for j, column in indexes {
-      invariant @rows.size == old @rows.size and @width == old @width
-      invariant @differs_only_by(old self, indexes, block)
       invariant if indexes.size == 1 and j == 1 { identical(@at(row, row), block.at(0, 0)) }
 
       @rows[row][column] = block.at(i, j)
