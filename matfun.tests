@@ -224,3 +224,46 @@ test "a covariance in mixed units is whitened without cancellation" {
   ])
   expect is_close(apply(covariance, :power(-0.5)).value, expected, 1e-7)
 }
+
+table Extreme | value: F64 {
+  zero        | 0.0
+  one         | 1.0
+  minus_one   | -1.0
+  third       | 0.3333333333333333
+  smallest    | 5e-324
+  tiny        | -1e-160
+  large       | 1e17
+  huge        | -1e160
+  largest     | 1.7976931348623157e308
+}
+
+test "extreme entries give a checked answer or a failure, and never a panic" (
+  entries: [Extreme; 9],
+  function: Function,
+) {
+  square = Matrix.filled_by(3, 3, (i, j) => entries[3 * i + j].value)
+  found = apply(square, function) catch _ { return }
+  expect found.value.is_finite()
+  if function is :sqrt {
+    expect is_close(plain_product(found.value, found.value), square, default_tolerance)
+  }
+}
+
+// Most of these have no root, so this tries the check on whatever the iterations make of them.
+test "every root and logarithm that's returned leads back to its matrix" (seed: u32, count: u8) {
+  size = 2 + count % 4
+  square = random_matrix(seed, size, size)
+  function = each(Function.log, :sqrt, :root(3))
+  value = apply(square, function).value catch problem {
+    expect problem is :negative_eigenvalue | :no_convergence | :failed_round_trip(_)
+    return
+  }
+
+  returned = match function {
+    :log => apply(value, :exp).value
+    :sqrt => plain_product(value, value)
+    else => plain_product(plain_product(value, value), value)
+  }
+
+  expect is_close(returned, square, default_tolerance)
+}
