@@ -33,44 +33,47 @@ pub fn Reduced.expand(self, core_power: Matrix) -> Matrix fails Problem {
   outer.left.times(factors.solve(core_power)).times(outer.right)
 }
 
+// A row under elimination, and the size below which each of its entries is noise.
+type Row { entries: List<F64>, floors: List<F64> }
+
 // Gaussian elimination that takes the largest entry as each pivot, until nothing is left. The
 // number of steps is the rank.
 fn split(square: Matrix) -> Split {
-  var rest = copy square.rows, floors = square.rows.map(row => row.map(x => noise * x.abs()))
+  var rest = square.rows.map(row => Row { entries: row, floors: row.map(x => noise * x.abs()) })
   var columns = List<List<F64>>(), rows = List<List<F64>>()
   while rows.size < square.width and find_largest(rest) is some((i, j)) {
     pivot_row = copy rest[i]
-    multipliers = rest.map(row => row[j] / pivot_row[j])
-    for k, multiplier in multipliers {
-      if multiplier != 0.0 {
-        eliminate(edit rest[k], edit floors[k], multiplier, pivot_row)
-      }
+    columns.push(rest.map(row => row.entries[j] / pivot_row.entries[j]))
+    for edit row in rest {
+      if row.entries[j] != 0.0 { row.eliminate(pivot_row, j) }
     }
 
-    columns.push(multipliers)
-    rows.push(pivot_row)
+    rows.push(pivot_row.entries)
   }
 
   left = Matrix.filled_by(square.width, columns.size, (i, j) => columns[j][i])
   Split { left, right: Matrix.of_width(square.width, rows) }
 }
 
-// `floors` holds the size below which each entry of the row is noise.
-simd fn eliminate(edit row: [F64], edit floors: [F64], multiplier: F64, pivot_row: [F64]) {
-  require floors.size == row.size, pivot_row.size == row.size
+fn Row.eliminate(edit self, pivot_row: Row, column: Int) {
+  multiplier = @entries[column] / pivot_row.entries[column]
+  multiplier_floor = @floors[column] / pivot_row.entries[column].abs()
+  for j, above in pivot_row.entries {
+    term = multiplier * above
 
-  for j in 0..row.size {
-    term = multiplier * pivot_row[j]
-    floors[j] += noise * term.abs()
-    row[j] = if (row[j] - term).abs() <= floors[j] { 0.0 } else { row[j] - term }
+    // A term also inherits the noise of its two factors. Adding those up would overstate it more
+    // with each step, so only the largest counts.
+    inherited = max(multiplier.abs() * pivot_row.floors[j], multiplier_floor * above.abs())
+    @floors[j] = max(@floors[j] + noise * term.abs(), inherited)
+    @entries[j] = if (@entries[j] - term).abs() <= @floors[j] { 0.0 } else { @entries[j] - term }
   }
 }
 
 // Returns none if every entry is zero.
-fn find_largest(rows: [List<F64>]) -> (Int, Int)? {
+fn find_largest(rows: [Row]) -> (Int, Int)? {
   var largest = 0.0, found: (Int, Int)? = none
   for i, row in rows {
-    for j, entry in row {
+    for j, entry in row.entries {
       if entry.abs() > largest { (largest, found) = (entry.abs(), (i, j)) }
     }
   }

@@ -19,3 +19,8 @@ test "small isn't the same as singular" {
   expect not is_singular(Matrix([[1e-60, 2, 2], [0, 1e-30, 1], [0, 0, 1]]))
   expect is_singular(Matrix([[1e-60, 2, 2], [0, 0, 1], [0, 0, 1]]))
 }
+
+test "noise is recognized in an entry whose own terms are small" {
+  square = plain_product(random_matrix(17734343, 8, 2), random_matrix(17734344, 2, 8))
+  expect reduce(square).core.width == 2
+}
