@@ -244,9 +244,20 @@ test "extreme entries give a checked answer or a failure, and never a panic" (
   square = Matrix.filled_by(3, 3, (i, j) => entries[3 * i + j].value)
   found = apply(square, function) catch _ { return }
   expect found.value.is_finite()
-  if function is :sqrt {
-    expect is_close(plain_product(found.value, found.value), square, default_tolerance)
-  }
+  if function is :sqrt { expect squares_to(found.value, square) }
+}
+
+// Large matrices are scaled down exactly, or the plain product could overflow partway through a
+// sum.
+fn squares_to(root: Matrix, square: Matrix) -> Bool {
+  scale = if square.largest_entry() > 1e300 { 1.0.ldexp(-16) } else { 1.0 }
+  product = plain_product(root.scaled(scale), root.scaled(scale))
+  is_close(product, square.scaled(scale * scale), default_tolerance)
+}
+
+test "a singular matrix that holds the largest float has a square root" {
+  square = Matrix([[1e17, F64.max_value(), 1e17], [0, 1e17, 0], [1e17, 1, 1e17]])
+  expect squares_to(apply(square, :sqrt).value, square)
 }
 
 // Most of these have no root, so this tries the check on whatever the iterations make of them.
