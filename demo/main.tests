@@ -1,0 +1,17 @@
+import system { FakeLog, FakeStdout }
+
+test "the demo prints each of its results" {
+  var stdout = FakeStdout.new()
+  code = with Console = edit stdout, Log = FakeLog.new() { main() }
+  expect code == 0
+  printed = stdout.out.utf8_lossy()
+  lines = printed.lines()
+  expect lines.has("   0.99085   0.00777   0.00138   0.00000   0.00000")
+  expect lines.has("States [3, 4], by exp_of_log(2)")
+  expect lines.has("   0.98033   0.09737")
+  expect lines.has("Its stiffness, recovered from those: 4.00000")
+  expect lines.has("Fibonacci number 90: 2880067194370816120")
+  expect lines.has(
+    "Fibonacci number 100: the answer, or a value on the way to it, is too large to hold"
+  )
+}
