@@ -278,3 +278,17 @@ test "every root and logarithm that's returned leads back to its matrix" (seed: 
 
   expect is_close(returned, square, default_tolerance)
 }
+
+test "a state that can't be reached stays unreached" (seed: u32, levels: [Group; 6]) {
+  // Links only lead to the same level or a higher one, and those that go higher are the heaviest.
+  noise = random_matrix(seed, 6, 6)
+  square = Matrix.filled_by(6, 6, (i, j) => {
+    rise = Int(levels[j]) - Int(levels[i])
+    if i == j { 6.0 } else if rise < 0 { 0.0 } else { F64(1 + 20 * rise) * noise.at(i, j) }
+  })
+
+  found = apply(square, each(Function.exp, :log, :sqrt, :root(12), :power(-2.3)))
+  for i, row in found.value.rows {
+    for j, entry in row { expect Int(levels[j]) >= Int(levels[i]) or entry == 0.0 }
+  }
+}
