@@ -13,3 +13,15 @@
 4. I never get a root or a logarithm that doesn't lead back to my matrix, and I'm told how close it came.
 5. I never get an infinity or a NaN as an answer.
 6. A system that I convert to stepped time agrees with the continuous one at every step.
+
+## Other rules that a user would notice
+- Any nonzero entry links two indexes into a block, however small it is and whichever way it points.
+- If state j can't be reached from state i, entry (i, j) of the answer is zero too, so an absorbing state is never left. In a root or a fractional power of a singular block, that only holds to within rounding.
+- A block counts as singular if elimination cancels it to within rounding, which happens from a condition number of about 1e14. A block with small entries, or a triangular one with no zero on its diagonal, doesn't count.
+- A singular block has no logarithm and no negative power. It has roots and positive powers, which keep its zero eigenvalues at zero. If those lack a full set of eigenvectors, as in [[0, 1], [0, 0]], only whole powers are given.
+- A negative determinant fails with `:negative_eigenvalue`. An even number of negative eigenvalues in one block usually fails with `:no_convergence` or `:failed_round_trip`.
+- An exact power overflows if it, or a lower power on the way to it, doesn't fit an Int. Through `apply`, it also overflows if a float can't hold an entry exactly. The powers 0 and 1 never overflow.
+- An entry of an answer that's too small for a float becomes zero, and isn't a failure.
+- A root of order p has a residual of about p times 1e-16 at best, so an order above 100,000 or so needs a wider tolerance. The first root is the matrix itself.
+- A matrix with no rows is square, and so is its answer.
+- `to_continuous` gives the system that turns by less than half a cycle in each step, since a faster one looks the same at the steps.

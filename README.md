@@ -1,2 +1,67 @@
 # matfun
-Functions of square matrices: exponentials, roots, logarithms and powers. SPEC.md says what it's for.
+Exponentials, roots, logarithms and powers of square matrices, and conversion of linear systems between continuous and stepped time. It finds a matrix's independent blocks, works on each by itself, and tells you the method that it chose. A root or a logarithm also comes with the residual of undoing it.
+
+Add it to a project with `stet add PATH_TO_THIS_FOLDER numerics/matfun`.
+
+```stet
+import numerics/matfun { Continuous, Matrix }
+
+fn main() {
+  // Yearly transition rates, as monthly ones.
+  yearly = Matrix([[0.9, 0.1], [0.2, 0.8]])
+  monthly = matfun.apply(yearly, :root(12))
+  Console.print(monthly.value.at(0, 1).to_fixed(6))  // 0.009762
+  Console.print("{monthly.blocks[0].method}")        // exp_of_log(0)
+
+  // A pushed mass, dx/dt = a x + b u, in steps of half a second.
+  mass = Continuous { a: Matrix([[0, 1], [0, 0]]), b: Matrix([[0], [1]]) }
+  stepped = mass.to_stepped(0.5).system
+  Console.print("{stepped.a} {stepped.b}")  // [[1, 0.5], [0, 1]] [[0.125], [0.5]]
+
+  Console.print("{matfun.integer_power([[1, 1], [1, 0]], 10)}")  // [[89, 55], [55, 34]]
+}
+```
+demo/main.stet is a longer example, which `stet build demo/main.stet -o tmp/demo` builds.
+
+## Calls
+| Call | What it returns |
+|-|-|
+| `Matrix(rows)` | A matrix of F64s. It has `rows`, `at(row, column)`, `times`, `plus`, `minus` and `scaled`. |
+| `apply(matrix, function, tolerance = 1e-10)` | The `value`, the `blocks` (each with its `indexes`, `method` and `residual`), and the largest `residual`. |
+| `integer_power(rows, exponent)` | An exact power of a matrix of Ints. |
+| `Continuous { a, b }.to_stepped(step)` | The stepped `system`, with its `blocks`. The input is held constant through each step. |
+| `Stepped { a, b, step }.to_continuous(tolerance = 1e-10)` | The continuous `system`, with its `blocks` and `residual`. |
+
+Each of them fails with a `Problem`, such as `:singular`, `:negative_eigenvalue`, `:overflow` or `:failed_round_trip(residual)`. problem.stet lists them all.
+
+| Function | Method, for a block larger than one number | Round trip, for a block A and its answer X |
+|-|-|-|
+| `:exp` | Padé approximant, with scaling and squaring | None |
+| `:log` | Square roots, and then a Padé approximant | exp(X) against A |
+| `:sqrt`, `:root(2)`, `:power(0.5)` | Denman-Beavers iteration, corrected by Newton's method | X² against A |
+| `:root(p)` | exp(log(A) / p) | X^p against A |
+| `:power(t)`, t an integer | Repeated squaring, which is exact if t ≥ 0 and every entry is an integer | None |
+| `:power(t)`, any other t | A whole power times exp(f log(A)), where f is t's fraction | A^f A^(1-f) against A, without f's sign |
+
+A residual is the round trip's largest miss, as a share of the block's largest entry.
+
+## What's proved
+These hold for every call that returns.
+- If only zeros link two parts of a matrix, only zeros link them in the answer of `apply`.
+- The exponential of a zero matrix is exactly the identity.
+- Given a square matrix and an exponent of 0 or more, `integer_power` returns the true power or fails with `:overflow`.
+- `apply` never returns an entry that's infinite or NaN.
+- Every block of a root, a logarithm or a fractional power has a residual within the tolerance. That's because the round trip is checked on every call.
+
+## What's only tested
+- Accuracy, and that an answer is found where one exists. The tests compare with closed forms, Taylor series and 80-digit references.
+- That the residual is the right measure of the answer that you get. That covers the float arithmetic of the round trips, and putting each block's answer back in its place.
+- That `apply` gives exact whole powers of integer matrices. It uses the proved routine, and converts to and from floats.
+- That a power whose steps all fit an Int isn't reported as an overflow.
+- The conversions of systems, which are compared with step-by-step integration.
+
+## Limits
+- A small residual says that the answer is right for a matrix very near yours. If yours is ill-conditioned, the exact answer may still differ by more.
+- The exponential has no round trip. Its error is usually about 1e-16 times the matrix's norm, relative to the answer's largest entry. It can be far more if the eigenvectors are nearly parallel, or if a block's entries span more than 300 orders of magnitude. Roots and logarithms of those matrices tend to fail their round trips.
+- The principal root of a transition matrix can have negative entries. They're returned as they are.
+- Time grows with the cube of a block's size. On one core, a dense block of 500 rows takes about 0.2 s for an exponential and 1.5 s for a logarithm. A matrix of 4,000 rows in blocks of four takes 0.1 s.
