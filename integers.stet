@@ -49,16 +49,24 @@ fn product_row(a: [List<Int>], b: [List<Int>], i: Int) -> List<Int> fails Proble
   entries
 }
 
-// The sum is kept in 128 bits, since terms that don't fit an Int may cancel.
+// Terms that don't fit an Int may cancel, and a few of them can overflow even 128 bits before they
+// do. So the high and the low halves of the terms are added up separately.
 fn product_entry(a: [List<Int>], b: [List<Int>], i: Int, j: Int) -> Int fails Problem {
   claim if succeeds { result == exact.product_terms(a, b, i, j, a.size) } else { fails :overflow }
 
-  var total: i128 = 0
+  var high: i128 = 0, low: i128 = 0
   for k in 0..a.size {
+    invariant (high << 64) + low == exact.product_terms(a, b, i, j, k)
+
     weight = a[i][k]
     if weight == 0 { continue }
-    total = total.checked_add(i128(weight) * i128(b[k][j])) else fail :overflow
+    term = i128(weight) * i128(b[k][j])
+    high += term >> 64
+    low += term - ((term >> 64) << 64)
   }
 
+  // `low` is far too small to cancel a high half that doesn't fit an Int.
+  upper = Int.of(high) else fail :overflow
+  total = (i128(upper) << 64).checked_add(low) else fail :overflow
   Int.of(total) else fail :overflow
 }

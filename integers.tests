@@ -18,6 +18,11 @@ test "terms too large for an Int may cancel" {
   expect power([[large, large], [-large, -large]], 2) == [[0, 0], [0, 0]]
 }
 
+test "terms may cancel after their sum has outgrown 128 bits" {
+  row = [1, 1, 1, -1, -1, -1].map(sign => sign * Int.max_value())
+  expect power(List.filled(6, row), 2) == List.filled(6, List.filled(6, 0))
+}
+
 test "a sum too large even for 128 bits is an overflow" {
   expect power(List.filled(4, List.filled(4, Int.min_value())), 2) fails :overflow
 }
