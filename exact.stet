@@ -34,6 +34,17 @@ pub spec fn is_power(b: [List<Int>], a: [List<Int>], exponent: Int) -> Bool {
   }
 }
 
+pub spec fn fits_int(n: Int) -> Bool { Int.min_value() <= n <= Int.max_value() }
+
+// Whether every entry of every power up to this one fits an Int.
+pub spec fn powers_fit(a: [List<Int>], exponent: Int) -> Bool {
+  every n in 0..=exponent {
+    every i in 0..a.size {
+      every j in 0..a.size { fits_int(power_entry(a, n, i, j)) }
+    }
+  }
+}
+
 // The first `count` terms of entry (i, j) of x * y.
 pub spec fn product_terms(x: [List<Int>], y: [List<Int>], i: Int, j: Int, count: Int) -> Int {
   if count <= 0 { return 0 }
@@ -46,13 +57,27 @@ pub spec fn is_product(z: [List<Int>], x: [List<Int>], y: [List<Int>]) -> Bool {
   }
 }
 
+pub spec fn product_fits(x: [List<Int>], y: [List<Int>]) -> Bool {
+  every i in 0..x.size {
+    every j in 0..x.size { fits_int(product_terms(x, y, i, j, x.size)) }
+  }
+}
+
+pub spec fn multiply_to_power(x: [List<Int>], y: [List<Int>], a: [List<Int>], n: Int) -> Bool {
+  every i in 0..a.size {
+    every j in 0..a.size { product_terms(x, y, i, j, a.size) == power_entry(a, n, i, j) }
+  }
+}
+
 // A power times the matrix is the next power.
-pub proof fn one_more(a: [List<Int>], n: Int, x: [List<Int>], z: [List<Int>]) {
-  require n >= 0, is_power(x, a, n), is_product(z, x, a)
-  claim is_power(z, a, n + 1)
+pub proof fn one_more(a: [List<Int>], n: Int, x: [List<Int>]) {
+  require n >= 0, is_power(x, a, n)
+  claim multiply_to_power(x, a, a, n + 1)
 
   prove every i in 0..a.size {
-    every j in 0..a.size { z[i][j] == power_entry(a, n + 1, i, j) }
+    every j in 0..a.size {
+      product_terms(x, a, i, j, a.size) == power_entry(a, n + 1, i, j)
+    }
   } by {
     one_more_terms(a, n, x, i, j, a.size)
   }
@@ -66,12 +91,14 @@ proof fn one_more_terms(a: [List<Int>], n: Int, x: [List<Int>], i: Int, j: Int, 
 }
 
 // The square of a power has twice the exponent.
-pub proof fn doubled(a: [List<Int>], n: Int, x: [List<Int>], z: [List<Int>]) {
-  require n >= 0, is_power(x, a, n), is_product(z, x, x)
-  claim is_power(z, a, 2 * n)
+pub proof fn doubled(a: [List<Int>], n: Int, x: [List<Int>]) {
+  require n >= 0, is_power(x, a, n)
+  claim multiply_to_power(x, x, a, 2 * n)
 
   prove every i in 0..a.size {
-    every j in 0..a.size { z[i][j] == power_entry(a, 2 * n, i, j) }
+    every j in 0..a.size {
+      product_terms(x, x, i, j, a.size) == power_entry(a, 2 * n, i, j)
+    }
   } by {
     exponents_add(a, n, n, i, j)
   }

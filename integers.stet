@@ -8,17 +8,17 @@ pub fn power(rows: [List<Int>], exponent: Int) -> List<List<Int>> fails Problem 
   require is_square(rows), exponent >= 0
   claim terminates
   claim if succeeds { exact.is_power(result, rows, exponent) } else { fails :overflow }
+  claim if exact.powers_fit(rows, exponent) { succeeds }
 
   if exponent == 0 { return identity(rows.size) }
 
   // allow(deep-input): the exponent halves each time, so there are at most 64 levels.
   half = power(rows, exponent / 2)
+  proof exact.doubled(rows, exponent / 2, half)
   even = product(half, half)
-  proof exact.doubled(rows, exponent / 2, half, even)
   if exponent % 2 == 0 { return even }
-  odd = product(even, rows)
-  proof exact.one_more(rows, exponent - 1, even, odd)
-  odd
+  proof exact.one_more(rows, exponent - 1, even)
+  product(even, rows)
 }
 
 pub fn is_square(rows: [List<Int>]) -> Bool { rows.all(row => row.size == rows.size) }
@@ -29,6 +29,7 @@ fn identity(size: Size) -> List<List<Int>> {
 
 fn product(a: [List<Int>], b: [List<Int>]) -> List<List<Int>> fails Problem {
   claim if succeeds { exact.is_product(result, a, b) } else { fails :overflow }
+  claim if exact.product_fits(a, b) { succeeds }
 
   var rows = List<List<Int>>()
   for i in 0..a.size { rows.push(product_row(a, b, i)) }
@@ -42,6 +43,7 @@ spec fn is_product_row(row: [Int], a: [List<Int>], b: [List<Int>], i: Int) -> Bo
 
 fn product_row(a: [List<Int>], b: [List<Int>], i: Int) -> List<Int> fails Problem {
   claim if succeeds { is_product_row(result, a, b, i) } else { fails :overflow }
+  claim if exact.product_fits(a, b) and 0 <= i < a.size { succeeds }
 
   var entries = List<Int>()
   for j in 0..a.size { entries.push(product_entry(a, b, i, j)) }
@@ -53,10 +55,12 @@ fn product_row(a: [List<Int>], b: [List<Int>], i: Int) -> List<Int> fails Proble
 // do. So the high and the low halves of the terms are added up separately.
 fn product_entry(a: [List<Int>], b: [List<Int>], i: Int, j: Int) -> Int fails Problem {
   claim if succeeds { result == exact.product_terms(a, b, i, j, a.size) } else { fails :overflow }
+  claim succeeds == exact.fits_int(exact.product_terms(a, b, i, j, a.size))
 
   var high: i128 = 0, low: i128 = 0
   for k in 0..a.size {
     invariant (high << 64) + low == exact.product_terms(a, b, i, j, k)
+    invariant 0 <= low <= k << 64
 
     weight = a[i][k]
     if weight == 0 { continue }

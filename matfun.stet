@@ -81,10 +81,12 @@ pub fn apply(square: Matrix, function: Function, tolerance: F64 = default_tolera
 }
 
 // Raises a matrix of Ints to a power of 0 or more. The answer is exact, or else the call fails with
-// `:overflow`.
+// `:overflow`, which it only does if that power or a lower one doesn't fit.
 pub fn integer_power(rows: [List<Int>], exponent: Int) -> List<List<Int>> fails Problem {
   claim if succeeds { exact.is_power(result, rows, exponent) }
-  claim if exact.is_square(rows, rows.size) and exponent >= 0 { succeeds or fails :overflow }
+  claim if exact.is_square(rows, rows.size) and exponent >= 0 {
+    succeeds or (fails :overflow and not exact.powers_fit(rows, exponent))
+  }
 
   if not integers.is_square(rows) { fail :not_square }
   if exponent < 0 { fail :bad_exponent }
