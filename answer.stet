@@ -43,3 +43,10 @@ pub type Method =
   | inverse_scaling_and_squaring(square_roots: Int)
   // The logarithm was found in that way, and a multiple of it was exponentiated.
   | exp_of_log(square_roots: Int)
+
+// Whether each index below `size` is in one of the blocks.
+pub spec fn cover(blocks: [Block], size: Int) -> Bool {
+  every i in 0..size {
+    any block in blocks { block.indexes.has(i) }
+  }
+}

@@ -1,6 +1,6 @@
 // Splits a square matrix into independent blocks, and puts results for them back together.
 import graph
-import ./matrix { Matrix }
+import ./matrix { Matrix, rise_within }
 
 // Whether `side` puts the indexes in two groups with nothing but zeros between them.
 pub spec fn separates(side: [Bool], square: Matrix) -> Bool {
@@ -20,6 +20,34 @@ pub spec fn joins_only_linked(labels: [Int], square: Matrix) -> Bool {
     }
 }
 
+// Whether there are only zeros between indexes whose labels differ.
+pub spec fn keeps_apart(labels: [Int], square: Matrix) -> Bool {
+  square.rows.size == labels.size and square.width == labels.size and every i in 0..labels.size {
+    every j in 0..labels.size { labels[i] == labels[j] or square.rows[i][j] == 0.0 }
+  }
+}
+
+// Whether each label is one of the indexes that have it.
+spec fn labels_itself(labels: [Int]) -> Bool {
+  every i in 0..labels.size {
+    0 <= labels[i] < labels.size and labels[labels[i]] == labels[i]
+  }
+}
+
+// Whether these indexes have nothing but zeros between them and all the others.
+pub spec fn is_independent(indexes: [Int], square: Matrix) -> Bool {
+  square.is_square() and rise_within(indexes, square.width) and every i in indexes {
+    every j in 0..square.width {
+      indexes.has(j) or (square.rows[i][j] == 0.0 and square.rows[j][i] == 0.0)
+    }
+  }
+}
+
+pub spec fn are_members(indexes: [Int], labels: [Int], wanted: Int) -> Bool {
+  rise_within(indexes, labels.size)
+    and every i in 0..labels.size { indexes.has(i) == (labels[i] == wanted) }
+}
+
 pub spec fn are_all_apart(labels: [Int]) -> Bool {
   every i in 0..labels.size { labels[i] == i }
 }
@@ -29,16 +57,31 @@ pub spec fn are_all_apart(labels: [Int]) -> Bool {
 pub fn label(square: Matrix) -> List<Int> {
   require square.is_square()
   claim joins_only_linked(result, square)
+  claim keeps_apart(result, square) and labels_itself(result)
   claim if square.is_zero() { are_all_apart(result) }
 
   var labels = List.filled_by(square.width, i => i)
   for i in 0..square.width {
     invariant joins_only_linked(labels, square)
     invariant if square.is_zero() { are_all_apart(labels) }
+    invariant labels_itself(labels)
+    invariant every row in 0..i {
+      every j in 0..square.width { labels[row] == labels[j] or square.rows[row][j] == 0.0 }
+    }
 
     for j in 0..square.width {
       invariant joins_only_linked(labels, square)
       invariant if square.is_zero() { are_all_apart(labels) }
+      invariant labels_itself(labels)
+      invariant every row in 0..i {
+        every column in 0..square.width {
+          labels[row] == labels[column] or square.rows[row][column] == 0.0
+        }
+      }
+
+      invariant every column in 0..j {
+        labels[i] == labels[column] or square.rows[i][column] == 0.0
+      }
 
       if square.at(i, j) != 0.0 and labels[i] != labels[j] {
         (kept, dropped) = (min(labels[i], labels[j]), max(labels[i], labels[j]))
@@ -53,10 +96,14 @@ pub fn label(square: Matrix) -> List<Int> {
 // The indexes that have this label, in rising order.
 pub fn members(labels: [Int], wanted: Int) -> List<Int> {
   claim every index in result { 0 <= index < labels.size and labels[index] == wanted }
+  claim are_members(result, labels, wanted)
   claim if are_all_apart(labels) and 0 <= wanted < labels.size { result == [wanted] }
 
   var found = List<Int>()
   for index, each in labels {
+    invariant rise_within(found, index)
+    invariant every i in 0..index { found.has(i) == (labels[i] == wanted) }
+
     if each == wanted { found.push(index) }
   }
 

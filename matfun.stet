@@ -35,6 +35,14 @@ pub fn apply(square: Matrix, function: Function, tolerance: F64 = default_tolera
     }
   }
 
+  // The blocks that are reported account for all of the matrix, and all of the answer.
+  claim if succeeds {
+    answer.cover(result.blocks, square.width) and every block in result.blocks {
+      blocks.is_independent(block.indexes, square)
+        and blocks.is_independent(block.indexes, result.value)
+    }
+  }
+
   claim if function is :exp and square.is_square() and square.is_zero() {
     if succeeds {
       result.value.is_identity()
@@ -59,6 +67,16 @@ pub fn apply(square: Matrix, function: Function, tolerance: F64 = default_tolera
   var value = Matrix.zero(square.width, square.width), found = List<Block>()
   for first, label in labels {
     invariant every block in found { has_passed(block.residual, task, tolerance) }
+    invariant every block in found {
+      block.indexes.size > 0
+        and block.indexes[0] < first
+        and blocks.are_members(block.indexes, labels, block.indexes[0])
+    }
+
+    invariant every i in 0..square.width {
+      labels[i] >= first or any block in found { block.indexes.has(i) }
+    }
+
     invariant if task is :exp and square.is_zero() {
       every i in 0..first { value.rows[i][i] == 1.0 }
     }
@@ -71,6 +89,7 @@ pub fn apply(square: Matrix, function: Function, tolerance: F64 = default_tolera
 
     if label != first { continue }
     indexes = blocks.members(labels, label)
+    prove indexes.has(first) and indexes[0] == first
     outcome = evaluate(square.select(indexes), task, tolerance)
     value.place(indexes, outcome.value)
     found.push(Block { indexes, method: outcome.method, residual: outcome.residual })

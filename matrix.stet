@@ -90,6 +90,13 @@ pub fn Matrix.times(self, other: Matrix) -> Matrix {
   Matrix { rows, width: other.width }
 }
 
+// Whether the indexes are in rising order, from 0 up to but not including `end`.
+internal spec fn rise_within(indexes: [Int], end: Int) -> Bool {
+  every k in 0..indexes.size {
+    0 <= indexes[k] < end and every earlier in 0..k { indexes[earlier] < indexes[k] }
+  }
+}
+
 // The square matrix that's made of these rows and the same columns, in this order.
 internal fn Matrix.select(self, indexes: [Int]) -> Matrix {
   Matrix.filled_by(indexes.size, indexes.size, (i, j) => @at(indexes[i], indexes[j]))
