@@ -114,8 +114,11 @@ pub fn members(labels: [Int], wanted: Int) -> List<Int> {
 // order, elimination never exchanges rows across the triangle's steps, so no rounding error leaks
 // into a zero below them, such as the chance of leaving an absorbing state.
 pub fn triangular_order(square: Matrix) -> List<Int> {
+  claim result.size == square.width
+
   if square.width == 1 { return [0] }
-  strong_components(square).order.reversed().map(index => Int(index))
+  found = strong_components(square)
+  List.filled_by(square.width, i => Int(found.order[square.width - 1 - i]))
 }
 
 // Keeps only the entries that are on a cycle of links. The eigenvalues depend on no others.

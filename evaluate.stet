@@ -14,15 +14,31 @@ import ./task { Task }
 pub data Outcome { value: Matrix, method: Method, residual: F64? = none }
 
 pub fn evaluate(block: Matrix, task: Task, tolerance: F64) -> Outcome fails Problem {
+  require block.is_square()
   claim if succeeds { result.value.is_finite() }
+  claim if succeeds {
+    result.value.is_square() and result.value.width == block.width
+  }
+
   claim if succeeds { has_passed(result.residual, task, tolerance) }
+  claim if succeeds { is_residual(result.residual, task, block, result.value) }
   claim if is_exp_of_single_zero(block, task) { succeeds and result.value.at(0, 0) == 1.0 }
 
-  order = blocks.triangular_order(block)
-  outcome = compute(block.select(order), task, tolerance)
-  value = outcome.value.select(blocks.inverse_order(order))
-  if not value.is_finite() { fail :overflow }
-  Outcome { ..outcome, value }
+  outcome = match task {
+    :exp => exp(block)
+    :log => checked_log(block, tolerance)
+    :root(order) => checked_root(block, order, tolerance)
+    :fractional_power(whole, fraction) =>
+      in_triangular_order(block, ordered => checked_power(ordered, whole, fraction, tolerance))
+    :exact_power(n) => Outcome { value: exact_power(block, n), method: :exact_integers }
+    :rounded_power(n) => in_triangular_order(block, ordered => Outcome {
+      value: rounded_power(ordered, n),
+      method: :repeated_squaring,
+    })
+  }
+
+  if not outcome.value.is_finite() { fail :overflow }
+  outcome
 }
 
 pub spec fn is_exp_of_single_zero(block: Matrix, task: Task) -> Bool {
@@ -37,18 +53,25 @@ pub spec fn has_passed(residual: F64?, task: Task, tolerance: F64) -> Bool {
   }
 }
 
-fn compute(block: Matrix, task: Task, tolerance: F64) -> Outcome fails Problem {
-  claim if succeeds { has_passed(result.residual, task, tolerance) }
-  claim if is_exp_of_single_zero(block, task) { succeeds and result.value.rows == [[1.0]] }
+// Whether this is how far from the block you land, if you undo the task on `value`.
+pub spec fn is_residual(residual: F64?, task: Task, block: Matrix, value: Matrix) -> Bool {
+  opaque
 
   match task {
-    :exp => exp(block)
-    :log => checked_log(block, tolerance)
-    :root(order) => checked_root(block, order, tolerance)
-    :fractional_power(whole, fraction) => checked_power(block, whole, fraction, tolerance)
-    :exact_power(n) => Outcome { value: exact_power(block, n), method: :exact_integers }
-    :rounded_power(n) => Outcome { value: rounded_power(block, n), method: :repeated_squaring }
+    :log => log_residual(block, value) returns missed and residual == missed
+    :root(order) => residual == root_residual(block, value, order)
+    :fractional_power(_, _) => residual is not none
+    :exp | :exact_power(_) | :rounded_power(_) => residual is none
   }
+}
+
+// Runs a method with the block in triangular order, and puts its answer back in the block's own.
+// A round trip belongs outside this, so that it's made from the matrix that the caller gets.
+inline fn in_triangular_order(block: Matrix, method: fn(Matrix) -> Outcome fails Problem) -> Outcome
+    fails Problem {
+  order = blocks.triangular_order(block)
+  outcome = method(block.select(order))
+  Outcome { ..outcome, value: outcome.value.select(blocks.inverse_order(order)) }
 }
 
 fn exp(block: Matrix) -> Outcome fails Problem {
@@ -57,18 +80,22 @@ fn exp(block: Matrix) -> Outcome fails Problem {
     return scalar(if block.at(0, 0) == 0.0 { 1.0 } else { block.at(0, 0).exp() })
   }
 
-  found = exponential(block)
-  Outcome { value: found.value, method: :scaling_and_squaring(found.degree, found.squarings) }
+  in_triangular_order(block, ordered => {
+    found = exponential(ordered)
+    Outcome { value: found.value, method: :scaling_and_squaring(found.degree, found.squarings) }
+  })
 }
 
 fn checked_log(block: Matrix, tolerance: F64) -> Outcome fails Problem {
   claim if succeeds { result.residual is some(residual) and residual <= tolerance }
-  claim if succeeds {
-    result.residual == exp(result.value).value.relative_error(block)
-  }
+  claim if succeeds { result.residual == log_residual(block, result.value) }
 
-  outcome = log(block)
-  Outcome { ..outcome, residual: round_trip.check(block, exp(outcome.value).value, tolerance) }
+  outcome = in_triangular_order(block, log)
+  Outcome { ..outcome, residual: round_trip.accept(log_residual(block, outcome.value), tolerance) }
+}
+
+fn log_residual(block: Matrix, value: Matrix) -> F64 fails Problem {
+  exp(value).value.relative_error(block)
 }
 
 fn log(block: Matrix) -> Outcome fails Problem {
@@ -80,13 +107,19 @@ fn log(block: Matrix) -> Outcome fails Problem {
 
 fn checked_root(block: Matrix, order: u64, tolerance: F64) -> Outcome fails Problem {
   claim if succeeds { result.residual is some(residual) and residual <= tolerance }
-  claim if succeeds {
-    result.residual == natural_power(result.value, order).relative_error(block)
-  }
+  claim if succeeds { result.residual == root_residual(block, result.value, order) }
 
-  outcome = root(block, order)
-  returned = natural_power(outcome.value, order)
-  Outcome { ..outcome, residual: round_trip.check(block, returned, tolerance) }
+  outcome = in_triangular_order(block, ordered => root(ordered, order))
+  residual = round_trip.accept(root_residual(block, outcome.value, order), tolerance)
+  Outcome { ..outcome, residual }
+}
+
+fn root_residual(block: Matrix, value: Matrix, order: u64) -> F64 {
+  if block.largest_entry() < 1e300 { return natural_power(value, order).relative_error(block) }
+
+  // Near the largest float, the last product could overflow partway through a sum.
+  shrink = 1.0.ldexp(-32)
+  natural_power(value, order - 1).times(value.scaled(shrink)).relative_error(block.scaled(shrink))
 }
 
 fn root(block: Matrix, order: u64) -> Outcome fails Problem {

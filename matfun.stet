@@ -4,7 +4,7 @@ pub module
 
 import ./answer
 import ./blocks
-import ./evaluate { evaluate, has_passed }
+import ./evaluate { evaluate, has_passed, is_residual }
 import ./exact
 import ./integers
 import ./matrix
@@ -58,6 +58,18 @@ pub fn apply(square: Matrix, function: Function, tolerance: F64 = default_tolera
       and every block in result.blocks { block.residual is some(residual) and residual <= worst }
   }
 
+  // Each residual is that of the caller's own matrix, and of the answer as it's returned.
+  claim if succeeds {
+    Task.of(function, square) returns asked and every block in result.blocks {
+      is_residual(
+        block.residual,
+        asked,
+        square.select(block.indexes),
+        result.value.select(block.indexes),
+      )
+    }
+  }
+
   if not square.is_square() { fail :not_square }
   if not square.is_finite() { fail :not_finite }
   if not (tolerance.is_finite() and tolerance >= 0.0) { fail :bad_tolerance }
@@ -77,6 +89,10 @@ pub fn apply(square: Matrix, function: Function, tolerance: F64 = default_tolera
       labels[i] >= first or any block in found { block.indexes.has(i) }
     }
 
+    invariant every block in found {
+      is_residual(block.residual, task, square.select(block.indexes), value.select(block.indexes))
+    }
+
     invariant if task is :exp and square.is_zero() {
       every i in 0..first { value.rows[i][i] == 1.0 }
     }
@@ -91,7 +107,15 @@ pub fn apply(square: Matrix, function: Function, tolerance: F64 = default_tolera
     indexes = blocks.members(labels, label)
     prove indexes.has(first) and indexes[0] == first
     outcome = evaluate(square.select(indexes), task, tolerance)
+    spec before = value
     value.place(indexes, outcome.value)
+    proof matrix.placed_is_selected(value, indexes, outcome.value)
+    prove every block in found {
+      identical(value.select(block.indexes), before.select(block.indexes))
+    } by {
+      matrix.others_are_kept(value, before, indexes, outcome.value, block.indexes)
+    }
+
     found.push(Block { indexes, method: outcome.method, residual: outcome.residual })
   }
 

@@ -1,4 +1,5 @@
 import ./helpers { is_close, is_each_close, plain_product, random_matrix, rotation }
+import ./powers { rounded_power }
 
 test "the exponential of zero is exactly the identity" {
   size = each(0..6)
@@ -290,5 +291,29 @@ test "a state that can't be reached stays unreached" (seed: u32, levels: [Group;
   found = apply(square, each(Function.exp, :log, :sqrt, :root(12), :power(-2.3)))
   for i, row in found.value.rows {
     for j, entry in row { expect Int(levels[j]) >= Int(levels[i]) or entry == 0.0 }
+  }
+}
+
+// The levels make the triangular order differ from the caller's, and the groups make blocks.
+test "a block's residual can be worked out again from the answer that's returned" (
+  seed: u32,
+  places: [(Group, Bool); 9],
+) {
+  grouped = grouped_matrix(seed, places.map(place => place.0))
+  square = Matrix.filled_by(9, 9, (i, j) => {
+    if places[i].1 and not places[j].1 { 0.0 } else { grouped.at(i, j) }
+  })
+
+  function = each(Function.log, :root(2), :root(7))
+  found = apply(square, function)
+  for block in found.blocks {
+    (part, value) = (square.select(block.indexes), found.value.select(block.indexes))
+    returned = if function is :root(order) {
+      rounded_power(value, order)
+    } else {
+      apply(value, :exp).value
+    }
+
+    expect block.residual == returned.minus(part).largest_entry() / part.largest_entry()
   }
 }

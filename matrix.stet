@@ -99,6 +99,9 @@ internal spec fn rise_within(indexes: [Int], end: Int) -> Bool {
 
 // The square matrix that's made of these rows and the same columns, in this order.
 internal fn Matrix.select(self, indexes: [Int]) -> Matrix {
+  require every i in indexes { 0 <= i < @rows.size and i < @width }
+  claim never panics
+
   Matrix.filled_by(indexes.size, indexes.size, (i, j) => @at(indexes[i], indexes[j]))
 }
 
@@ -106,19 +109,42 @@ internal fn Matrix.select(self, indexes: [Int]) -> Matrix {
 internal fn Matrix.place(edit self, indexes: [Int], block: Matrix) {
   claim @rows.size == old @rows.size and @width == old @width
   claim @differs_only_by(old self, indexes, block)
-  claim if indexes.size == 1 { identical(@at(indexes[0], indexes[0]), block.at(0, 0)) }
+  claim if @has_room(indexes, block) { @holds_rows(indexes, block, indexes.size) }
 
   for i, row in indexes {
-    invariant if indexes.size == 1 and i == 1 {
-      identical(@at(indexes[0], indexes[0]), block.at(0, 0))
-    }
+    invariant if @has_room(indexes, block) { @holds_rows(indexes, block, i) }
 
     for j, column in indexes {
-      invariant if indexes.size == 1 and j == 1 { identical(@at(row, row), block.at(0, 0)) }
+      invariant if @has_room(indexes, block) {
+        @holds_rows(indexes, block, i)
+          and every k in 0..j { identical(@rows[row][indexes[k]], block.rows[i][k]) }
+      }
 
       @rows[row][column] = block.at(i, j)
     }
   }
+}
+
+internal spec fn Matrix.has_room(self, indexes: [Int], block: Matrix) -> Bool {
+  @is_square()
+    and rise_within(indexes, @width)
+    and block.is_square()
+    and block.width == indexes.size
+}
+
+// Whether `select` would give the first `count` rows of the block.
+internal spec fn Matrix.holds_rows(self, indexes: [Int], block: Matrix, count: Int) -> Bool {
+  @is_square()
+    and block.is_square()
+    and block.width == indexes.size
+    and count <= indexes.size
+    and every i in 0..count {
+      every j in 0..indexes.size {
+        0 <= indexes[i] < @width
+          and 0 <= indexes[j] < @width
+          and identical(@rows[indexes[i]][indexes[j]], block.rows[i][j])
+      }
+    }
 }
 
 internal spec fn Matrix.differs_only_by(
@@ -135,6 +161,26 @@ internal spec fn Matrix.differs_only_by(
           and (@rows[i][j].is_finite() or not block.is_finite()))
     }
   }
+}
+
+// `select` reads back what `place` wrote.
+internal proof fn placed_is_selected(matrix: Matrix, indexes: [Int], block: Matrix) {
+  require matrix.holds_rows(indexes, block, indexes.size)
+  claim identical(matrix.select(indexes), block)
+}
+
+// `place` leaves alone what `select` reads at other indexes.
+internal proof fn others_are_kept(
+  after: Matrix,
+  before: Matrix,
+  indexes: [Int],
+  block: Matrix,
+  others: [Int],
+) {
+  require after.is_square(), before.is_square(), after.width == before.width
+  require after.differs_only_by(before, indexes, block)
+  require every i in others { 0 <= i < after.width and not indexes.has(i) }
+  claim identical(after.select(others), before.select(others))
 }
 
 // The largest magnitude of any entry, or NaN if there's one among them.

@@ -27,7 +27,8 @@ pub fn natural_power(square: Matrix, exponent: u64) -> Matrix {
 // The power of a matrix whose entries are all integers. Nothing is rounded, so an entry that a
 // float can't hold exactly is an overflow.
 pub fn exact_power(square: Matrix, exponent: Int) -> Matrix fails Problem {
-  require exponent >= 0
+  require square.is_square(), exponent >= 0
+  claim if succeeds { result.is_square() and result.width == square.width }
 
   // These two need no arithmetic, so the entries needn't fit an Int.
   if exponent <= 1 { return natural_power(square, u64(exponent)) }

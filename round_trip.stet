@@ -11,7 +11,13 @@ pub fn check(original: Matrix, returned: Matrix, tolerance: F64) -> F64 fails Pr
     fails :failed_round_trip(_)
   }
 
-  residual = returned.relative_error(original)
+  accept(returned.relative_error(original), tolerance)
+}
+
+// The same, for a residual that's been measured already.
+pub fn accept(residual: F64, tolerance: F64) -> F64 fails Problem {
+  claim succeeds == (residual <= tolerance)
+  claim if succeeds { result == residual } else { fails :failed_round_trip(_) }
 
   // This is written so that a NaN fails.
   if not (residual <= tolerance) { fail :failed_round_trip(residual) }
