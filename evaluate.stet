@@ -28,8 +28,7 @@ pub fn evaluate(block: Matrix, task: Task, tolerance: F64) -> Outcome fails Prob
     :exp => exp(block)
     :log => checked_log(block, tolerance)
     :root(order) => checked_root(block, order, tolerance)
-    :fractional_power(whole, fraction) =>
-      in_triangular_order(block, ordered => checked_power(ordered, whole, fraction, tolerance))
+    :fractional_power(whole, fraction) => checked_power(block, whole, fraction, tolerance)
     :exact_power(n) => Outcome { value: exact_power(block, n), method: :exact_integers }
     :rounded_power(n) => in_triangular_order(block, ordered => Outcome {
       value: rounded_power(ordered, n),
@@ -60,7 +59,9 @@ pub spec fn is_residual(residual: F64?, task: Task, block: Matrix, value: Matrix
   match task {
     :log => log_residual(block, value) returns missed and residual == missed
     :root(order) => residual == root_residual(block, value, order)
-    :fractional_power(_, _) => residual is not none
+    :fractional_power(whole, fraction) => {
+      find_power(block, whole, fraction) returns found and residual == found.residual(block, value)
+    }
     :exp | :exact_power(_) | :rounded_power(_) => residual is none
   }
 }
@@ -129,16 +130,59 @@ fn root(block: Matrix, order: u64) -> Outcome fails Problem {
   Outcome { value: powers[0], method }
 }
 
-// Raising the answer to 1 / exponent could land on another branch, so that isn't a fair check.
-// Instead, the block's powers f and 1 - f have to multiply to the block, for the fraction's size f.
 fn checked_power(block: Matrix, whole: Int, fraction: F64, tolerance: F64) -> Outcome
     fails Problem {
   claim if succeeds { result.residual is some(residual) and residual <= tolerance }
 
-  if fraction < 0.0 and rank.is_singular(block) { fail :singular }
-  (powers, method) = fractional_powers(block, [fraction, fraction.abs(), 1.0 - fraction.abs()])
-  residual = round_trip.check(block, powers[1].times(powers[2]), tolerance)
-  Outcome { value: rounded_power(block, whole).times(powers[0]), method, residual }
+  found = find_power(block, whole, fraction)
+  if not found.value.is_finite() { fail :overflow }
+  residual = round_trip.accept(found.residual(block, found.value), tolerance)
+  Outcome { value: found.value, method: found.method, residual }
+}
+
+// A power A^t whose fraction is f, and the other powers of A that it's checked with.
+type Power {
+  value: Matrix,
+  method: Method,
+  is_negative: Bool,
+  // A^(t - f).
+  whole: Matrix,
+  // The power that takes A^t up to the next whole one: A^(1 - f), or A^-f if f is negative.
+  rest: Matrix,
+  // How far A^|f| * A^(1 - |f|) is from A.
+  fraction_residual: F64,
+}
+
+fn find_power(block: Matrix, whole: Int, fraction: F64) -> Power fails Problem {
+  claim if succeeds {
+    result.value.is_square() and result.value.width == block.width
+  }
+
+  order = blocks.triangular_order(block)
+  (ordered, back) = (block.select(order), blocks.inverse_order(order))
+  is_negative = fraction < 0.0
+  if is_negative and rank.is_singular(ordered) { fail :singular }
+
+  var exponents: List<F64> = [fraction.abs(), 1.0 - fraction.abs()]
+  if is_negative { exponents.push(fraction) }
+  (powers, method) = fractional_powers(ordered, exponents)
+  (part, rest) = if is_negative { (2, 0) } else { (0, 1) }
+  whole_power = rounded_power(ordered, whole)
+  Power {
+    value: whole_power.times(powers[part]).select(back),
+    method,
+    is_negative,
+    whole: whole_power.select(back),
+    rest: powers[rest].select(back),
+    fraction_residual: powers[0].times(powers[1]).relative_error(ordered),
+  }
+}
+
+// Raising the answer to 1 / t could land on another branch, so that isn't a fair check. Instead,
+// the answer times the rest has to give the next whole power, which needs no logarithm.
+fn Power.residual(self, block: Matrix, value: Matrix) -> F64 {
+  last_factor = if @is_negative { Matrix.identity(block.width) } else { block }
+  max(@fraction_residual, round_trip.product_error(value, @rest, @whole, last_factor))
 }
 
 fn sqrt(block: Matrix) -> Outcome fails Problem {

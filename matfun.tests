@@ -193,6 +193,38 @@ test "a root so high that it rounds to the identity fails its round trip" {
 
 expect apply(Matrix([[4, 1], [2, 3]]), :power(0.3), 1e-20) fails :failed_round_trip(_)
 
+// The powers 0.9 and 0.1 multiply to this matrix, but its power 2.9 comes out 36% wrong.
+test "a power above 1 is checked itself, and not just its fraction" {
+  square = Matrix([
+    [9.619143873288317e29, 0, 0],
+    [5.433291387184229e55, 1.7418366517516852e-19, 0],
+    [-4.2356819013189705e-23, 0.009236879804296314, 1.966029194996155e39],
+  ])
+
+  expect apply(square, :power(2.9)) fails :failed_round_trip(_)
+}
+
+test "a fractional power may be near either end of a float's range" {
+  (base, exponent) = each((1e200, 1.5), (1e-200, -1.5), (1e-200, 1.5), (1e-200, 1.9), (1e200, -1.9))
+  found = apply(Matrix([[base, base], [0, base]]), :power(exponent))
+  expected = Matrix([[1, exponent], [0, 1]]).scaled(base.pow(exponent))
+  expect is_close(found.value, expected, 1e-12)
+  expect apply(Matrix([[1e200]]), :power(1.9)) fails :overflow
+}
+
+test "a fractional power that fades to zero isn't a failure on the way" {
+  for whole in 1000..1120 {
+    exponent = F64(whole) + 0.3
+    expect apply(Matrix([[0.5, 1e9], [0, 0.5]]), :power(exponent)).value.at(0, 1) < 1e-280
+    expect apply(Matrix([[2, 1e9], [0, 2]]), :power(-exponent)).value.at(0, 1) > -1e-280
+  }
+}
+
+test "an ill-conditioned matrix has negative fractional powers" {
+  hilbert = Matrix.filled_by(8, 8, (i, j) => 1.0 / F64(i + j + 1))
+  expect apply(hilbert, :power(each(-0.5, -0.9, -2.5))) succeeds
+}
+
 test "a transition that forgets where it started is its own root" {
   forgetful = Matrix([[0.1, 0.2, 0.7], [0.1, 0.2, 0.7], [0.1, 0.2, 0.7]])
   function = each(Function.sqrt, :root(12), :power(2.7))

@@ -23,3 +23,25 @@ pub fn accept(residual: F64, tolerance: F64) -> F64 fails Problem {
   if not (residual <= tolerance) { fail :failed_round_trip(residual) }
   residual
 }
+
+// How far a * b is from c * d, as a share of the latter's largest entry. An entry that's a sum of
+// still larger terms is measured against those, since no floats could make them cancel exactly.
+pub fn product_error(a: Matrix, b: Matrix, c: Matrix, d: Matrix) -> F64 {
+  // The products may be too large for floats, though their factors aren't.
+  excess = a.largest_entry().frexp().1 + b.largest_entry().frexp().1 - 1000
+  shrink = 1.0.ldexp(-max(excess, 0))
+  (small_a, expected) = (a.scaled(shrink), c.scaled(shrink).times(d))
+  (returned, terms) = (small_a.times(b), magnitudes(small_a).times(magnitudes(b)))
+
+  // Or they may be too small. An entry of a that has underflowed is no reason to fail.
+  least = max(expected.largest_entry(), F64.smallest_normal() * max(b.largest_entry(), 1.0))
+  shares = Matrix.filled_by(expected.height(), expected.width, (i, j) => {
+    (returned.at(i, j) - expected.at(i, j)) / max(terms.at(i, j), least)
+  })
+
+  shares.largest_entry()
+}
+
+fn magnitudes(matrix: Matrix) -> Matrix {
+  Matrix.filled_by(matrix.height(), matrix.width, (i, j) => matrix.at(i, j).abs())
+}

@@ -14,3 +14,24 @@ test "only zero leads back to zero" {
   expect check(Matrix([[0]]), Matrix([[0]]), 0.0) == 0.0
   expect check(Matrix([[0]]), Matrix([[1e-300]]), 1.0) fails :failed_round_trip(_)
 }
+
+test "a product's miss is a share of the largest entry, or of an entry's own terms" {
+  (one, ones) = (Matrix([[1]]), Matrix([[1], [1]]))
+  expect product_error(Matrix([[8], [1]]), one, Matrix([[8], [2]]), one) == 0.125
+  expect product_error(Matrix([[1025, -1023]]), ones, one, one) == 1.0 / 2048.0
+
+  // One entry's large terms don't excuse another entry.
+  expect product_error(Matrix([[1e30, -1e30], [1, 1]]), ones, Matrix([[0], [1]]), one) == 0.5
+}
+
+test "products that are too large for floats are still compared" {
+  huge = Matrix([[1.0.ldexp(1000)]])
+  expect product_error(huge, huge, huge, huge) == 0.0
+  expect product_error(huge.scaled(0.5), huge, huge, huge) == 0.5
+}
+
+test "an infinity or a NaN in any factor is a miss" {
+  var factors = List.filled(4, Matrix([[1]]))
+  factors[each(0..4)] = Matrix([[each(F64.nan(), F64.infinity())]])
+  expect not (product_error(factors[0], factors[1], factors[2], factors[3]) <= 1e300)
+}
