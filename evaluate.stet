@@ -1,6 +1,7 @@
 // Chooses a method for one independent block, and runs it.
 import ./answer { Method }
 import ./blocks
+import ./exact_blocks { is_exact_power, is_small_power }
 import ./exponential { exponential }
 import ./logarithm { logarithm }
 import ./matrix { Matrix }
@@ -23,6 +24,13 @@ pub fn evaluate(block: Matrix, task: Task, tolerance: F64) -> Outcome fails Prob
   claim if succeeds { has_passed(result.residual, task, tolerance) }
   claim if succeeds { is_residual(result.residual, task, block, result.value) }
   claim if is_exp_of_single_zero(block, task) { succeeds and result.value.at(0, 0) == 1.0 }
+  claim if task is :exact_power(n) and block.is_finite() {
+    if succeeds {
+      is_exact_power(result.value, block, n)
+    } else {
+      fails :overflow and not is_small_power(block, n)
+    }
+  }
 
   outcome = match task {
     :exp => exp(block)

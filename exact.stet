@@ -12,7 +12,7 @@ pub spec fn power_entry(a: [List<Int>], exponent: Int, i: Int, j: Int) -> Int {
 }
 
 // The first `count` terms of entry (i, j) of a^exponent * a.
-spec fn next_power_terms(a: [List<Int>], exponent: Int, i: Int, j: Int, count: Int) -> Int {
+pub spec fn next_power_terms(a: [List<Int>], exponent: Int, i: Int, j: Int, count: Int) -> Int {
   decreases (max(exponent, 0), 1, max(count, 0))
 
   if count <= 0 { return 0 }

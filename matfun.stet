@@ -6,6 +6,7 @@ import ./answer
 import ./blocks
 import ./evaluate { evaluate, has_passed, is_residual }
 import ./exact
+import ./exact_blocks { has_only_integers, is_exact_power, is_small_power, whole_exponent }
 import ./integers
 import ./matrix
 import ./problem
@@ -70,6 +71,21 @@ pub fn apply(square: Matrix, function: Function, tolerance: F64 = default_tolera
     }
   }
 
+  // A whole power of an integer matrix is exact, and only overflows if its numbers are large.
+  claim if function is :power(exponent)
+      and whole_exponent(exponent) is some(n)
+      and square.is_square()
+      and square.is_finite()
+      and has_only_integers(square)
+      and tolerance.is_finite()
+      and tolerance >= 0.0 {
+    if succeeds {
+      is_exact_power(result.value, square, n)
+    } else {
+      fails :overflow and not is_small_power(square, n)
+    }
+  }
+
   if not square.is_square() { fail :not_square }
   if not square.is_finite() { fail :not_finite }
   if not (tolerance.is_finite() and tolerance >= 0.0) { fail :bad_tolerance }
@@ -93,6 +109,12 @@ pub fn apply(square: Matrix, function: Function, tolerance: F64 = default_tolera
       is_residual(block.residual, task, square.select(block.indexes), value.select(block.indexes))
     }
 
+    invariant if task is :exact_power(n) {
+      every block in found {
+        is_exact_power(value.select(block.indexes), square.select(block.indexes), n)
+      }
+    }
+
     invariant if task is :exp and square.is_zero() {
       every i in 0..first { value.rows[i][i] == 1.0 }
     }
@@ -106,6 +128,13 @@ pub fn apply(square: Matrix, function: Function, tolerance: F64 = default_tolera
     if label != first { continue }
     indexes = blocks.members(labels, label)
     prove indexes.has(first) and indexes[0] == first
+    proof {
+      if task is :exact_power(n) and is_small_power(square, n) {
+        exact_blocks.block_is_small(square, n, indexes)
+      }
+    }
+
+    prove square.select(indexes).is_finite()
     outcome = evaluate(square.select(indexes), task, tolerance)
     spec before = value
     value.place(indexes, outcome.value)
@@ -117,6 +146,14 @@ pub fn apply(square: Matrix, function: Function, tolerance: F64 = default_tolera
     }
 
     found.push(Block { indexes, method: outcome.method, residual: outcome.residual })
+  }
+
+  prove answer.cover(found, square.width) and every block in found {
+    blocks.is_independent(block.indexes, square) and blocks.is_independent(block.indexes, value)
+  }
+
+  proof {
+    if task is :exact_power(n) { exact_blocks.blocks_are_exact(value, square, n, found) }
   }
 
   worst = found.filter_map(block => block.residual).max() else 0.0

@@ -79,6 +79,30 @@ test "a whole power of floats that are all integers is exact, or overflows" {
   expect apply(Matrix([[2]]), :power(62)).value == Matrix([[4611686018427387904.0]])
 }
 
+type Small = Int where -3 <= it <= 3
+
+test "interleaved blocks of integers have the powers that Ints do" (
+  entries: [Small; 25],
+  groups: [Group; 5],
+) {
+  rows = List.filled_by(5, i => List.filled_by(5, j => if groups[i] == groups[j] {
+    Int(entries[5 * i + j])
+  } else {
+    0
+  }))
+
+  square = Matrix(rows.map(row => row.map(n => F64(n))))
+  for exponent in 0..60 {
+    expected = integer_power(rows, exponent) catch _ { break }
+    if expected.flatten().all(n => F64(n).to_int() == n) {
+      found = apply(square, :power(F64(exponent))).value
+      expect found.rows == expected.map(row => row.map(n => F64(n)))
+    } else {
+      expect apply(square, :power(F64(exponent))) fails :overflow
+    }
+  }
+}
+
 test "the powers 0 and 1 never overflow" {
   huge = Matrix([[1e300, 1], [0, 0]])
   expect apply(huge, :power(0)).value == Matrix.identity(2)

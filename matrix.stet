@@ -47,6 +47,10 @@ pub fn Matrix.at(self, row: Int, column: Int) -> F64 {
 
 pub fn Matrix.is_finite(self) -> Bool { @rows.all(row => row.all(x => x.is_finite())) }
 
+internal spec fn Matrix.has_entry(self, row: Int, column: Int) -> Bool {
+  0 <= row < @rows.size and 0 <= column < @width
+}
+
 pub spec fn Matrix.is_zero(self) -> Bool {
   every i in 0..@rows.size {
     every j in 0..@width { @rows[i][j] == 0.0 }

@@ -1,4 +1,5 @@
 // Whole powers of a matrix of floats.
+import ./exact_blocks { as_ints, is_exact_power, is_exactly, is_small_power }
 import ./integers
 import ./lu
 import ./matrix { Matrix }
@@ -29,14 +30,25 @@ pub fn natural_power(square: Matrix, exponent: u64) -> Matrix {
 pub fn exact_power(square: Matrix, exponent: Int) -> Matrix fails Problem {
   require square.is_square(), exponent >= 0
   claim if succeeds { result.is_square() and result.width == square.width }
+  claim if square.is_finite() {
+    if succeeds {
+      result.is_finite() and is_exact_power(result, square, exponent)
+    } else {
+      fails :overflow and not is_small_power(square, exponent)
+    }
+  }
 
   // These two need no arithmetic, so the entries needn't fit an Int.
   if exponent <= 1 { return natural_power(square, u64(exponent)) }
   rows = square.rows.map(row => row.map(x => x.to_int() else fail Problem.overflow))
+  prove rows == as_ints(square)
   Matrix(integers.power(rows, exponent).map(row => row.map(n => exact_float(n))))
 }
 
 fn exact_float(n: Int) -> F64 fails Problem {
+  claim if succeeds { result.is_finite() and is_exactly(result, n) } else { fails :overflow }
+  claim if -(1 << 53) < n < 1 << 53 { succeeds }
+
   if F64(n).to_int() != n { fail :overflow }
   F64(n)
 }
