@@ -84,6 +84,12 @@ pub fn Matrix.minus(self, other: Matrix) -> Matrix {
 
 pub fn Matrix.times(self, other: Matrix) -> Matrix {
   require other.rows.size == @width
+  claim result.rows.size == @rows.size and result.width == other.width
+  claim every i in 0..@rows.size {
+    every j in 0..other.width {
+      if has_no_terms(@rows[i], other.rows, j) { is_zero_or_nan(result.rows[i][j]) }
+    }
+  }
 
   rows = @rows.map(weights => {
     var row = List.filled(other.width, 0.0)
@@ -219,10 +225,25 @@ internal fn Matrix.norm(self) -> F64 {
   sums.max() else 0.0
 }
 
+// What a sum of products comes to if each has a zero factor, since 0 times infinity is NaN.
+internal spec fn is_zero_or_nan(x: F64) -> Bool { x == 0.0 or x.is_nan() }
+
+// Whether each term of this column's weighted sum has such a factor.
+internal spec fn has_no_terms(weights: [F64], rows: [List<F64>], column: Int) -> Bool {
+  weights.size == rows.size and every k in 0..rows.size {
+    0 <= column < rows[k].size and (is_zero_or_nan(weights[k]) or is_zero_or_nan(rows[k][column]))
+  }
+}
+
 // Adds weights[k] * rows[k] to total, for each k. Nearly all of the package's time is spent here.
 // Taking four rows in a pass saves most of the loads and stores of total.
 internal simd fn add_weighted_rows(edit total: [F64], weights: [F64], rows: [List<F64>]) {
   require weights.size == rows.size
+  claim every j in 0..total.size {
+    if is_zero_or_nan((old total)[j]) and has_no_terms(weights, rows, j) {
+      is_zero_or_nan(total[j])
+    }
+  }
 
   size = total.size
   var k = 0
@@ -242,6 +263,11 @@ internal simd fn add_weighted_rows(edit total: [F64], weights: [F64], rows: [Lis
 
 internal simd fn add_multiple(edit total: [F64], weight: F64, row: [F64]) {
   require row.size == total.size
+  claim every j in 0..total.size {
+    if is_zero_or_nan((old total)[j]) and (is_zero_or_nan(weight) or is_zero_or_nan(row[j])) {
+      is_zero_or_nan(total[j])
+    }
+  }
 
   if weight == 0.0 { return }
   for j in 0..total.size { total[j] += weight * row[j] }

@@ -28,6 +28,39 @@ fn random_system(seed: u32, states: Size, inputs: Size) -> Continuous {
   Continuous { a: random_matrix(seed, states, states), b: random_matrix(seed +% 1, states, inputs) }
 }
 
+type Group = a | b | c
+
+// Only states in the same group are linked. Each group has an input of its own, and they share one.
+fn grouped_system(seed: u32, groups: [Group]) -> Continuous {
+  noise = random_system(seed, groups.size, 4)
+  Continuous {
+    a: Matrix.filled_by(groups.size, groups.size, (i, j) => if groups[i] == groups[j] {
+      noise.a.at(i, j)
+    } else {
+      0.0
+    }),
+    b: Matrix.filled_by(groups.size, 4, (i, input) => if input == Int(groups[i]) or input == 3 {
+      noise.b.at(i, input)
+    } else {
+      0.0
+    }),
+  }
+}
+
+test "each block of states is stepped as it would be alone" (seed: u32, groups: [Group; 6]) {
+  system = grouped_system(seed, groups)
+  found = system.to_stepped(0.3)
+  expect found.blocks.flat_map(block => block.indexes).sorted() == [0, 1, 2, 3, 4, 5]
+  for block in found.blocks {
+    states = block.indexes
+    expect states == List.filled_by(6, i => i).filter(i => groups[i] == groups[states[0]])
+    part = Continuous { a: system.a.select(states), b: Matrix(states.map(i => system.b.rows[i])) }
+    alone = part.to_stepped(0.3).system
+    expect found.system.a.select(states) == alone.a
+    expect is_close(Matrix(states.map(i => found.system.b.rows[i])), alone.b, 1e-14)
+  }
+}
+
 // The classical Runge-Kutta method, in steps that are small enough to be nearly exact.
 fn integrate(system: Continuous, start: Matrix, input: Matrix, time: F64) -> Matrix {
   (push, dt) = (plain_product(system.b, input), time / 200.0)
