@@ -43,6 +43,14 @@ pub spec fn is_independent(indexes: [Int], square: Matrix) -> Bool {
   }
 }
 
+pub spec fn is_inseparable(indexes: [Int], square: Matrix) -> Bool {
+  rise_within(indexes, square.width) and every side: List<Bool> {
+    if separates(side, square) {
+      every i in indexes { side[i] == side[indexes[0]] }
+    }
+  }
+}
+
 pub spec fn are_members(indexes: [Int], labels: [Int], wanted: Int) -> Bool {
   rise_within(indexes, labels.size)
     and every i in 0..labels.size { indexes.has(i) == (labels[i] == wanted) }

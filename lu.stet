@@ -1,5 +1,5 @@
 // Solves linear equations by Gaussian elimination with row exchanges.
-import ./matrix { Matrix, add_multiple, add_weighted_rows }
+import ./matrix { Matrix, add_multiple, add_weighted_rows, is_zero_or_nan }
 
 // A square matrix as a product L * U, after its rows are put in the order given. The rows hold U on
 // and above the diagonal, and L below it. L's diagonal is all ones.
@@ -70,18 +70,34 @@ fn balancing_units(square: Matrix) -> List<F64> {
   units
 }
 
+pub spec fn is_empty_column(rows: [List<F64>], column: Int) -> Bool {
+  every row in rows { 0 <= column < row.size and is_zero_or_nan(row[column]) }
+}
+
 // Returns the X for which the factored matrix times X is `right`.
 pub fn Factors.solve(self, right: Matrix) -> Matrix {
   require right.rows.size == @rows.size
+  claim result.width == right.width
+  claim every j in 0..right.width {
+    if is_empty_column(right.rows, j) { is_empty_column(result.rows, j) }
+  }
 
   var solution = @order.map(i => right.rows[i])
   for i, row in @rows {
+    invariant every j in 0..right.width {
+      if is_empty_column(right.rows, j) { is_empty_column(solution, j) }
+    }
+
     solution.edit_item(i, (edit above, edit current, edit _below) => {
       add_weighted_rows(edit current, row[..i].map(x => -x), above)
     })
   }
 
   for i, row in reverse @rows {
+    invariant every j in 0..right.width {
+      if is_empty_column(right.rows, j) { is_empty_column(solution, j) }
+    }
+
     solution.edit_item(i, (edit _above, edit current, edit below) => {
       add_weighted_rows(edit current, row[i + 1..].map(x => -x), below)
       for edit x in current { x /= row[i] }

@@ -44,6 +44,11 @@ pub fn apply(square: Matrix, function: Function, tolerance: F64 = default_tolera
     }
   }
 
+  // They're as small as they can be, since no cut goes through one.
+  claim if succeeds {
+    every block in result.blocks { blocks.is_inseparable(block.indexes, square) }
+  }
+
   claim if function is :exp and square.is_square() and square.is_zero() {
     if succeeds {
       result.value.is_identity()
@@ -53,6 +58,11 @@ pub fn apply(square: Matrix, function: Function, tolerance: F64 = default_tolera
   }
 
   claim if succeeds { result.value.is_finite() }
+  claim if succeeds { tolerance.is_finite() and tolerance >= 0.0 }
+  claim if succeeds {
+    result.value.is_square() and result.value.width == square.width
+  }
+
   claim if succeeds and function.is_root_or_log() {
     result.residual is some(worst)
       and worst <= tolerance

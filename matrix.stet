@@ -115,6 +115,13 @@ internal fn Matrix.select(self, indexes: [Int]) -> Matrix {
   Matrix.filled_by(indexes.size, indexes.size, (i, j) => @at(indexes[i], indexes[j]))
 }
 
+// These rows, with all of their columns.
+internal fn Matrix.select_rows(self, indexes: [Int]) -> Matrix {
+  require every i in indexes { 0 <= i < @rows.size }
+
+  Matrix.filled_by(indexes.size, @width, (i, j) => @at(indexes[i], j))
+}
+
 // Overwrites the entries that `select` would read.
 internal fn Matrix.place(edit self, indexes: [Int], block: Matrix) {
   claim @rows.size == old @rows.size and @width == old @width

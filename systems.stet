@@ -1,10 +1,10 @@
 // Converts linear systems between continuous and stepped time. The input is taken to be held
 // constant through each step. An output y = C x + D u is the same in both forms.
-import ./answer { Block }
-import ./blocks { separates }
+import ./answer { Answer, Block, cover }
+import ./blocks { is_independent, is_inseparable, separates }
 import ./lu
 import ./matfun { apply, default_tolerance }
-import ./matrix { Matrix }
+import ./matrix { Matrix, is_zero_or_nan }
 import ./problem { Problem }
 import ./round_trip
 
@@ -49,26 +49,156 @@ pub fn Continuous.to_stepped(self, step: F64) -> Conversion<Stepped> fails Probl
 
   check_system(@a, @b, step)
   (a, mean, found) = exp_and_mean(finite(@a.scaled(step)))
-  b = finite(mean.scaled(step).times(@b))
+  b = held_input(mean, step, @b)
   Conversion { system: Stepped { a, b, step }, blocks: found, residual: none }
 }
 
-// The residual is the larger of the logarithm's, and that of stepping the new b again.
+// A block's residual is the larger of its logarithm's, and that of stepping the new system again.
 pub fn Stepped.to_continuous(self, tolerance: F64 = default_tolerance) -> Conversion<Continuous>
     fails Problem {
+  claim if succeeds { result.system.a.is_finite() and result.system.b.is_finite() }
+  claim if succeeds { keeps_parts(@a, @b, result.system.a, result.system.b) }
+  claim if succeeds {
+    cover(result.blocks, @a.width)
+      and every block in result.blocks { is_independent(block.indexes, @a) }
+  }
+
+  // Stepping the answer again leads back to this system, in every block.
+  claim if succeeds {
+    result.system.to_stepped(@step) returns again
+      and result.residual is some(worst)
+      and worst <= tolerance
+      and every block in result.blocks {
+        block.residual is some(residual) and @miss(again.system, block.indexes) <= residual <= worst
+      }
+  }
+
   check_system(@a, @b, @step)
   log = apply(@a, :log, tolerance)
-  a = finite(divided(log.value, @step))
-
-  // The mean is only singular at eigenvalues that a principal logarithm can't have.
+  a = per_step(log.value, @step)
   (stepped_a, mean, _) = exp_and_mean(finite(a.scaled(@step)))
-  factors = lu.factor(mean) else fail :singular
-  b = finite(divided(factors.solve(@b), @step))
+  solved = solve_by_blocks(mean, @b, log.blocks)
+  b = per_step(solved, @step)
+  proof parts_are_kept(@a, @b, log, solved, a, b)
 
-  a_residual = round_trip.check(@a, stepped_a, tolerance)
-  b_residual = round_trip.check(@b, mean.scaled(@step).times(b), tolerance)
-  residual = max(log.residual else panic("a logarithm has one"), max(a_residual, b_residual))
-  Conversion { system: Continuous { a, b }, blocks: log.blocks, residual }
+  again = Stepped { a: stepped_a, b: held_input(mean, @step, b), step: @step }
+  prove Continuous { a, b }.to_stepped(@step) returns conversion
+    and identical(conversion.system, again)
+  (checked, worst) = @check_blocks(again, log.blocks, tolerance)
+  proof blocks_are_kept(@a, log.blocks, checked)
+  Conversion { system: Continuous { a, b }, blocks: checked, residual: worst }
+}
+
+// Adds each block's miss to its residual, and returns the blocks with the largest of those.
+fn Stepped.check_blocks(self, again: Stepped, found: [Block], tolerance: F64) -> (List<Block>, F64)
+    fails Problem {
+  claim if succeeds { have_same_indexes(result.0, found) }
+  claim if succeeds and tolerance >= 0.0 { result.1 <= tolerance }
+  claim if succeeds {
+    every block in result.0 {
+      block.residual is some(residual) and @miss(again, block.indexes) <= residual <= result.1
+    }
+  }
+
+  var checked = List<Block>(), worst = 0.0
+  for at, block in found {
+    invariant have_same_indexes(checked, found[..at])
+    invariant worst >= 0.0 and (worst == 0.0 or worst <= tolerance)
+    invariant every done in checked {
+      done.residual is some(residual) and @miss(again, done.indexes) <= residual <= worst
+    }
+
+    of_log = block.residual else panic("a logarithm has one")
+    residual = round_trip.accept(max(of_log, @miss(again, block.indexes)), tolerance)
+    checked.push(Block { ..block, residual })
+    worst = max(worst, residual)
+  }
+
+  (checked, worst)
+}
+
+spec fn have_same_indexes(these: [Block], those: [Block]) -> Bool {
+  these.size == those.size and every k in 0..these.size { these[k].indexes == those[k].indexes }
+}
+
+proof fn blocks_are_kept(a: Matrix, before: [Block], after: [Block]) {
+  require have_same_indexes(after, before), cover(before, a.width)
+  require every block in before { is_independent(block.indexes, a) }
+  claim cover(after, a.width) and every block in after { is_independent(block.indexes, a) }
+}
+
+// How far the other system is from this one, in these states. Each of a and b has its own scale.
+fn Stepped.miss(self, other: Stepped, states: [Int]) -> F64 {
+  max(
+    other.a.select(states).relative_error(@a.select(states)),
+    other.b.select_rows(states).relative_error(@b.select_rows(states)),
+  )
+}
+
+// What the inputs add to the state, if they're held through a step.
+fn held_input(mean: Matrix, step: F64, b: Matrix) -> Matrix fails Problem {
+  finite(mean.scaled(step).times(b))
+}
+
+// Returns the X for which mean * X is `right`.
+fn solve_by_blocks(mean: Matrix, right: Matrix, found: [Block]) -> Matrix fails Problem {
+  claim if succeeds {
+    result.height() == right.height() and result.width == right.width
+  }
+
+  claim if succeeds {
+    every input in 0..right.width { is_left_empty(result.rows, right, input, found) }
+  }
+
+  var rows = copy right.rows
+  for block in found {
+    invariant rows.size == right.height() and every row in rows { row.size == right.width }
+    invariant every input in 0..right.width { is_left_empty(rows, right, input, found) }
+
+    // The mean is only singular at eigenvalues that a principal logarithm can't have.
+    factors = lu.factor(mean.select(block.indexes)) else fail :singular
+    solution = factors.solve(right.select_rows(block.indexes))
+    for k, state in block.indexes {
+      invariant rows.size == right.height() and every row in rows { row.size == right.width }
+      invariant every input in 0..right.width { is_left_empty(rows, right, input, found) }
+
+      rows[state] = solution.rows[k]
+    }
+  }
+
+  Matrix.of_width(right.width, rows)
+}
+
+// Whether a state only has this input if it had it before, or another state in its block did.
+spec fn is_left_empty(rows: [List<F64>], before: Matrix, input: Int, found: [Block]) -> Bool {
+  every i in 0..rows.size {
+    before.has_entry(i, input)
+      and input < rows[i].size
+      and (is_zero_or_nan(rows[i][input]) or before.rows[i][input] != 0.0 or any block in found {
+        block.indexes.has(i)
+          and any k in block.indexes { before.has_entry(k, input) and before.rows[k][input] != 0.0 }
+      })
+  }
+}
+
+proof fn parts_are_kept(
+  a: Matrix,
+  b: Matrix,
+  log: Answer,
+  solved: Matrix,
+  new_a: Matrix,
+  new_b: Matrix,
+) {
+  require a.is_square(), b.height() == a.width, log.value.is_square(), log.value.width == a.width
+  require every side: List<Bool> {
+    if separates(side, a) { separates(side, log.value) }
+  }
+
+  require every block in log.blocks { is_inseparable(block.indexes, a) }
+  require solved.height() == b.height(), solved.width == b.width
+  require every input in 0..b.width { is_left_empty(solved.rows, b, input, log.blocks) }
+  require keeps_zeros(log.value, new_a), keeps_zeros(solved, new_b)
+  claim keeps_parts(a, b, new_a, new_b)
 }
 
 fn check_system(a: Matrix, b: Matrix, step: F64) fails Problem {
@@ -116,8 +246,20 @@ fn exp_and_mean(a: Matrix) -> (Matrix, Matrix, List<Block>) fails Problem {
   (exp, mean, states)
 }
 
-fn divided(matrix: Matrix, divisor: F64) -> Matrix {
-  Matrix.filled_by(matrix.height(), matrix.width, (i, j) => matrix.at(i, j) / divisor)
+fn per_step(matrix: Matrix, step: F64) -> Matrix fails Problem {
+  claim if succeeds { result.is_finite() and keeps_zeros(matrix, result) }
+
+  finite(Matrix.filled_by(matrix.height(), matrix.width, (i, j) => matrix.at(i, j) / step))
+}
+
+spec fn keeps_zeros(before: Matrix, after: Matrix) -> Bool {
+  after.height() == before.height()
+    and after.width == before.width
+    and every i in 0..before.height() {
+      every j in 0..before.width {
+        if is_zero_or_nan(before.rows[i][j]) { after.rows[i][j] == 0.0 }
+      }
+    }
 }
 
 fn finite(take matrix: Matrix) -> Matrix fails Problem {

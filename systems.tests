@@ -107,6 +107,27 @@ test "an input that's lost to underflow fails the round trip" {
   expect stepped.to_continuous() fails :failed_round_trip(_)
 }
 
+test "a large block doesn't hide a small one's lost input" {
+  stepped = Stepped { a: Matrix.identity(2), b: Matrix([[1e-300], [1]]), step: 1e300 }
+  expect stepped.to_continuous() fails :failed_round_trip(_)
+}
+
+test "each block of states comes back, with its own residual" (seed: u32, groups: [Group; 6]) {
+  system = grouped_system(seed, groups)
+  stepped = system.to_stepped(0.3).system
+  found = stepped.to_continuous()
+  expect is_close(found.system.a, system.a, 1e-11) and is_close(found.system.b, system.b, 1e-11)
+  again = found.system.to_stepped(0.3).system
+  for block in found.blocks {
+    (states, allowed) = (block.indexes, (block.residual else panic("it has one")) * 1.000001)
+    expect allowed < 1e-13
+    expect is_close(again.a.select(states), stepped.a.select(states), allowed)
+    expect is_close(again.b.select_rows(states), stepped.b.select_rows(states), allowed)
+  }
+
+  expect found.residual == found.blocks.filter_map(block => block.residual).max()
+}
+
 test "bad systems are refused in both directions" {
   (one, wide) = (Matrix([[1]]), Matrix([[1, 1]]))
   (a, b, step, problem) = each(
