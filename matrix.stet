@@ -204,6 +204,7 @@ internal proof fn others_are_kept(
 internal fn Matrix.largest_entry(self) -> F64 {
   claim result.is_nan() or @rows.all(row => row.all(x => x.abs() <= result))
   claim result.is_nan() or result == 0.0 or @rows.any(row => row.any(x => x.abs() == result))
+  claim result.is_nan() or result > 0.0 or identical(result, 0.0)
 
   var largest = 0.0
   for row in @rows {
@@ -218,8 +219,43 @@ internal fn Matrix.largest_entry(self) -> F64 {
 
 // The largest difference from `expected`, as a share of its largest entry.
 internal fn Matrix.relative_error(self, expected: Matrix) -> F64 {
-  difference = @minus(expected).largest_entry()
+  require expected.rows.size == @rows.size, expected.width == @width
+
+  // No entry is further off than this says, and a NaN can't hide.
+  claim result.is_nan() or every i in 0..@rows.size {
+    every j in 0..@width {
+      miss = (@rows[i][j] - expected.rows[i][j]).abs()
+      miss == 0.0 or miss / expected.largest_entry() <= result
+    }
+  }
+
+  misses = @minus(expected)
+  difference = misses.largest_entry()
+  spec scale = expected.largest_entry()
+  prove every i in 0..@rows.size {
+    every j in 0..@width {
+      is_covered(@rows[i][j] - expected.rows[i][j], difference, scale)
+    }
+  } by {
+    prove identical(misses.rows[i][j], @rows[i][j] + -1.0 * expected.rows[i][j])
+    largest_miss_covers(@rows[i][j], expected.rows[i][j], difference, scale)
+  }
+
   if difference == 0.0 { 0.0 } else { difference / expected.largest_entry() }
+}
+
+spec fn is_covered(miss: F64, largest: F64, scale: F64) -> Bool {
+  miss.abs() == 0.0
+    or (largest != 0.0 and ((largest / scale).is_nan() or miss.abs() / scale <= largest / scale))
+}
+
+proof fn largest_miss_covers(x: F64, y: F64, largest: F64, scale: F64) {
+  require largest.is_nan() or (x + -1.0 * y).abs() <= largest
+  require scale.is_nan() or scale > 0.0 or identical(scale, 0.0)
+  claim is_covered(x - y, largest, scale)
+
+  prove (x + -1.0 * y).is_nan() or x + -1.0 * y == x - y
+  prove largest.is_nan() or (x - y).abs() <= largest
 }
 
 // The largest sum of magnitudes down a column, which bounds how fast the matrix's powers can grow.

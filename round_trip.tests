@@ -1,3 +1,7 @@
+fn check(original: Matrix, returned: Matrix, tolerance: F64) -> F64 {
+  accept(returned.relative_error(original), tolerance)
+}
+
 test "the residual is the largest miss, as a share of the largest entry" {
   (original, returned) = (Matrix([[1, -8], [0, 2]]), Matrix([[1.5, -8], [-2, 2]]))
   expect check(original, returned, 0.25) == 0.25
