@@ -41,3 +41,15 @@ fn differs_by_at_most(actual: Matrix, expected: Matrix, allowed: fn(F64) -> F64)
 
   true
 }
+
+pub table Extreme | value: F64 {
+  zero            | 0.0
+  one             | 1.0
+  minus_one       | -1.0
+  third           | 0.3333333333333333
+  smallest        | 5e-324
+  tiny            | -1e-160
+  large           | 1e17
+  huge            | -1e160
+  largest         | 1.7976931348623157e308
+}

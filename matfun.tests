@@ -1,4 +1,4 @@
-import ./helpers { is_close, is_each_close, plain_product, random_matrix, rotation }
+import ./helpers { Extreme, is_close, is_each_close, plain_product, random_matrix, rotation }
 import ./powers { rounded_power }
 
 test "the exponential of zero is exactly the identity" {
@@ -197,6 +197,24 @@ test "a fractional power of a rotation turns that share of the way, even past ha
   expect found.residual is some(residual) and residual < 1e-14
 }
 
+// The eigenvectors are the columns of a matrix whose inverse is known.
+fn with_eigenvalues(values: [F64]) -> Matrix {
+  vectors = Matrix([[1, 1, 0], [1, 2, 1], [0, 1, 2]])
+  inverse = Matrix([[3, -2, 1], [-2, 2, -1], [1, -1, 1]])
+  plain_product(Matrix.filled_by(3, 3, (i, j) => vectors.at(i, j) * values[j]), inverse)
+}
+
+test "any power or root is that of the eigenvalues" (sizes: [u8; 3], amount: i8) {
+  values = sizes.map(size => 0.5 + F64(size) / 64.0)
+  order = 1 + Int(amount).abs()
+  (function, exponent) = each(
+    (Function.power(F64(amount) / 10.0), F64(amount) / 10.0),
+    (Function.root(order), 1.0 / F64(order)),
+  )
+  expected = with_eigenvalues(values.map(value => value.pow(exponent)))
+  expect is_close(apply(with_eigenvalues(values), function).value, expected, 1e-11)
+}
+
 test "a root of a single number is the usual one" {
   expect apply(Matrix([[8, 0], [0, 0]]), :root(3)).value == Matrix([[2, 0], [0, 0]])
   expect apply(Matrix([[16, 0], [0, 0]]), :power(1.25)).value == Matrix([[32, 0], [0, 0]])
@@ -282,18 +300,6 @@ test "a covariance in mixed units is whitened without cancellation" {
   expect is_close(apply(covariance, :power(-0.5)).value, expected, 1e-7)
 }
 
-table Extreme | value: F64 {
-  zero        | 0.0
-  one         | 1.0
-  minus_one   | -1.0
-  third       | 0.3333333333333333
-  smallest    | 5e-324
-  tiny        | -1e-160
-  large       | 1e17
-  huge        | -1e160
-  largest     | 1.7976931348623157e308
-}
-
 test "extreme entries give a checked answer or a failure, and never a panic" (
   entries: [Extreme; 9],
   function: Function,
@@ -302,6 +308,22 @@ test "extreme entries give a checked answer or a failure, and never a panic" (
   found = apply(square, function) catch _ { return }
   expect found.value.is_finite()
   if function is :sqrt { expect squares_to(found.value, square) }
+}
+
+test "so do their fractional powers, which generated functions seldom ask for" (
+  entries: [Extreme; 9],
+) {
+  // A diagonal that isn't negative gives more of them a root.
+  square = Matrix.filled_by(3, 3, (i, j) => if i == j {
+    entries[4 * i].value.abs()
+  } else {
+    entries[3 * i + j].value
+  })
+
+  found = apply(square, :power(each(-40.5, -1.3, -1e-300, 0.3, 2.9, 1e15 + 0.5))) catch _ { return }
+  expect found.value.is_finite()
+    and found.residual is some(residual)
+    and residual <= default_tolerance
 }
 
 // Large matrices are scaled down exactly, or the plain product could overflow partway through a

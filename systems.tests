@@ -1,4 +1,4 @@
-import ./helpers { is_close, is_each_close, plain_product, random_matrix }
+import ./helpers { Extreme, is_close, is_each_close, plain_product, random_matrix }
 
 test "a pushed mass moves by half the step squared, though its matrix is singular" {
   mass = Continuous { a: Matrix([[0, 1], [0, 0]]), b: Matrix([[0], [1]]) }
@@ -87,6 +87,39 @@ test "the stepped system meets the continuous one at every step" (seed: u32) {
     by_flow = integrate(system, by_flow, input, 0.4)
     expect is_close(by_steps, by_flow, 1e-9)
   }
+}
+
+test "a stiff system agrees with its closed form, over short steps and long ones" {
+  (fast, step) = (each(3.0, 1e6, 1e12), each(1e-9, 0.5, 20.0, 1e6))
+
+  // The input fills a slow tank, which a fast sensor follows.
+  system = Continuous { a: Matrix([[-1, 0], [fast, -fast]]), b: Matrix([[1], [0]]) }
+  (slow_left, fast_left) = ((-step).exp(), (-fast * step).exp())
+  (slow_gone, fast_gone) = (-(-step).expm1(), -(-fast * step).expm1())
+  stepped = system.to_stepped(step).system
+  followed = slow_left * -((1.0 - fast) * step).expm1() * fast / (fast - 1.0)
+  expect is_each_close(stepped.a, Matrix([[slow_left, 0], [followed, fast_left]]), 1e-12)
+  expect is_close(
+    stepped.b,
+    Matrix([[slow_gone], [(fast * slow_gone - fast_gone) / (fast - 1.0)]]),
+    1e-12,
+  )
+}
+
+test "with no dynamics, any step keeps the state exactly" {
+  (size, step) = (each(0..4), each(5e-324, 0.1, 7.0, 1e300))
+  stepped =
+    Continuous { a: Matrix.zero(size, size), b: Matrix.identity(size) }.to_stepped(step).system
+  expect stepped.a == Matrix.identity(size) and stepped.b == Matrix.identity(size).scaled(step)
+}
+
+test "extreme systems convert or fail, and never panic" (entries: [Extreme; 6], size: Extreme) {
+  a = Matrix.filled_by(2, 2, (i, j) => entries[2 * i + j].value)
+  (b, step) = (Matrix.filled_by(2, 1, (i, _) => entries[4 + i].value), size.value.abs())
+  _ = failure_of(() => { _ = Continuous { a, b }.to_stepped(step) })
+  found = Stepped { a, b, step }.to_continuous() catch _ { return }
+  again = found.system.to_stepped(step).system
+  expect is_close(again.a, a, default_tolerance) and is_close(again.b, b, default_tolerance)
 }
 
 test "converting there and back gives the same system" (seed: u32, shape: (u8, u8)) {
