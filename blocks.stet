@@ -70,17 +70,8 @@ pub fn label(square: Matrix) -> List<Int> {
 
   var labels = List.filled_by(square.width, i => i)
   for i in 0..square.width {
-    invariant joins_only_linked(labels, square)
-    invariant if square.is_zero() { are_all_apart(labels) }
-    invariant labels_itself(labels)
-    invariant every row in 0..i {
-      every j in 0..square.width { labels[row] == labels[j] or square.rows[row][j] == 0.0 }
-    }
-
     for j in 0..square.width {
       invariant joins_only_linked(labels, square)
-      invariant if square.is_zero() { are_all_apart(labels) }
-      invariant labels_itself(labels)
       invariant every row in 0..i {
         every column in 0..square.width {
           labels[row] == labels[column] or square.rows[row][column] == 0.0
@@ -109,9 +100,6 @@ pub fn members(labels: [Int], wanted: Int) -> List<Int> {
 
   var found = List<Int>()
   for index, each in labels {
-    invariant rise_within(found, index)
-    invariant every i in 0..index { found.has(i) == (labels[i] == wanted) }
-
     if each == wanted { found.push(index) }
   }
 

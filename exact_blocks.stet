@@ -91,14 +91,12 @@ proof fn rows_are_exact(value: Matrix, square: Matrix, exponent: Int, indexes: [
     every j in 0..square.width { is_exact_entry(value, square, exponent, i, j) }
   }
 
-  block_as_ints(square, indexes)
   prove every p in 0..indexes.size {
     every q in 0..indexes.size {
       is_exact_entry(value, square, exponent, indexes[p], indexes[q])
     }
   } by {
     inside(as_ints(square), as_ints(square.select(indexes)), indexes, exponent, p, q)
-    prove is_exact_entry(value.select(indexes), square.select(indexes), exponent, p, q)
   }
 
   prove every i in indexes {
@@ -115,7 +113,6 @@ pub proof fn block_is_small(square: Matrix, exponent: Int, indexes: [Int]) {
   require is_independent(indexes, square), is_small_power(square, exponent)
   claim is_small_power(square.select(indexes), exponent)
 
-  block_as_ints(square, indexes)
   spec part = as_ints(square.select(indexes))
   prove every n in 0..=exponent {
     every p in 0..indexes.size {
@@ -141,12 +138,6 @@ spec fn is_part(part: [List<Int>], a: [List<Int>], indexes: [Int]) -> Bool {
   }
 }
 
-proof fn block_as_ints(square: Matrix, indexes: [Int]) {
-  require is_independent(indexes, square)
-  claim is_closed(as_ints(square), indexes)
-  claim is_part(as_ints(square.select(indexes)), as_ints(square), indexes)
-}
-
 // No power leads out of a block.
 proof fn outside(a: [List<Int>], indexes: [Int], n: Int, i: Int, j: Int) {
   require is_closed(a, indexes), indexes.has(i), not indexes.has(j), 0 <= j < a.size, n >= 0
@@ -162,10 +153,7 @@ proof fn outside_terms(a: [List<Int>], indexes: [Int], n: Int, i: Int, j: Int, c
   decreases (n, 1, count)
   claim next_power_terms(a, n, i, j, count) == 0
 
-  if count > 0 {
-    outside_terms(a, indexes, n, i, j, count - 1)
-    if not indexes.has(count - 1) { outside(a, indexes, n, i, count - 1) }
-  }
+  if count > 0 { outside_terms(a, indexes, n, i, j, count - 1) }
 }
 
 // Within a block, the matrix's power is the block's own.
@@ -201,6 +189,8 @@ proof fn inside_terms(
 
   if members > 0 and indexes[members - 1] == count - 1 {
     inside_terms(a, part, indexes, n, p, q, count - 1, members - 1)
+
+    // The last term is in both sums, and is the same by induction on the exponent.
     inside(a, part, indexes, n, p, members - 1)
   } else if count > 0 {
     inside_terms(a, part, indexes, n, p, q, count - 1, members)

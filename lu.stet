@@ -84,10 +84,6 @@ pub fn Factors.solve(self, right: Matrix) -> Matrix {
 
   var solution = @order.map(i => right.rows[i])
   for i, row in @rows {
-    invariant every j in 0..right.width {
-      if is_empty_column(right.rows, j) { is_empty_column(solution, j) }
-    }
-
     solution.edit_item(i, (edit above, edit current, edit _below) => {
       add_weighted_rows(edit current, row[..i].map(x => -x), above)
     })

@@ -111,10 +111,7 @@ pub fn apply(square: Matrix, function: Function, tolerance: F64 = default_tolera
         and blocks.are_members(block.indexes, labels, block.indexes[0])
     }
 
-    invariant every i in 0..square.width {
-      labels[i] >= first or any block in found { block.indexes.has(i) }
-    }
-
+    // Placing a block disturbs none that came before it, so their residuals stay true.
     invariant every block in found {
       is_residual(block.residual, task, square.select(block.indexes), value.select(block.indexes))
     }

@@ -129,8 +129,6 @@ internal fn Matrix.place(edit self, indexes: [Int], block: Matrix) {
   claim if @has_room(indexes, block) { @holds_rows(indexes, block, indexes.size) }
 
   for i, row in indexes {
-    invariant if @has_room(indexes, block) { @holds_rows(indexes, block, i) }
-
     for j, column in indexes {
       invariant if @has_room(indexes, block) {
         @holds_rows(indexes, block, i)

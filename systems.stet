@@ -82,10 +82,11 @@ pub fn Stepped.to_continuous(self, tolerance: F64 = default_tolerance) -> Conver
   proof parts_are_kept(@a, @b, log, solved, a, b)
 
   again = Stepped { a: stepped_a, b: held_input(mean, @step, b), step: @step }
+
+  // That's what `to_stepped` would give, without finding the exponential a second time.
   prove Continuous { a, b }.to_stepped(@step) returns conversion
     and identical(conversion.system, again)
   (checked, worst) = @check_blocks(again, log.blocks, tolerance)
-  proof blocks_are_kept(@a, log.blocks, checked)
   Conversion { system: Continuous { a, b }, blocks: checked, residual: worst }
 }
 
@@ -101,12 +102,8 @@ fn Stepped.check_blocks(self, again: Stepped, found: [Block], tolerance: F64) ->
   }
 
   var checked = List<Block>(), worst = 0.0
-  for at, block in found {
-    invariant have_same_indexes(checked, found[..at])
+  for block in found {
     invariant worst >= 0.0 and (worst == 0.0 or worst <= tolerance)
-    invariant every done in checked {
-      done.residual is some(residual) and @miss(again, done.indexes) <= residual <= worst
-    }
 
     of_log = block.residual else panic("a logarithm has one")
     residual = round_trip.accept(max(of_log, @miss(again, block.indexes)), tolerance)
@@ -119,12 +116,6 @@ fn Stepped.check_blocks(self, again: Stepped, found: [Block], tolerance: F64) ->
 
 spec fn have_same_indexes(these: [Block], those: [Block]) -> Bool {
   these.size == those.size and every k in 0..these.size { these[k].indexes == those[k].indexes }
-}
-
-proof fn blocks_are_kept(a: Matrix, before: [Block], after: [Block]) {
-  require have_same_indexes(after, before), cover(before, a.width)
-  require every block in before { is_independent(block.indexes, a) }
-  claim cover(after, a.width) and every block in after { is_independent(block.indexes, a) }
 }
 
 // How far the other system is from this one, in these states. Each of a and b has its own scale.
@@ -152,18 +143,10 @@ fn solve_by_blocks(mean: Matrix, right: Matrix, found: [Block]) -> Matrix fails 
 
   var rows = copy right.rows
   for block in found {
-    invariant rows.size == right.height() and every row in rows { row.size == right.width }
-    invariant every input in 0..right.width { is_left_empty(rows, right, input, found) }
-
     // The mean is only singular at eigenvalues that a principal logarithm can't have.
     factors = lu.factor(mean.select(block.indexes)) else fail :singular
     solution = factors.solve(right.select_rows(block.indexes))
-    for k, state in block.indexes {
-      invariant rows.size == right.height() and every row in rows { row.size == right.width }
-      invariant every input in 0..right.width { is_left_empty(rows, right, input, found) }
-
-      rows[state] = solution.rows[k]
-    }
+    for k, state in block.indexes { rows[state] = solution.rows[k] }
   }
 
   Matrix.of_width(right.width, rows)
