@@ -28,45 +28,57 @@ fn identity(size: Size) -> List<List<Int>> {
 }
 
 fn product(a: [List<Int>], b: [List<Int>]) -> List<List<Int>> fails Problem {
+  require is_square(a), is_square(b), a.size == b.size
   claim if succeeds { exact.is_product(result, a, b) } else { fails :overflow }
   claim if exact.product_fits(a, b) { succeeds }
 
+  // Each column is read many times, which is much faster once it's a list.
+  columns = List.filled_by(a.size, j => List.filled_by(a.size, k => b[k][j]))
+  prove every i in 0..a.size {
+    every j in 0..a.size {
+      exact.dot_terms(a[i], columns[j], a.size) == exact.product_terms(a, b, i, j, a.size)
+    }
+  } by {
+    exact.row_times_column(a, b, i, j, columns[j], a.size)
+  }
+
   var rows = List<List<Int>>()
-  for i in 0..a.size { rows.push(product_row(a, b, i)) }
+  for row in a { rows.push(product_row(row, columns)) }
 
   rows
 }
 
-spec fn is_product_row(row: [Int], a: [List<Int>], b: [List<Int>], i: Int) -> Bool {
-  row.size == a.size and every j in 0..a.size { row[j] == exact.product_terms(a, b, i, j, a.size) }
-}
-
-fn product_row(a: [List<Int>], b: [List<Int>], i: Int) -> List<Int> fails Problem {
-  claim if succeeds { is_product_row(result, a, b, i) } else { fails :overflow }
-  claim if exact.product_fits(a, b) and 0 <= i < a.size { succeeds }
+fn product_row(row: [Int], columns: [List<Int>]) -> List<Int> fails Problem {
+  claim if succeeds {
+    result.size == columns.size
+      and every j in 0..columns.size { result[j] == exact.dot_terms(row, columns[j], row.size) }
+  } else {
+    fails :overflow
+      and any column in columns { not exact.fits_int(exact.dot_terms(row, column, row.size)) }
+  }
 
   var entries = List<Int>()
-  for j in 0..a.size { entries.push(product_entry(a, b, i, j)) }
+  for column in columns { entries.push(dot(row, column)) }
 
   entries
 }
 
 // Terms that don't fit an Int may cancel, and a few of them can overflow even 128 bits before they
 // do. So the high and the low halves of the terms are added up separately.
-fn product_entry(a: [List<Int>], b: [List<Int>], i: Int, j: Int) -> Int fails Problem {
-  claim if succeeds { result == exact.product_terms(a, b, i, j, a.size) } else { fails :overflow }
-  claim succeeds == exact.fits_int(exact.product_terms(a, b, i, j, a.size))
+fn dot(row: [Int], column: [Int]) -> Int fails Problem {
+  require column.size == row.size
+  claim if succeeds { result == exact.dot_terms(row, column, row.size) } else { fails :overflow }
+  claim succeeds == exact.fits_int(exact.dot_terms(row, column, row.size))
 
   var high: i128 = 0, low: i128 = 0
-  for k in 0..a.size {
-    invariant (high << 64) + low == exact.product_terms(a, b, i, j, k)
+  for k, weight in row {
+    invariant (high << 64) + low == exact.dot_terms(row, column, k)
     invariant 0 <= low <= k << 64
 
-    weight = a[i][k]
     if weight == 0 { continue }
-    term = i128(weight) * i128(b[k][j])
+    term = i128(weight) * i128(column[k])
     high += term >> 64
-    low += term - ((term >> 64) << 64)
+    low += i128(u64.wrap(term))
   }
 
   // `low` is far too small to cancel a high half that doesn't fit an Int.
