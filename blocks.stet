@@ -71,6 +71,7 @@ pub fn label(square: Matrix) -> List<Int> {
   var labels = List.filled_by(square.width, i => i)
   for i in 0..square.width {
     for j in 0..square.width {
+      // Only linked indexes have been joined.
       invariant joins_only_linked(labels, square)
       invariant every row in 0..i {
         every column in 0..square.width {
@@ -78,6 +79,7 @@ pub fn label(square: Matrix) -> List<Int> {
         }
       }
 
+      // Every link that's been seen has joined its two ends, in this row as in those above.
       invariant every column in 0..j {
         labels[i] == labels[column] or square.rows[i][column] == 0.0
       }

@@ -58,21 +58,6 @@ pub spec fn dot_terms(row: [Int], column: [Int], count: Int) -> Int {
   dot_terms(row, column, k) + (row.get(k) else 0) * (column.get(k) else 0)
 }
 
-pub proof fn row_times_column(
-  x: [List<Int>],
-  y: [List<Int>],
-  i: Int,
-  j: Int,
-  column: [Int],
-  count: Int,
-) {
-  require is_square(x, x.size), 0 <= i < x.size, count <= x.size, column.size == x.size
-  require every k in 0..x.size { column[k] == entry(y, k, j) }
-  claim dot_terms(x[i], column, count) == product_terms(x, y, i, j, count)
-
-  if count > 0 { row_times_column(x, y, i, j, column, count - 1) }
-}
-
 pub spec fn is_product(z: [List<Int>], x: [List<Int>], y: [List<Int>]) -> Bool {
   is_square(z, x.size) and every i in 0..x.size {
     every j in 0..x.size { z[i][j] == product_terms(x, y, i, j, x.size) }

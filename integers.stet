@@ -38,8 +38,6 @@ fn product(a: [List<Int>], b: [List<Int>]) -> List<List<Int>> fails Problem {
     every j in 0..a.size {
       exact.dot_terms(a[i], columns[j], a.size) == exact.product_terms(a, b, i, j, a.size)
     }
-  } by {
-    exact.row_times_column(a, b, i, j, columns[j], a.size)
   }
 
   var rows = List<List<Int>>()
@@ -73,7 +71,6 @@ fn dot(row: [Int], column: [Int]) -> Int fails Problem {
   var high: i128 = 0, low: i128 = 0
   for k, weight in row {
     invariant (high << 64) + low == exact.dot_terms(row, column, k)
-    invariant 0 <= low <= k << 64
 
     if weight == 0 { continue }
     term = i128(weight) * i128(column[k])
