@@ -4,6 +4,7 @@
 - **Are negative exponents "whole powers"?** Taken as no, since the inverse of an integer matrix is seldom one. The exponents 0, 1, 2… are exact. A negative one is worked out in floating point.
 - **Which root or logarithm is meant?** Taken as the principal one, in real numbers. So a matrix with a negative eigenvalue is refused, even where it has another real root, as -8 has the cube root -2.
 - **How close must a round trip be?** The spec gives no number. The default is 1e-10 of each block's largest entry, and the caller can change it.
+- **What's the round trip of a fractional power?** The spec only names roots and logarithms. Taken as multiplying the answer up to the next whole power, since raising it to 1/t could land on another branch. Terms that have to cancel there are allowed for, or ordinary negative powers in mixed units would be refused.
 - **What does an input do between steps?** Taken as held constant (a zero-order hold).
 
 ## Rules that must always hold
@@ -20,8 +21,8 @@
 - A block counts as singular if elimination cancels it to within rounding, which happens from a condition number of about 1e14. A block with small entries, or a triangular one with no zero on its diagonal, doesn't count.
 - A singular block has no logarithm and no negative power. It has roots and positive powers, which keep its zero eigenvalues at zero. If those lack a full set of eigenvectors, as in [[0, 1], [0, 0]], only whole powers are given.
 - A negative determinant fails with `:negative_eigenvalue`. An even number of negative eigenvalues in one block usually fails with `:no_convergence` or `:failed_round_trip`.
-- An exact power overflows if it, or a lower power on the way to it, doesn't fit an Int. Through `apply`, it also overflows if a float can't hold an entry exactly. The powers 0 and 1 never overflow.
-- An entry of an answer that's too small for a float becomes zero, and isn't a failure.
+- An exact power overflows if it, or a lower power on the way to it, doesn't fit an Int. Terms that cancel never cause an overflow, however large they are. Through `apply`, it also overflows if a float can't hold an entry exactly. The powers 0 and 1 never overflow.
+- An entry of an answer that's too small for a float becomes zero, and isn't a failure, unless a round trip needs it. `to_continuous` fails if any one block's input is lost that way, however large the other blocks are.
 - A root of order p has a residual of about p times 1e-16 at best, so an order above 100,000 or so needs a wider tolerance. The first root is the matrix itself.
 - A matrix with no rows is square, and so is its answer.
 - `to_continuous` gives the system that turns by less than half a cycle in each step, since a faster one looks the same at the steps.

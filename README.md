@@ -30,7 +30,7 @@ demo/main.stet is a longer example, which `stet build demo/main.stet -o tmp/demo
 | `apply(matrix, function, tolerance = 1e-10)` | The `value`, the `blocks` (each with its `indexes`, `method` and `residual`), and the largest `residual`. |
 | `integer_power(rows, exponent)` | An exact power of a matrix of Ints. |
 | `Continuous { a, b }.to_stepped(step)` | The stepped `system`, with its `blocks`. The input is held constant through each step. |
-| `Stepped { a, b, step }.to_continuous(tolerance = 1e-10)` | The continuous `system`, with its `blocks` and `residual`. |
+| `Stepped { a, b, step }.to_continuous(tolerance = 1e-10)` | The continuous `system`, with its `blocks` and their largest `residual`. |
 
 Each of them fails with a `Problem`, such as `:singular`, `:negative_eigenvalue`, `:overflow` or `:failed_round_trip(residual)`. problem.stet lists them all.
 
@@ -41,27 +41,42 @@ Each of them fails with a `Problem`, such as `:singular`, `:negative_eigenvalue`
 | `:sqrt`, `:root(2)`, `:power(0.5)` | Denman-Beavers iteration, corrected by Newton's method | X² against A |
 | `:root(p)` | exp(log(A) / p) | X^p against A |
 | `:power(t)`, t an integer | Repeated squaring, which is exact if t ≥ 0 and every entry is an integer | None |
-| `:power(t)`, any other t | A whole power times exp(f log(A)), where f is t's fraction | A^f A^(1-f) against A, without f's sign |
+| `:power(t)`, any other t | A whole power times exp(f log(A)), where f is t's fraction | X A^(n-t) against A^n, where n is t rounded up. Also A^f A^(1-f) against A, without f's sign |
 
-A residual is the round trip's largest miss, as a share of the block's largest entry.
+A residual is the round trip's largest miss, as a share of the block's largest entry. Against A^n, it's a share of that power's largest entry, or of the terms that were added up for an entry, if those are larger. `to_continuous` also steps its answer again, and compares each block's a and b with yours.
 
 ## What's proved
-These hold for every call that returns.
+These hold for every call that doesn't panic or run forever.
+
+**Blocks**
 - If only zeros link two parts of a matrix, only zeros link them in the answer of `apply`.
+- The blocks that `apply` reports cover every index. Each is independent of the rest, and can't be split.
+- If only zeros link two parts of a system's a, only zeros link them after `to_stepped` or `to_continuous`. An input that doesn't drive a part still doesn't.
+
+**Exact answers**
 - The exponential of a zero matrix is exactly the identity.
-- Given a square matrix and an exponent of 0 or more, `integer_power` returns the true power or fails with `:overflow`.
-- `apply` never returns an entry that's infinite or NaN.
-- Every block of a root, a logarithm or a fractional power has a residual within the tolerance. That's because the round trip is checked on every call.
+- Given a square matrix and an exponent of 0 or more, `integer_power` returns the true power or fails with `:overflow`. It only fails if that power or a lower one has an entry that doesn't fit an Int.
+- Given a square matrix whose entries are all integers, a valid tolerance and an exponent of 0, 1, 2… within an Int's range, `apply` does the same. It may also overflow if an entry of the answer is 2^53 or more in size.
+
+**Checked on every call**
+
+For these, the proof is that no answer gets past the check. It doesn't say that an answer is ever found.
+- `apply`, `to_stepped` and `to_continuous` never return an entry that's infinite or NaN.
+- Every block of a root, a logarithm or a fractional power has a residual within the tolerance. It's the residual of the round trip above, made from your matrix and the answer as you get it.
+- `to_stepped` succeeds on the answer of `to_continuous`. In each block, the a and b that it gives are within that block's residual of yours, and so within the tolerance.
+
+These proofs stop at the arithmetic of the round trip. It's proved that the comparison with A, or with a system, overlooks no entry and no NaN. The products and the exponential that lead up to it are only tested, and so is the comparison with A^n.
 
 ## What's only tested
-- Accuracy, and that an answer is found where one exists. The tests compare with closed forms, Taylor series and 80-digit references.
-- That the residual is the right measure of the answer that you get. That covers the float arithmetic of the round trips, and putting each block's answer back in its place.
-- That `apply` gives exact whole powers of integer matrices. It uses the proved routine, and converts to and from floats.
-- That a power whose steps all fit an Int isn't reported as an overflow.
-- The conversions of systems, which are compared with step-by-step integration.
+- Accuracy, and that an answer is found where one exists, apart from the exact answers above. The tests compare with closed forms, Taylor series and 80-digit references.
+- That a stepped system agrees with the continuous one at every step. The tests compare with step-by-step integration and a closed form.
+- Which blocks `to_stepped` reports, and which method any call reports.
+- That a state which can't be reached from another in the same block stays that way.
+- That `apply` gives an exact power of 2^53 or more where floats can hold it.
+- That no input causes a panic. The tests try entries from the smallest float to the largest.
 
 ## Limits
-- A small residual says that the answer is right for a matrix very near yours. If yours is ill-conditioned, the exact answer may still differ by more.
+- A small residual says that the answer is right for a matrix very near yours. If yours is ill-conditioned, the exact answer may still differ by more. "Near" goes by the block's largest entry, and a logarithm or a negative power depends most on the smallest eigenvalues. So where a block's entries span dozens of orders of magnitude, a power can pass its round trip and still be far off.
 - The exponential has no round trip. Its error is usually about 1e-16 times the matrix's norm, relative to the answer's largest entry. It can be far more if the eigenvectors are nearly parallel, or if a block's entries span more than 300 orders of magnitude. Roots and logarithms of those matrices tend to fail their round trips.
 - The principal root of a transition matrix can have negative entries. They're returned as they are.
 - Time grows with the cube of a block's size. On one core, a dense block of 500 rows takes about 0.2 s for an exponential and 1.5 s for a logarithm. A matrix of 4,000 rows in blocks of four takes 0.1 s.
