@@ -286,6 +286,15 @@ test "rounding doesn't give a singular matrix a logarithm or an inverse" {
   expect apply(square, each(Function.log, :power(-1), :power(-0.5))) fails :singular
 }
 
+// Every row adds up to exactly zero.
+test "a network with one strong link and one weak one is singular, and has roots" {
+  strong = each(598.0, 787.0, 898.0, 104307.0)
+  network = Matrix([[strong + 1.0, -strong, -1], [-strong, strong, 0], [-1, 0, 1]])
+  expect apply(network, each(Function.power(-1), :log)) fails :singular
+  root = apply(network, :root(3)).value
+  expect root.rows.all(row => row.sum().abs() < 1e-10)
+}
+
 expect apply(Matrix([[0, 1], [0, 0]]), each(Function.sqrt, :root(3))) fails :singular
 
 // The expected values were worked out to 80 digits by mpmath. The eigenvalues span 40 orders of
