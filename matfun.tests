@@ -309,6 +309,40 @@ test "a covariance in mixed units is whitened without cancellation" {
   expect is_close(apply(covariance, :power(-0.5)).value, expected, 1e-7)
 }
 
+// The expected values in the next three tests are also from mpmath.
+test "so is one whose smallest variance is 62 orders of magnitude below its largest" {
+  covariance = Matrix([
+    [4.367350081778262e-25, 7.978489625336011, -1.0053999477957907e-30],
+    [7.978489625336011, 1.2050227430700997e27, -9.355849279011168e-5],
+    [-1.0053999477957907e-30, -9.355849279011168e-5, 1.5243723419537076e-35],
+  ])
+
+  found = apply(covariance, :power(-0.5)).value
+  expect (found.at(2, 2) / 3.629338166900165e17).is_near(1.0, 1e-12)
+}
+
+test "a covariance in mixed units isn't taken to have a negative eigenvalue" {
+  covariance = Matrix([
+    [9.5056726097694e19, 0.032172202434046684, -8.089425313902242e20],
+    [0.032172202434046684, 2.1839957091444903e-22, -10.30124168094592],
+    [-8.089425313902242e20, -10.30124168094592, 8.90010137459868e23],
+  ])
+
+  found = apply(covariance, :power(0.3)).value
+  expect (found.at(1, 1) / 2.4629638316865584e-7).is_near(1.0, 1e-12)
+}
+
+test "a matrix whose entries differ widely in size has an accurate inverse" {
+  square = Matrix([
+    [3.78e-10, 9.43e-12, 0, -1.1e-10],
+    [0, 76500, -9.07e10, 0],
+    [-9.04e-9, 4.14e8, 1.42e11, 9.5e7],
+    [0, 0, 4.21e-8, 1.83e-12],
+  ])
+
+  expect (apply(square, :power(-1)).value.at(0, 3) / 162871545707.96875).is_near(1.0, 1e-12)
+}
+
 test "extreme entries give a checked answer or a failure, and never a panic" (
   entries: [Extreme; 9],
   function: Function,
