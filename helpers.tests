@@ -8,6 +8,11 @@ pub fn random_matrix(seed: u32, height: Size, width: Size) -> Matrix {
   Matrix.filled_by(height, width, (_, _) => 2.0 * rng.float() - 1.0)
 }
 
+// Factors from 1e-25 to 1e25, such as convert between very different units.
+pub fn random_units(seed: u32, count: Size) -> List<F64> {
+  random_matrix(seed, 1, count).rows[0].map(x => 10.0.pow(25.0 * x))
+}
+
 pub fn rotation(angle: F64) -> Matrix {
   Matrix([[angle.cos(), -angle.sin()], [angle.sin(), angle.cos()]])
 }

@@ -1,4 +1,6 @@
-import ./helpers { Extreme, is_close, is_each_close, plain_product, random_matrix, rotation }
+import ./helpers {
+  Extreme, is_close, is_each_close, plain_product, random_matrix, random_units, rotation,
+}
 import ./powers { rounded_power }
 
 test "the exponential of zero is exactly the identity" {
@@ -341,6 +343,27 @@ test "a matrix whose entries differ widely in size has an accurate inverse" {
   ])
 
   expect (apply(square, :power(-1)).value.at(0, 3) / 162871545707.96875).is_near(1.0, 1e-12)
+}
+
+fn trace_of_log(square: Matrix) -> F64 {
+  log = apply(square, :log).value
+  List.filled_by(log.width, i => log.at(i, i)).sum()
+}
+
+// A round trip can't see a small eigenvalue. But the inverse is ruled by the smallest, and the
+// logarithm's trace is that of the determinant, in which they all count.
+test "a covariance's logarithm and whitening are right in any units" (seed: u32) {
+  size = each(3, 5)
+  (samples, units) = (random_matrix(seed, size, size), random_units(seed +% 1, size))
+  plain = plain_product(samples, Matrix.filled_by(size, size, (i, j) => samples.at(j, i)))
+    .plus(Matrix.identity(size), 0.1)
+  covariance = Matrix.filled_by(size, size, (i, j) => plain.at(i, j) * (units[i] * units[j]))
+  expected_trace = trace_of_log(plain) + 2.0 * units.sum(unit => unit.ln())
+  expect (trace_of_log(covariance) - expected_trace).abs() < 1e-10
+
+  (whitening, inverse) = (apply(covariance, :power(-0.5)).value, apply(plain, :power(-1)).value)
+  expected = Matrix.filled_by(size, size, (i, j) => inverse.at(i, j) / (units[i] * units[j]))
+  expect is_close(plain_product(whitening, whitening), expected, 1e-10)
 }
 
 test "extreme entries give a checked answer or a failure, and never a panic" (
