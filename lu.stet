@@ -1,11 +1,10 @@
 // Solves linear equations by Gaussian elimination with row exchanges.
 import ./matrix { Matrix, add_multiple, add_weighted_rows, is_zero_or_nan }
+import ./pivoting { magnitude, row_scales }
 
 // A square matrix as a product L * U, after its rows are put in the order given. The rows hold U on
 // and above the diagonal, and L below it. L's diagonal is all ones.
 pub type Factors { rows: List<List<F64>>, order: List<Int>, has_odd_exchanges: Bool }
-
-const max_balancing_sweeps = 30
 
 // Returns none if a pivot is exactly zero.
 pub fn factor(square: Matrix) -> Factors? {
@@ -13,14 +12,10 @@ pub fn factor(square: Matrix) -> Factors? {
 
   size = square.width
   var rows = copy square.rows, order = List.filled_by(size, i => i), has_odd_exchanges = false
-  units = balancing_units(square)
+  scales = row_scales(square)
   for k in 0..size {
-    var best = k
-    for i in k + 1..size {
-      is_larger = rows[i][k].abs() / units[order[i]] > rows[best][k].abs() / units[order[best]]
-      if is_larger or rows[best][k] == 0.0 { best = i }
-    }
-
+    sizes = List.filled_by(size - k, i => magnitude(rows[k + i][k]) - scales[order[k + i]])
+    best = k + (sizes.find_max_by(each => each) else panic("row k is one of them"))
     if rows[best][k] == 0.0 { return none }
     if best != k {
       rows.swap(k, best)
@@ -38,36 +33,6 @@ pub fn factor(square: Matrix) -> Factors? {
   }
 
   Factors { rows, order, has_odd_exchanges }
-}
-
-// A unit for each index, in which the rest of its row and its column are about the same size
-// (Osborne's balancing). Pivots are compared in these, so an entry isn't chosen merely because one
-// state is in nanometers and another in kilometers. They only guide that choice, so they can be
-// rough.
-fn balancing_units(square: Matrix) -> List<F64> {
-  var units = List.filled(square.width, 1.0)
-  for _ in 0..max_balancing_sweeps {
-    var has_changed = false
-    for i, row in square.rows {
-      var row_size = 0.0, column_size = 0.0
-      for j, entry in row {
-        if j == i { continue }
-        row_size += entry.abs() * (units[j] / units[i])
-        column_size += square.at(j, i).abs() * (units[i] / units[j])
-      }
-
-      // An empty row or column gives a ratio of 0, infinity or NaN, and is left alone.
-      ratio = row_size.sqrt() / column_size.sqrt()
-      if (ratio < 0.5 or ratio > 2.0) and 1e-150 < units[i] * ratio < 1e150 {
-        units[i] *= ratio
-        has_changed = true
-      }
-    }
-
-    if not has_changed { break }
-  }
-
-  units
 }
 
 pub spec fn is_empty_column(rows: [List<F64>], column: Int) -> Bool {

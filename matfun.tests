@@ -300,7 +300,7 @@ test "a network with one strong link and one weak one is singular, and has roots
 expect apply(Matrix([[0, 1], [0, 0]]), each(Function.sqrt, :root(3))) fails :singular
 
 // The expected values were worked out to 80 digits by mpmath. The eigenvalues span 40 orders of
-// magnitude, and the first square root's smallest entries keep only about half their digits.
+// magnitude.
 test "a covariance in mixed units is whitened without cancellation" {
   covariance = Matrix([[2, 1e20, 1e10], [1e20, 3e40, 1e30], [1e10, 1e30, 4e20]])
   expected = Matrix([
@@ -308,7 +308,7 @@ test "a covariance in mixed units is whitened without cancellation" {
     [-2.1938172724130423e-21, 5.773502691954284e-21, -1.7407765593246408e-21],
     [-1.4625448481593097e-11, -1.7407765593246408e-21, 5.222329678697527e-11],
   ])
-  expect is_close(apply(covariance, :power(-0.5)).value, expected, 1e-7)
+  expect is_close(apply(covariance, :power(-0.5)).value, expected, 1e-13)
 }
 
 // The expected values in the next three tests are also from mpmath.
