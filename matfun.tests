@@ -132,6 +132,10 @@ test "a negative power needs an inverse" {
   expect apply(Matrix([[0]]), :power(-1)) fails :singular
 }
 
+test "an overflow on the way to an inverse is reported" {
+  expect apply(Matrix([[1e308, 1e308], [-1e308, 1e308]]), :power(-1)) fails :overflow
+}
+
 test "an exponent must be within an Int's range" {
   exponent = each(F64.nan(), F64.infinity(), 1e19, -1e19)
   expect apply(Matrix.identity(1), :power(exponent)) fails :bad_exponent
