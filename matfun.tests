@@ -136,6 +136,19 @@ test "an overflow on the way to an inverse is reported" {
   expect apply(Matrix([[1e308, 1e308], [-1e308, 1e308]]), :power(-1)) fails :overflow
 }
 
+test "an inverse near the end of a float's range is right, or else overflows" (seed: u32) {
+  (size, shift) = (each(2, 3, 5), each(-1000, 1000, 1022, 1023))
+  plain = random_matrix(seed, size, size).scaled(1.99)
+  found = apply(plain.scaled(1.0.ldexp(shift)), :power(-1)) catch problem {
+    expect problem is :overflow and shift != 1000
+    return
+  }
+
+  inverse = found.value.scaled(1.0.ldexp(shift))
+  allowed = 1e-12 * max(inverse.largest_entry(), 1.0)
+  expect is_close(plain_product(plain, inverse), Matrix.identity(size), allowed)
+}
+
 test "an exponent must be within an Int's range" {
   exponent = each(F64.nan(), F64.infinity(), 1e19, -1e19)
   expect apply(Matrix.identity(1), :power(exponent)) fails :bad_exponent
