@@ -38,7 +38,7 @@ pub fn exponential(square: Matrix) -> Exponential fails Problem {
 
 // The approximant is (even + odd) / (even - odd), where those are the even and the odd terms of one
 // polynomial. Less the identity, it's 2 * odd / (even - odd), which keeps small entries accurate.
-fn pade_minus_identity(a: Matrix, degree: Int) -> Matrix {
+fn pade_minus_identity(a: Matrix, degree: Int) -> Matrix fails Problem {
   coefficients = pade_coefficients(degree)
   identity = Matrix.identity(a.width)
   square = a.times(a)

@@ -47,7 +47,7 @@ pub fn logarithm(square: Matrix) -> Logarithm fails Problem {
   fail :overflow
 }
 
-fn pade(difference: Matrix) -> Matrix {
+fn pade(difference: Matrix) -> Matrix fails Problem {
   identity = Matrix.identity(difference.width)
   var total = Matrix.zero(difference.width, difference.width)
   for (node, weight) in quadrature {

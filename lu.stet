@@ -1,13 +1,14 @@
 // Solves linear equations by Gaussian elimination with row exchanges.
 import ./matrix { Matrix, add_multiple, add_weighted_rows, is_zero_or_nan }
 import ./pivoting { magnitude, row_scales }
+import ./problem { Problem }
 
 // A square matrix as a product L * U, after its rows are put in the order given. The rows hold U on
 // and above the diagonal, and L below it. L's diagonal is all ones.
 pub type Factors { rows: List<List<F64>>, order: List<Int>, has_odd_exchanges: Bool }
 
 // Returns none if a pivot is exactly zero.
-pub fn factor(square: Matrix) -> Factors? {
+pub fn factor(square: Matrix) -> Factors? fails Problem {
   require square.is_square()
 
   size = square.width
@@ -17,6 +18,9 @@ pub fn factor(square: Matrix) -> Factors? {
     sizes = List.filled_by(size - k, i => magnitude(rows[k + i][k]) - scales[order[k + i]])
     best = k + (sizes.find_max_by(each => each) else panic("row k is one of them"))
     if rows[best][k] == 0.0 { return none }
+
+    // Dividing by an infinite pivot would give zeros, and leave no sign of the overflow.
+    if not rows[best][k].is_finite() { fail :overflow }
     if best != k {
       rows.swap(k, best)
       order.swap(k, best)

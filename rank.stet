@@ -10,7 +10,7 @@ const noise = 64.0 * F64.epsilon()
 
 // Whether the matrix is singular, or so nearly that rounding its entries could make it so. Entries
 // that aren't on a cycle have no effect on that, and eliminating them could only add cancellation.
-pub fn is_singular(square: Matrix) -> Bool {
+pub fn is_singular(square: Matrix) -> Bool fails Problem {
   split(blocks.cycles_only(square)).left.width < square.width
 }
 
@@ -20,7 +20,7 @@ pub type Reduced { pub readonly core: Matrix, outer: Split? }
 
 type Split { left: Matrix, right: Matrix }
 
-pub fn reduce(square: Matrix) -> Reduced {
+pub fn reduce(square: Matrix) -> Reduced fails Problem {
   if not is_singular(square) { return Reduced { core: square, outer: none } }
   outer = split(square)
   Reduced { core: outer.right.times(outer.left), outer }
@@ -35,10 +35,11 @@ pub fn Reduced.expand(self, core_power: Matrix) -> Matrix fails Problem {
 
 // Gaussian elimination that takes the largest entry as each pivot, until only noise is left. The
 // number of steps is the rank.
-fn split(square: Matrix) -> Split {
+fn split(square: Matrix) -> Split fails Problem {
   var rest = Remainder(square)
   var columns = List<List<F64>>(), rows = List<List<F64>>()
   while rows.size < square.width and find_largest(rest.entries) is some((i, j)) {
+    if not rest.entries[i][j].is_finite() { fail :overflow }
     inherited = rest.inherited_floors(i)
     if rest.entries[i][j].abs() <= rest.floor(inherited, j) {
       rest.clear_noise(i, inherited)

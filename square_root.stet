@@ -71,7 +71,7 @@ fn newton_step(root: Matrix, gap: Matrix, limit: Int) -> Matrix? {
   identity = Matrix.identity(root.width)
   var diagonal = copy root, corner = copy gap, last_distance = F64.infinity()
   for _ in 0..limit {
-    factors = try lu.factor(diagonal)
+    factors = try (lu.factor(diagonal) catch :overflow { none })
     inverse = factors.inverse()
     scale = (-factors.log_determinant() / F64(root.width)).exp()
     corner = corner.scaled(0.5 * scale).plus(inverse.times(corner).times(inverse), 0.5 / scale)
