@@ -145,6 +145,11 @@ test "a large block doesn't hide a small one's lost input" {
   expect stepped.to_continuous() fails :failed_round_trip(_)
 }
 
+test "a large input doesn't hide a small one that's lost in the same block" {
+  stepped = Stepped { a: Matrix([[1]]), b: Matrix([[1e-300, 1]]), step: 1e300 }
+  expect stepped.to_continuous() fails :failed_round_trip(_)
+}
+
 test "each block of states comes back, with its own residual" (seed: u32, groups: [Group; 6]) {
   system = grouped_system(seed, groups)
   stepped = system.to_stepped(0.3).system
