@@ -122,6 +122,13 @@ internal fn Matrix.select_rows(self, indexes: [Int]) -> Matrix {
   Matrix.filled_by(indexes.size, @width, (i, j) => @at(indexes[i], j))
 }
 
+// These rows, with just one of their columns.
+internal fn Matrix.select_column(self, indexes: [Int], column: Int) -> Matrix {
+  require every i in indexes { 0 <= i < @rows.size }, 0 <= column < @width
+
+  Matrix.filled_by(indexes.size, 1, (i, _) => @at(indexes[i], column))
+}
+
 // Overwrites the entries that `select` would read.
 internal fn Matrix.place(edit self, indexes: [Int], block: Matrix) {
   claim @rows.size == old @rows.size and @width == old @width

@@ -73,6 +73,15 @@ pub fn Stepped.to_continuous(self, tolerance: F64 = default_tolerance) -> Conver
       }
   }
 
+  // So does each input by itself, however large the others are.
+  claim if succeeds {
+    result.system.to_stepped(@step) returns again and every block in result.blocks {
+      block.residual is some(residual) and every input in 0..@b.width {
+        @input_miss(again.system, block.indexes, input) <= residual
+      }
+    }
+  }
+
   check_system(@a, @b, @step)
   log = apply(@a, :log, tolerance)
   a = per_step(log.value, @step)
@@ -124,6 +133,11 @@ fn Stepped.miss(self, other: Stepped, states: [Int]) -> F64 {
     other.a.select(states).relative_error(@a.select(states)),
     other.b.select_rows(states).relative_error(@b.select_rows(states)),
   )
+}
+
+// How far the other system is from this one, in what one input does to these states.
+fn Stepped.input_miss(self, other: Stepped, states: [Int], input: Int) -> F64 {
+  other.b.select_column(states, input).relative_error(@b.select_column(states, input))
 }
 
 // What the inputs add to the state, if they're held through a step.
