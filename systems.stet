@@ -110,6 +110,13 @@ fn Stepped.check_blocks(self, again: Stepped, found: [Block], tolerance: F64) ->
     }
   }
 
+  claim if succeeds {
+    every block in result.0 {
+      block.residual is some(residual)
+        and every input in 0..@b.width { @input_miss(again, block.indexes, input) <= residual }
+    }
+  }
+
   var checked = List<Block>(), worst = 0.0
   for block in found {
     invariant worst >= 0.0 and (worst == 0.0 or worst <= tolerance)
@@ -127,12 +134,16 @@ spec fn have_same_indexes(these: [Block], those: [Block]) -> Bool {
   these.size == those.size and every k in 0..these.size { these[k].indexes == those[k].indexes }
 }
 
-// How far the other system is from this one, in these states. Each of a and b has its own scale.
+// How far the other system is from this one, in these states. Each input has a scale of its own, as
+// a does, since they can all be in different units.
 fn Stepped.miss(self, other: Stepped, states: [Int]) -> F64 {
-  max(
-    other.a.select(states).relative_error(@a.select(states)),
-    other.b.select_rows(states).relative_error(@b.select_rows(states)),
-  )
+  claim result.is_nan() or other.a.select(states).relative_error(@a.select(states)) <= result
+  claim result.is_nan()
+    or every input in 0..@b.width { @input_miss(other, states, input) <= result }
+
+  var worst = other.a.select(states).relative_error(@a.select(states))
+  for input in 0..@b.width { worst = max(worst, @input_miss(other, states, input)) }
+  worst
 }
 
 // How far the other system is from this one, in what one input does to these states.
