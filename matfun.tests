@@ -177,6 +177,12 @@ test "a tolerance can't turn the check off" {
 
 expect apply(Matrix([[-4]]), :sqrt) fails :negative_eigenvalue
 
+// The eigenvalues are 21, -1 and -1.
+test "a repeated negative eigenvalue is refused too" {
+  square = Matrix([[8, 6, 9], [6, 3, 6], [9, 6, 8]])
+  expect apply(square, each(Function.sqrt, :log, :root(12))) fails :no_convergence
+}
+
 test "a logarithm comes with the residual of its exponential" {
   square = Matrix([[4, 1], [2, 3]])
   found = apply(square, :log)
