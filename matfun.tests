@@ -1,3 +1,4 @@
+import random
 import ./helpers {
   Extreme, is_close, is_each_close, plain_product, random_matrix, random_units, rotation,
 }
@@ -183,6 +184,31 @@ test "a repeated negative eigenvalue is refused too" {
   expect apply(square, each(Function.sqrt, :log, :root(12))) fails :no_convergence
 }
 
+// A column times a row has just one eigenvalue that isn't zero. So this has an even number at
+// exactly -shift, which the determinant's sign doesn't show.
+test "no root or logarithm is made up for a matrix that has no principal one" (seed: u32) {
+  var rng = random.new(seed)
+  (size, shift) = (each(3, 5), F64(rng.between(1, 2)))
+  column = List.filled_by(size, _ => F64(rng.between(1, 100)))
+  row = each(column, List.filled_by(size, _ => F64(rng.between(1, 100))))
+  square =
+    Matrix.filled_by(size, size, (i, j) => column[i] * row[j]).plus(Matrix.identity(size), -shift)
+  expect apply(square, each(Function.sqrt, :log)) fails :no_convergence | :failed_round_trip(_)
+}
+
+// The third eigenvalue keeps the iteration from finding the root at once.
+test "eigenvalues that are only near the negative axis still have their principal root" {
+  angle = each(3.0, 3.1415, 3.14159264)
+  (turn, half) = (rotation(angle), rotation(angle / 2.0))
+  (square, expected) = (beside(turn, 4.0), beside(half, 2.0))
+  expect is_close(apply(square, :sqrt).value, expected, 1e-6)
+}
+
+// Adds an eigenvalue to a matrix of two rows, and mixes the three directions together.
+fn beside(pair: Matrix, eigenvalue: F64) -> Matrix {
+  in_mixed_basis(Matrix([pair.rows[0] + [0.0], pair.rows[1] + [0.0], [0, 0, eigenvalue]]))
+}
+
 test "a logarithm comes with the residual of its exponential" {
   square = Matrix([[4, 1], [2, 3]])
   found = apply(square, :log)
@@ -222,11 +248,15 @@ test "a fractional power of a rotation turns that share of the way, even past ha
   expect found.residual is some(residual) and residual < 1e-14
 }
 
-// The eigenvectors are the columns of a matrix whose inverse is known.
-fn with_eigenvalues(values: [F64]) -> Matrix {
+// The basis is the columns of a matrix whose inverse is known.
+fn in_mixed_basis(square: Matrix) -> Matrix {
   vectors = Matrix([[1, 1, 0], [1, 2, 1], [0, 1, 2]])
   inverse = Matrix([[3, -2, 1], [-2, 2, -1], [1, -1, 1]])
-  plain_product(Matrix.filled_by(3, 3, (i, j) => vectors.at(i, j) * values[j]), inverse)
+  plain_product(plain_product(vectors, square), inverse)
+}
+
+fn with_eigenvalues(values: [F64]) -> Matrix {
+  in_mixed_basis(Matrix.filled_by(3, 3, (i, j) => if i == j { values[i] } else { 0.0 }))
 }
 
 test "any power or root is that of the eigenvalues" (sizes: [u8; 3], amount: i8) {
@@ -296,6 +326,22 @@ test "a transition that forgets where it started is its own root" {
   forgetful = Matrix([[0.1, 0.2, 0.7], [0.1, 0.2, 0.7], [0.1, 0.2, 0.7]])
   function = each(Function.sqrt, :root(12), :power(2.7))
   expect is_close(apply(forgetful, function).value, forgetful, 1e-15)
+}
+
+// Its iteration is slow enough for the root to be doubted, but it has no negative eigenvalue.
+test "a network of one-way links has a root" {
+  network = Matrix([
+    [2564, 0, -2564, 0, 0, 0, 0, 0],
+    [0, 34720, 0, 0, 0, -11770, -22950, 0],
+    [-35872, 0, 35931, 0, 0, 0, 0, -59],
+    [0, 0, 0, 31, -31, 0, 0, 0],
+    [0, 0, 0, -557, 15045, 0, -14488, 0],
+    [0, 0, 0, 0, 0, 366, 0, -366],
+    [0, -4, 0, 0, -14398, 0, 14402, 0],
+    [0, 0, -168245, 0, 0, 0, 0, 168245],
+  ])
+
+  expect squares_to(apply(network, :sqrt).value, network)
 }
 
 test "a covariance of too few samples has a square root" (seed: u32, count: u8) {
