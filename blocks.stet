@@ -119,9 +119,10 @@ pub fn triangular_order(square: Matrix) -> List<Int> {
   List.filled_by(square.width, i => Int(found.order[square.width - 1 - i]))
 }
 
-// Keeps only the entries that are on a cycle of links. The eigenvalues depend on no others.
-pub fn cycles_only(square: Matrix) -> Matrix {
-  labels = strong_components(square).labels
+// Keeps only the entries that are on a cycle of the links. If those are the matrix's own, its
+// eigenvalues depend on no others.
+pub fn cycles_only(square: Matrix, links: Matrix) -> Matrix {
+  labels = strong_components(links).labels
   Matrix.filled_by(square.width, square.width, (i, j) => {
     if labels[i] == labels[j] { square.at(i, j) } else { 0.0 }
   })

@@ -11,7 +11,7 @@ const noise = 64.0 * F64.epsilon()
 // Whether the matrix is singular, or so nearly that rounding its entries could make it so. Entries
 // that aren't on a cycle have no effect on that, and eliminating them could only add cancellation.
 pub fn is_singular(square: Matrix) -> Bool fails Problem {
-  split(blocks.cycles_only(square)).left.width < square.width
+  split(blocks.cycles_only(square, links: square)).left.width < square.width
 }
 
 // If A = left * right, and the core is right * left, then A^t = left * core^(t - 1) * right for any

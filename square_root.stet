@@ -1,5 +1,6 @@
 // The principal square root, by the Denman-Beavers iteration (Higham, Functions of Matrices, 6.3),
 // and then Newton's method where that leaves something to correct.
+import ./blocks
 import ./lu
 import ./matrix { Matrix }
 import ./problem { Problem }
@@ -14,6 +15,13 @@ const nearly_settled = 1e-3
 
 // Newton's method also doubles the correct digits, so this many steps can get from one to all.
 const max_corrections = 5
+
+// The iteration only takes longer than this if eigenvalues are far apart, or near the negative
+// axis.
+const usual_iterations = 10
+
+// A root that's in doubt by more than this share of its largest entry was chosen by rounding.
+const largest_doubt = 1e-5
 
 pub fn square_root(square: Matrix) -> SquareRoot fails Problem {
   require square.is_square()
@@ -31,7 +39,21 @@ pub fn square_root(square: Matrix) -> SquareRoot fails Problem {
     corrections += 1
   }
 
+  if iterations > usual_iterations and is_arbitrary(square, root, gap, limit) {
+    fail :no_convergence
+  }
+
   SquareRoot { value: root, iterations, corrections }
+}
+
+// Rounding can split a repeated negative eigenvalue into a complex pair. The iteration then wanders
+// to one of endlessly many roots, none of them principal, and all of which pass the round trip.
+// Newton's method gives that away, by still wanting a large step. Only the entries on cycles are
+// looked at, since the eigenvalues depend on no others.
+fn is_arbitrary(square: Matrix, root: Matrix, gap: Matrix, limit: Int) -> Bool {
+  cycles = blocks.cycles_only(root, links: square)
+  step = newton_step(cycles, blocks.cycles_only(gap, links: square), limit) else return true
+  not (step.largest_entry() <= largest_doubt * cycles.largest_entry())
 }
 
 fn is_more_than_rounding(gap: Matrix, root: Matrix) -> Bool {
