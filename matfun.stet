@@ -53,7 +53,7 @@ pub fn apply(square: Matrix, function: Function, tolerance: F64 = default_tolera
     if succeeds {
       result.value.is_identity()
     } else {
-      fails :bad_tolerance and tolerance != default_tolerance
+      fails :bad_tolerance and not (tolerance.is_finite() and tolerance >= 0.0)
     }
   }
 
