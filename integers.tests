@@ -56,3 +56,10 @@ test "each power matches big integers until one doesn't fit" (entries: [Small; 9
     expected = big_product(expected, rows)
   }
 }
+
+// A product that visits every term takes a billion steps here, so ten of them run out of time.
+test "many small blocks take far less time than one large one" {
+  set_time_limit(30s)
+  rows = List.filled_by(1000, i => List.filled_by(1000, j => Int(i % 250 == j % 250)))
+  expect power(rows, 31) == rows.map(row => row.map(n => n << 60))
+}
