@@ -58,6 +58,30 @@ pub spec fn dot_terms(row: [Int], column: [Int], count: Int) -> Int {
   dot_terms(row, column, k) + (row.get(k) else 0) * (column.get(k) else 0)
 }
 
+// The position that follows the first `count` of these.
+pub spec fn after(positions: [Int], count: Int) -> Int {
+  if 0 < count <= positions.size { positions[count - 1] + 1 } else { 0 }
+}
+
+spec fn has_only_zeros(row: [Int], from: Int, to: Int) -> Bool {
+  0 <= from <= to <= row.size and every k in from..to { row[k] == 0 }
+}
+
+// Whether the positions rise, and all that they leave out of the row before `end` is zeros.
+pub spec fn skips_only_zeros(positions: [Int], row: [Int], end: Int) -> Bool {
+  has_only_zeros(row, after(positions, positions.size), end) and every p in 0..positions.size {
+    positions[p] < end and has_only_zeros(row, after(positions, p), positions[p])
+  }
+}
+
+pub proof fn zeros_add_nothing(row: [Int], column: [Int], from: Int, to: Int) {
+  require has_only_zeros(row, from, to)
+  decreases to
+  claim dot_terms(row, column, to) == dot_terms(row, column, from)
+
+  if from < to { zeros_add_nothing(row, column, from, to - 1) }
+}
+
 pub spec fn is_product(z: [List<Int>], x: [List<Int>], y: [List<Int>]) -> Bool {
   is_square(z, x.size) and every i in 0..x.size {
     every j in 0..x.size { z[i][j] == product_terms(x, y, i, j, x.size) }

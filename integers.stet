@@ -55,28 +55,46 @@ fn product_row(row: [Int], columns: [List<Int>]) -> List<Int> fails Problem {
       and any column in columns { not exact.fits_int(exact.dot_terms(row, column, row.size)) }
   }
 
+  // Most of a row is zeros if the matrix has many blocks, so they're passed over once for all.
+  positions = nonzero_positions(row)
   var entries = List<Int>()
-  for column in columns { entries.push(dot(row, column)) }
+  for column in columns { entries.push(dot(row, positions, column)) }
 
   entries
 }
 
+fn nonzero_positions(row: [Int]) -> List<Int> {
+  claim exact.skips_only_zeros(result, row, row.size)
+
+  var positions = List<Int>()
+  for k, weight in row {
+    invariant exact.skips_only_zeros(positions, row, k)
+
+    if weight != 0 { positions.push(k) }
+  }
+
+  positions
+}
+
 // Terms that don't fit an Int may cancel, and a few of them can overflow even 128 bits before they
 // do. So the high and the low halves of the terms are added up separately.
-fn dot(row: [Int], column: [Int]) -> Int fails Problem {
+fn dot(row: [Int], positions: [Int], column: [Int]) -> Int fails Problem {
   require column.size == row.size
+  proved require exact.skips_only_zeros(positions, row, row.size)
   claim if succeeds { result == exact.dot_terms(row, column, row.size) } else { fails :overflow }
   claim succeeds == exact.fits_int(exact.dot_terms(row, column, row.size))
 
   var high: i128 = 0, low: i128 = 0
-  for k, weight in row {
-    invariant (high << 64) + low == exact.dot_terms(row, column, k)
+  for count, k in positions {
+    invariant (high << 64) + low == exact.dot_terms(row, column, exact.after(positions, count))
 
-    if weight == 0 { continue }
-    term = i128(weight) * i128(column[k])
+    proof exact.zeros_add_nothing(row, column, exact.after(positions, count), k)
+    term = i128(row[k]) * i128(column[k])
     high += term >> 64
     low += i128(u64.wrap(term))
   }
+
+  proof exact.zeros_add_nothing(row, column, exact.after(positions, positions.size), row.size)
 
   // `low` is far too small to cancel a high half that doesn't fit an Int.
   upper = Int.of(high) else fail :overflow

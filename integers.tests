@@ -26,7 +26,7 @@ test "terms may cancel after their sum has outgrown 128 bits" {
 test "what's left after they cancel is exact, whichever way the sum went first" {
   (large, sign) = (Int.max_value(), each(1, -1))
   row = [1, 1, 1, 1, 1, -1, -1, -1, -1, -1].map(x => sign * x * large) + [7]
-  expect dot(row, List.filled(10, large) + [-3]) == -21
+  expect dot(row, nonzero_positions(row), List.filled(10, large) + [-3]) == -21
 }
 
 test "a sum too large even for 128 bits is an overflow" {
