@@ -43,7 +43,7 @@ Each of them fails with a `Problem`, such as `:singular`, `:negative_eigenvalue`
 | `:power(t)`, t an integer | Repeated squaring, which is exact if t ≥ 0 and every entry is an integer | None |
 | `:power(t)`, any other t | A whole power times exp(f log(A)), where f is t's fraction | X A^(n-t) against A^n, where n is t rounded up. Also A^f A^(1-f) against A, without f's sign |
 
-A residual is the round trip's largest miss, as a share of the block's largest entry. Against A^n, it's a share of that power's largest entry, or of the terms that were added up for an entry, if those are larger. `to_continuous` also steps its answer again, and compares each block's a and b with yours.
+A residual is the round trip's largest miss, as a share of the block's largest entry. Against A^n, it's a share of that power's largest entry, or of the terms that were added up for an entry, if those are larger. `to_continuous` also steps its answer again, and compares each block's a, and each input's column of its b, with yours.
 
 ## What's proved
 These hold for every call that doesn't panic or run forever.
@@ -63,12 +63,14 @@ These hold for every call that doesn't panic or run forever.
 For these, the proof is that no answer gets past the check. It doesn't say that an answer is ever found.
 - `apply`, `to_stepped` and `to_continuous` never return an entry that's infinite or NaN.
 - Every block of a root, a logarithm or a fractional power has a residual within the tolerance. It's the residual of the round trip above, made from your matrix and the answer as you get it.
-- `to_stepped` succeeds on the answer of `to_continuous`. In each block, the a and b that it gives are within that block's residual of yours, and so within the tolerance.
+- `to_stepped` succeeds on the answer of `to_continuous`. In each block, the a that it gives is within that block's residual of yours, and so within the tolerance. So is each input's column of b, by itself.
 
-These proofs stop at the arithmetic of the round trip. It's proved that the comparison with A, or with a system, overlooks no entry and no NaN. The products and the exponential that lead up to it are only tested, and so is the comparison with A^n.
+These proofs stop at the arithmetic of the round trip. It's proved that the comparison with A, or with a system, overlooks no entry and no NaN. The products and the exponential that lead up to it are only tested, and so is the comparison with A^n. A fractional power's round trip takes A^(n-t) from the same code as the answer, so it can't show that the exponent is the one you asked for. That's only tested too.
 
 ## What's only tested
 - Accuracy, and that an answer is found where one exists, apart from the exact answers above. The tests compare with closed forms, Taylor series and 80-digit references.
+- That a root or a logarithm is the principal one, since any other would pass the round trip too.
+- That a singular matrix is recognized, and refused a logarithm and an inverse.
 - That a stepped system agrees with the continuous one at every step. The tests compare with step-by-step integration and a closed form.
 - Which blocks `to_stepped` reports, and which method any call reports.
 - That a state which can't be reached from another in the same block stays that way.
@@ -76,7 +78,8 @@ These proofs stop at the arithmetic of the round trip. It's proved that the comp
 - That no input causes a panic. The tests try entries from the smallest float to the largest.
 
 ## Limits
-- A small residual says that the answer is right for a matrix very near yours. If yours is ill-conditioned, the exact answer may still differ by more. "Near" goes by the block's largest entry, and a logarithm or a negative power depends most on the smallest eigenvalues. So where a block's entries span dozens of orders of magnitude, a power can pass its round trip and still be far off.
-- The exponential has no round trip. Its error is usually about 1e-16 times the matrix's norm, relative to the answer's largest entry. It can be far more if the eigenvectors are nearly parallel, or if a block's entries span more than 300 orders of magnitude. Roots and logarithms of those matrices tend to fail their round trips.
+- A small residual says that the answer is right for a matrix very near yours. If yours is ill-conditioned, the exact answer may still differ by more. "Near" goes by the block's largest entry, and a logarithm or a negative power depends most on the smallest eigenvalues. So where a block's entries span dozens of orders of magnitude, a root or a power can pass its round trip and still be far off. In trials on such matrices, fewer than 1 in 10,000 did.
+- The exponential and rounded whole powers have no round trip, so nothing warns you if they're inaccurate. The exponential's error is usually about 1e-16 times the matrix's norm, relative to the answer's largest entry, and a positive power's is about 1e-16 times its exponent. A negative power's also grows with the condition number. It can be far more if the eigenvectors are nearly parallel, or if a block's entries span more than 300 orders of magnitude. Roots and logarithms of those matrices tend to fail their round trips.
+- A covariance whose eigenvalues fade smoothly into rounding noise, such as a large Gaussian kernel, is often refused a root. Add a little to its diagonal first.
 - The principal root of a transition matrix can have negative entries. They're returned as they are.
-- Time grows with the cube of a block's size. On one core, a dense block of 500 rows takes about 0.2 s for an exponential and 1.5 s for a logarithm. A matrix of 4,000 rows in blocks of four takes 0.1 s.
+- Time grows with the cube of a block's size. On one core, a dense block of 500 rows takes about 0.3 s for an exponential and 4 s for a logarithm. A matrix of 4,000 rows in blocks of four takes under 0.2 s for a logarithm.
