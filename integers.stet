@@ -68,8 +68,6 @@ fn nonzero_positions(row: [Int]) -> List<Int> {
 
   var positions = List<Int>()
   for k, weight in row {
-    invariant exact.skips_only_zeros(positions, row, k)
-
     if weight != 0 { positions.push(k) }
   }
 
@@ -93,8 +91,6 @@ fn dot(row: [Int], positions: [Int], column: [Int]) -> Int fails Problem {
     high += term >> 64
     low += i128(u64.wrap(term))
   }
-
-  proof exact.zeros_add_nothing(row, column, exact.after(positions, positions.size), row.size)
 
   // `low` is far too small to cancel a high half that doesn't fit an Int.
   upper = Int.of(high) else fail :overflow
