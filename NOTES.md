@@ -1,7 +1,7 @@
 # Notes
 
 ## Open questions about the spec
-- **Are negative exponents "whole powers"?** Taken as no, since the inverse of an integer matrix is seldom one. The exponents 0, 1, 2… are exact. A negative one is worked out in floating point, even where the answer is all integers: the inverse of [[10946, 6765], [6765, 4181]] begins with about 4181.00002.
+- **Are negative exponents "whole powers"?** Taken as no, since the inverse of an integer matrix is seldom one. The exponents 0, 1, 2… are exact. A negative one is worked out in floating point, even where the answer is all integers: the inverse of [[10946, 6765], [6765, 4181]] begins with 4181.000000004.
 - **Which root or logarithm is meant?** Taken as the principal one, in real numbers. So a matrix with a negative eigenvalue is refused, even where it has another real root, as -8 has the cube root -2.
 - **How close must a round trip be?** The spec gives no number. The default is 1e-10 of each block's largest entry, and the caller can change it.
 - **What's the round trip of a fractional power?** The spec only names roots and logarithms. Taken as multiplying the answer up to the next whole power, since raising it to 1/t could land on another branch. Terms that have to cancel there are allowed for, or ordinary negative powers in mixed units would be refused.
