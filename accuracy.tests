@@ -1,5 +1,6 @@
 // Exponentials, rounded whole powers and stepped systems are either accurate or refused.
-import ./helpers { is_close }
+import random
+import ./helpers { is_close, rotation }
 import ./matfun { apply }
 import ./matrix { Matrix }
 import ./problem { Problem }
@@ -19,4 +20,109 @@ test "fast rates don't give chances of 1e38" {
   rates = Matrix([[-1e18, 1e18], [2e18, -2e18]])
   expected = Matrix([[2, 1], [2, 1]]).scaled(1.0 / 3.0)
   expect is_accurate_or_refused(expected, () => apply(rates, :exp).value)
+}
+
+// A matrix, and a function of it that's known in closed form.
+data Known { square: Matrix, expected: Matrix }
+
+// Units that are powers of two change no digits, so the closed form stays true.
+fn Known.in_units(self, edit rng: random.Rng, spread: Int) -> Known {
+  units = List.filled_by(@square.width, _ => rng.between(-spread, spread))
+  Known { square: converted(@square, units), expected: converted(@expected, units) }
+}
+
+fn converted(square: Matrix, units: [Int]) -> Matrix {
+  Matrix.filled_by(square.width, square.width, (i, j) => square.at(i, j).ldexp(units[i] - units[j]))
+}
+
+// A matrix of integers whose square is zero, because its terms cancel.
+fn cancelling(edit rng: random.Rng, size: F64) -> Matrix {
+  (x, y) = (F64(rng.between(1, 9)), F64(rng.between(1, 9)))
+  (column, row) = ([1.0, x, y], [x + y, -1.0, -1.0])
+  Matrix.filled_by(3, 3, (i, j) => size.round() * column[i] * row[j])
+}
+
+// The ways that rounding can ruin an answer. Each does so from a strength of about 1e10.
+type Hazard = equilibrium | turning | cancellation
+
+fn known_exponential(edit rng: random.Rng, hazard: Hazard, strength: F64) -> Known {
+  match hazard {
+    :equilibrium => {
+      (forth, back) = (strength * (1.0 + rng.float()), strength * (1.0 + rng.float()))
+      rates = Matrix([[-forth, forth], [back, -back]])
+      expected = Matrix.identity(2).plus(rates, -(-forth - back).expm1() / (forth + back))
+      Known { square: rates, expected }
+    }
+    :turning => {
+      (cos, sin) = (strength.cos_full_range(), strength.sin_full_range())
+      Known {
+        square: Matrix([[0, -strength], [strength, 0]]),
+        expected: Matrix([[cos, -sin], [sin, cos]]),
+      }
+    }
+    :cancellation => {
+      (part, rate) = (cancelling(edit rng, strength.pow(0.25)), F64(rng.between(-3, 3)))
+      identity = Matrix.identity(3)
+      Known { square: part.plus(identity, rate), expected: identity.plus(part).scaled(rate.exp()) }
+    }
+  }
+}
+
+// Most strengths are near where ruin begins. The greatest make the answer fade away or overflow.
+fn draw_strength(edit rng: random.Rng) -> F64 {
+  digits = if rng.chance(0.75) { 16.0 } else { 45.0 }
+  10.0.pow(digits * rng.float())
+}
+
+// Below this strength, an answer is far from ruin, so refusing it would be wrong.
+const mild = 1e6
+
+// An estimate may let an answer through that's near the limit.
+const near_limit = 3e-6
+
+test "an exponential is accurate or refused, and only refused if it's hard" (seed: u32) {
+  var rng = random.new(seed)
+  strength = draw_strength(edit rng)
+  known = known_exponential(edit rng, each(Hazard.all), strength).in_units(edit rng, each(0, 60))
+  found = apply(known.square, :exp) catch _ {
+    expect strength > mild
+    return
+  }
+
+  expect is_close(found.value, known.expected, near_limit) and found.residual is none
+}
+
+test "large entries alone are no reason to refuse an exponential, and nor is fading to zero" {
+  (slow, third) = ((-1.0).exp(), 1.0 / 3.0)
+  (square, expected) = each(
+    (
+      Matrix([[-1, 1, 0], [0, -1e18, 1e18], [0, 0, 0]]),
+      Matrix([[slow, slow / 1e18, 1.0 - slow], [0, 0, 1], [0, 0, 1]]),
+    ),
+    (Matrix([[-1e6, 1e6], [2e6, -2e6]]), Matrix([[2, 1], [2, 1]]).scaled(third)),
+    (Matrix([[0, 1e6], [-1e6, 0]]), rotation(-1e6)),
+    (Matrix([[-1000, 1], [1, -1000]]), Matrix.zero(2, 2)),
+    (Matrix([[-1000, 1e15], [-1e15, -1000]]), Matrix.zero(2, 2)),
+    (
+      Matrix([[0, 1e100, 0], [0, 0, 1e100], [0, 0, 0]]),
+      Matrix([[1, 1e100, 5e199], [0, 1, 1e100], [0, 0, 1]]),
+    ),
+  )
+
+  expect is_close(apply(square, :exp).value, expected, 1e-8)
+}
+
+// The fast rotation is out of phase on the way, but has died out by the end.
+test "nor is an error that dies out" {
+  found = apply(Matrix([[-100, 1e13, 0], [-1e13, -100, 1], [0, 0, 0]]), :exp)
+  expect is_close(found.value, Matrix([[0, 0, 1e-13], [0, 0, 0], [0, 0, 1]]), 1e-12)
+}
+
+test "an exponential isn't returned if scaling has lost an entry that matters" {
+  (cosh, sinh) = (1.0.cosh(), 1.0.sinh())
+  expected = Matrix([[cosh, 1e200 * sinh], [1e-200 * sinh, cosh]])
+  expect is_accurate_or_refused(
+    expected,
+    () => apply(Matrix([[0, 1e200], [1e-200, 0]]), :exp).value,
+  )
 }
