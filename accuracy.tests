@@ -2,11 +2,13 @@
 import random
 import ./helpers { is_close, rotation }
 import ./matfun { apply }
-import ./matrix { Matrix }
-import ./problem { Problem }
+
+fn is_ruin(problem: Problem, limit: F64) -> Bool {
+  problem is :ruined_by_rounding(error) and error > limit
+}
 
 fn is_accurate_or_refused(expected: Matrix, call: fn() -> Matrix fails Problem) -> Bool {
-  found = call() catch _ { return true }
+  found = call() catch problem { return is_ruin(problem, 1e-6) }
   is_close(found, expected, 1e-6)
 }
 
@@ -84,8 +86,8 @@ test "an exponential is accurate or refused, and only refused if it's hard" (see
   var rng = random.new(seed)
   strength = draw_strength(edit rng)
   known = known_exponential(edit rng, each(Hazard.all), strength).in_units(edit rng, each(0, 60))
-  found = apply(known.square, :exp) catch _ {
-    expect strength > mild
+  found = apply(known.square, :exp) catch problem {
+    expect is_ruin(problem, 1e-6) and strength > mild
     return
   }
 
@@ -124,5 +126,51 @@ test "an exponential isn't returned if scaling has lost an entry that matters" {
   expect is_accurate_or_refused(
     expected,
     () => apply(Matrix([[0, 1e200], [1e-200, 0]]), :exp).value,
+  )
+}
+
+test "a refusal says how far off the answer was" {
+  square = Matrix([[999999, -1000000], [1000001, -1000002]])
+  _ = apply(square, :exp) catch problem {
+    expect problem is :ruined_by_rounding(error) and error.is_near(0.2095, 1e-4)
+    expect "{problem}".starts_with("rounding has ruined the answer: its estimated error is 0.209")
+    return
+  }
+
+  expect false
+}
+
+test "a wide tolerance raises the limit, and a narrow one doesn't lower it" {
+  (rates, expected) = (Matrix([[-1, 1], [2, -2]]), Matrix([[2, 1], [2, 1]]).scaled(1.0 / 3.0))
+  expect is_close(apply(rates.scaled(each(1e10, 1e13)), :exp, 0.01).value, expected, 0.01)
+  expect apply(rates.scaled(1e13), :exp) fails :ruined_by_rounding(_)
+  expect apply(rates.scaled(1e17), :exp, 0.01) fails :ruined_by_rounding(_)
+  expect is_close(apply(rates.scaled(1e8), :exp, 0.0).value, expected, 1e-6)
+}
+
+test "an overflow is only put down to rounding if the true answer wouldn't have it" {
+  expect apply(Matrix([[-1e40, 1e40], [2e40, -2e40]]), :exp) fails :ruined_by_rounding(_)
+  expect apply(Matrix([[1, 1], [2, 1]]).scaled(each(400.0, 1e40, 1e307)), :exp) fails :overflow
+}
+
+// Each has an eigenvalue of exactly zero, but comes out as all zeros. The first does so even with
+// twice the digits.
+test "an answer that only rounding has faded is refused" {
+  square = each(
+    Matrix([
+      [-2.2080352021769533e35, -2.2080352021769533e35],
+      [1.3891661324869988e35, 1.3891661324869988e35],
+    ]),
+    Matrix([[-1e21, 1e21], [2e21, -2e21]]),
+  )
+
+  expect apply(square, :exp) fails :ruined_by_rounding(_)
+}
+
+test "a slow exchange is judged with all its digits, beside a much faster one" {
+  expected = Matrix([[1, 1], [0, 0]])
+  expect is_accurate_or_refused(
+    expected,
+    () => apply(Matrix([[-1e11, 2e29], [1e11, -2e29]]), :exp).value,
   )
 }

@@ -1,8 +1,9 @@
 // Chooses a method for one independent block, and runs it.
+import ./accuracy
 import ./answer { Method }
 import ./blocks
 import ./exact_blocks { is_exact_power, is_small_power }
-import ./exponential { exponential }
+import ./exponential { Attempt, exponential }
 import ./logarithm { logarithm }
 import ./matrix { Matrix }
 import ./powers { exact_power, natural_power, rounded_power }
@@ -12,7 +13,13 @@ import ./round_trip
 import ./square_root { square_root }
 import ./task { Task }
 
-pub data Outcome { value: Matrix, method: Method, residual: F64? = none }
+pub data Outcome {
+  value: Matrix,
+  method: Method,
+  residual: F64? = none,
+  // An estimate of the error that no round trip would show.
+  error: F64 = 0.0,
+}
 
 pub fn evaluate(block: Matrix, task: Task, tolerance: F64) -> Outcome fails Problem {
   require block.is_square()
@@ -44,6 +51,7 @@ pub fn evaluate(block: Matrix, task: Task, tolerance: F64) -> Outcome fails Prob
     })
   }
 
+  accuracy.accept(outcome.error, tolerance)
   if not outcome.value.is_finite() { fail :overflow }
   outcome
 }
@@ -90,8 +98,8 @@ fn exp(block: Matrix) -> Outcome fails Problem {
   }
 
   in_triangular_order(block, ordered => {
-    found = exponential(ordered)
-    Outcome { value: found.value, method: :scaling_and_squaring(found.degree, found.squarings) }
+    found = Attempt(ordered)
+    Outcome { value: found.run.value, method: found.method(), error: found.error(ordered) }
   })
 }
 
@@ -103,8 +111,11 @@ fn checked_log(block: Matrix, tolerance: F64) -> Outcome fails Problem {
   Outcome { ..outcome, residual: round_trip.accept(log_residual(block, outcome.value), tolerance) }
 }
 
+// This is the answer that `exp` gives, without the cost of estimating its error.
 fn log_residual(block: Matrix, value: Matrix) -> F64 fails Problem {
-  exp(value).value.relative_error(block)
+  if value.width == 1 { return exp(value).value.relative_error(block) }
+  order = blocks.triangular_order(value)
+  exponential(value.select(order)).value.relative_error(block.select(order))
 }
 
 fn log(block: Matrix) -> Outcome fails Problem {

@@ -1,10 +1,22 @@
 // The exponential, by scaling and squaring (Higham, 2005).
+import ./accuracy { Run }
+import ./answer { Method }
 import ./lu
 import ./matrix { Matrix }
-import ./near_identity { NearIdentity }
+import ./near_identity { NearIdentity, near }
+import ./precise { Precise }
 import ./problem { Problem }
 
 pub data Exponential { value: Matrix, degree: Int, squarings: Int }
+
+// An exponential, with what it takes to work it out again and so estimate its error.
+pub type Attempt {
+  pub readonly run: Run,
+  degree: Int,
+  squarings: Int,
+  // The approximant that the squarings began with, less the identity.
+  start: Matrix,
+}
 
 // Each degree of Padé approximant is as accurate as a float up to the norm beside it.
 const low_degrees: List<(Int, F64)> = [(3, 0.0149), (5, 0.2539)]
@@ -15,7 +27,20 @@ const low_degrees: List<(Int, F64)> = [(3, 0.0149), (5, 0.2539)]
 const top_degree = 7
 const top_degree_norm = 0.9504
 
+// Up to that norm, this many terms of the Taylor series give twice a float's digits.
+const precise_degree = 28
+
+// This has no check, and is for answers that get a round trip.
 pub fn exponential(square: Matrix) -> Exponential fails Problem {
+  require square.is_square()
+
+  found = Attempt(square)
+  if not found.run.value.is_finite() { fail :overflow }
+  Exponential { value: found.run.value, degree: found.degree, squarings: found.squarings }
+}
+
+// The value may have overflowed, since it takes the check to say whether rounding is to blame.
+pub fn Attempt.new(square: Matrix) -> Attempt fails Problem {
   require square.is_square()
 
   if not square.is_finite() { fail :overflow }
@@ -27,13 +52,72 @@ pub fn exponential(square: Matrix) -> Exponential fails Problem {
 
   norm = scaled.norm()
   degree = low_degrees.first_where(((_, limit)) => norm <= limit)?.0 else top_degree
-  var power = NearIdentity.identity_plus(pade_minus_identity(scaled, degree))
-  for _ in 0..squarings {
-    power = power.squared()
-    if not power.matrix.is_finite() { fail :overflow }
+  start = pade_minus_identity(scaled, degree)
+  Attempt { run: square_up(start, squarings, is_nudged: false), degree, squarings, start }
+}
+
+pub fn Attempt.method(self) -> Method { :scaling_and_squaring(@degree, @squarings) }
+
+// `square` is the matrix that this is the exponential of.
+pub fn Attempt.error(self, square: Matrix) -> F64 {
+  @run.error(@nudged_run(square), () => {
+    (value, traces) = @precise_run(Precise.of(square))
+    Run { value: value.rounded, traces }
+  })
+}
+
+// The approximant is well conditioned, so only the squarings are repeated.
+pub fn Attempt.nudged_run(self, square: Matrix) -> Run {
+  square_up(@start.plus(@underflow(square)), @squarings, is_nudged: true)
+}
+
+// The power is kept as `ones` on the diagonal, plus the `rest`. So as in NearIdentity, an entry
+// that's near 1 doesn't spend its digits on that 1.
+pub fn Attempt.precise_run(self, square: Precise) -> (Precise, List<F64>) {
+  var ones = List.filled(square.rounded.width, 1.0), traces = List<F64>()
+  var rest = taylor_minus_identity(square.scaled(1.0.ldexp(-@squarings)))
+    .plus(Precise.of(@underflow(square.rounded)))
+
+  // This stops where the first run did, if that overflowed.
+  for _ in @run.traces {
+    moved =
+      List.filled_by(ones.size, i => if rest.rounded.at(i, i).abs() < near { 0.0 } else { ones[i] })
+    rest = rest.plus_diagonal(moved)
+    for i, one in moved { ones[i] -= one }
+    rest = rest.times(rest).plus(rest.scaled_by((i, j) => ones[i] + ones[j]))
+    traces.push(rest.plus_diagonal(ones).rounded.trace())
   }
 
-  Exponential { value: power.matrix, degree, squarings }
+  (rest.plus_diagonal(ones), traces)
+}
+
+fn taylor_minus_identity(a: Precise) -> Precise {
+  ones = List.filled(a.rounded.width, 1.0)
+  var total = a.divided(F64(precise_degree))
+  for k in reverse 1..precise_degree { total = a.times(total.plus_diagonal(ones)).divided(F64(k)) }
+  total
+}
+
+// The most that scaling can have taken from each entry by making it too small for a float. Every
+// run would lose that alike, so the later ones add it back to see whether it matters.
+fn Attempt.underflow(self, square: Matrix) -> Matrix {
+  (least, smallest) = (F64.smallest_normal().ldexp(@squarings), 0.0.nextafter(1.0))
+  Matrix.filled_by(square.width, square.width, (i, j) => {
+    if @squarings > 0 and 0.0 < square.at(i, j).abs() < least { smallest } else { 0.0 }
+  })
+}
+
+// Adds the identity to `start`, and squares that this many times, or until it overflows.
+fn square_up(start: Matrix, squarings: Int, is_nudged: Bool) -> Run {
+  var power = NearIdentity.identity_plus(start), traces = List<F64>()
+  loop {
+    if is_nudged { power.nudge(traces.size) }
+    if traces.size == squarings or not power.matrix.is_finite() { break }
+    power = power.squared()
+    traces.push(power.matrix.trace())
+  }
+
+  Run { value: power.matrix, traces }
 }
 
 // The approximant is (even + odd) / (even - odd), where those are the even and the odd terms of one

@@ -1,4 +1,5 @@
 // Dense matrices of floats, and the arithmetic that the other modules are built from.
+import random
 import ./problem { Problem }
 
 pub type Matrix { pub readonly rows: List<List<F64>>, pub readonly width: Size }
@@ -67,6 +68,15 @@ pub spec fn Matrix.is_identity(self) -> Bool {
 
 pub fn Matrix.scaled(self, factor: F64) -> Matrix {
   Matrix.filled_by(@height(), @width, (i, j) => factor * @at(i, j))
+}
+
+// Moves each entry by up to 16 times its last digit, as rounding might if it were that much worse.
+// The same seed always moves them in the same way.
+internal fn Matrix.nudge(edit self, seed: Int) {
+  var rng = random.new(seed)
+  for edit row in @rows {
+    for edit x in row { x *= 1.0 + 32.0 * F64.epsilon() * (rng.float() - 0.5) }
+  }
 }
 
 // Returns self + factor * other.
@@ -261,6 +271,12 @@ proof fn largest_miss_covers(x: F64, y: F64, largest: F64, scale: F64) {
 
   prove (x + -1.0 * y).is_nan() or x + -1.0 * y == x - y
   prove largest.is_nan() or (x - y).abs() <= largest
+}
+
+internal fn Matrix.trace(self) -> F64 {
+  var total = 0.0
+  for i, row in @rows { total += row[i] }
+  total
 }
 
 // The largest sum of magnitudes down a column, which bounds how fast the matrix's powers can grow.

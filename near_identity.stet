@@ -6,7 +6,7 @@ import ./matrix { Matrix }
 pub type NearIdentity { pub readonly matrix: Matrix, excess: List<F64> }
 
 // Beyond this distance from 1, a diagonal entry is at least as accurate as its excess.
-const near = 0.5
+pub const near = 0.5
 
 pub fn NearIdentity.of(take matrix: Matrix) -> NearIdentity {
   excess = List.filled_by(matrix.width, i => matrix.at(i, i) - 1.0)
@@ -25,6 +25,10 @@ pub fn NearIdentity.minus_identity(self) -> Matrix {
     if i == j { @excess[i] } else { @matrix.at(i, j) }
   })
 }
+
+// An entry that's near 1 is as accurate as its excess, so the next square won't take that from
+// here.
+pub fn NearIdentity.nudge(edit self, seed: Int) { @matrix.nudge(seed) }
 
 pub fn NearIdentity.squared(self) -> NearIdentity {
   square = @matrix.times(@matrix)

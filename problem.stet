@@ -21,6 +21,9 @@ pub type Problem =
   | no_convergence
   // An answer was found, but undoing it missed the matrix by more than the tolerance.
   | failed_round_trip(residual: F64)
+  // An exponential, a rounded power or a stepped system would be off by about this share of its
+  // largest entry. That's more than 1e-6, and more than the tolerance.
+  | ruined_by_rounding(error: F64)
   // The order of a root is less than 1.
   | bad_order
   // A system's b doesn't have a row for each state.
@@ -40,6 +43,7 @@ pub Problem is Shown {
       :negative_eigenvalue => "the matrix has a negative eigenvalue"
       :no_convergence => "no root was found: there may be negative eigenvalues"
       :failed_round_trip(residual) => "the round trip missed by {residual}"
+      :ruined_by_rounding(error) => "rounding has ruined the answer: its estimated error is {error}"
       :bad_order => "the order of a root must be 1 or more"
       :mismatched_inputs => "b must have as many rows as a"
       :bad_step => "the step must be a finite number above 0"
