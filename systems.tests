@@ -192,3 +192,29 @@ test "a system too large for floats is an overflow" {
   expect Continuous { a: one, b: huge }.to_stepped(10.0) fails :overflow
   expect Stepped { a: one, b: huge, step: 0.1 }.to_continuous() fails :overflow
 }
+
+test "stepping a fast equilibrium by an hour makes no material" {
+  reaction = Continuous { a: Matrix([[-1e11, 2e11], [1e11, -2e11]]), b: Matrix([[1], [0]]) }
+  stepped = reaction.to_stepped(3600.0).system catch problem {
+    expect problem is :ruined_by_rounding(_)
+    return
+  }
+
+  expect is_close(stepped.a, Matrix([[2, 2], [1, 1]]).scaled(1.0 / 3.0), 1e-6)
+  expect is_close(stepped.b, Matrix([[2400], [1200]]), 1e-6)
+}
+
+// What the second input does almost cancels over a whole cycle. The step is 2.4e-16 short of one.
+test "a large input doesn't hide a small one that's ruined" {
+  swing = Continuous { a: Matrix([[0, 1], [-1, 0]]), b: Matrix([[1e30, 1], [0, 0]]) }
+  stepped = swing.to_stepped(6.283185307179586).system catch problem {
+    expect problem is :ruined_by_rounding(_)
+    return
+  }
+
+  expect is_close(
+    stepped.b.select_column([0, 1], 1),
+    Matrix([[-2.4492935982947064e-16], [0]]),
+    1e-6,
+  )
+}
