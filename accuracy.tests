@@ -1,7 +1,7 @@
 // Exponentials, rounded whole powers and stepped systems are either accurate or refused.
 import random
 import ./helpers { is_close, rotation }
-import ./matfun { apply }
+import ./matfun { Continuous, Stepped, apply }
 
 fn is_ruin(problem: Problem, limit: F64) -> Bool {
   problem is :ruined_by_rounding(error) and error > limit
@@ -173,4 +173,74 @@ test "a slow exchange is judged with all its digits, beside a much faster one" {
     expected,
     () => apply(Matrix([[-1e11, 2e29], [1e11, -2e29]]), :exp).value,
   )
+}
+
+// A system with one input, and what it becomes in one step.
+data KnownStep { system: Continuous, expected: Stepped }
+
+// In each of these, the larger matrix that's exponentiated can be right while a or b is ruined.
+fn known_step(edit rng: random.Rng, hazard: Hazard, strength: F64) -> KnownStep {
+  match hazard {
+    // The input only upsets the balance, which is soon restored.
+    :equilibrium => {
+      (rate, step, b) = (strength * (1.0 + rng.float()), 1.0 + rng.float(), Matrix([[1], [-1]]))
+      a = Matrix([[-rate, 2.0 * rate], [rate, -2.0 * rate]])
+      settled = -(-3.0 * rate * step).expm1() / (3.0 * rate)
+      KnownStep {
+        system: Continuous { a, b },
+        expected: Stepped { a: Matrix.identity(2).plus(a, settled), b: b.scaled(settled), step },
+      }
+    }
+    // The step is very nearly a whole cycle, so even rounding the angle matters.
+    :turning => {
+      speed = 1.0 + rng.float()
+      step = 6.283185307179586 * (1.0 + 0.1 / strength) / speed
+      excess = speed.mul_add(step, -6.283185307179586) - 2.4492935982947064e-16
+      b = Matrix([[excess.sin()], [2.0 * (excess / 2.0).sin().powi(2)]]).scaled(1.0 / speed)
+      KnownStep {
+        system: Continuous { a: Matrix([[0, -speed], [speed, 0]]), b: Matrix([[1], [0]]) },
+        expected: Stepped { a: rotation(excess), b, step },
+      }
+    }
+    // The stepped a is far smaller than the stepped b.
+    :cancellation => {
+      (part, identity) = (cancelling(edit rng, strength.pow(0.25)), Matrix.identity(3))
+      (b, left) = (Matrix([[1], [0], [0]]), (-50.0).exp())
+      mean = identity.scaled(1.0 / 50.0).plus(part, 1.0 / 2500.0)
+      KnownStep {
+        system: Continuous { a: part.plus(identity, -50.0), b },
+        expected: Stepped { a: identity.plus(part).scaled(left), b: mean.times(b), step: 1.0 },
+      }
+    }
+  }
+}
+
+// Adds an independent state, and an input that drives the first state. Both are far larger.
+fn with_large_neighbors(system: Continuous) -> Continuous {
+  size = system.a.width
+  Continuous {
+    a: Matrix(system.a.rows.map(row => row + [0.0]) + [List.filled(size, 0.0) + [50.0]]),
+    b: Matrix(List.filled_by(size + 1, i => {
+      if i == size {
+        [1e30, 1e30]
+      } else {
+        [system.b.at(i, 0), if i == 0 { 1e30 } else { 0.0 }]
+      }
+    })),
+  }
+}
+
+test "a stepped system is accurate or refused, in its a and in each input" (seed: u32) {
+  var rng = random.new(seed)
+  strength = draw_strength(edit rng)
+  KnownStep { system, expected } = known_step(edit rng, each(Hazard.all), strength)
+  stepped = each(system, with_large_neighbors(system))
+      .to_stepped(expected.step).system catch problem {
+    expect is_ruin(problem, 1e-6) and strength > mild
+    return
+  }
+
+  states = List.filled_by(system.a.width, i => i)
+  expect is_close(stepped.a.select(states), expected.a, near_limit)
+  expect is_close(stepped.b.select_column(states, 0), expected.b, near_limit)
 }
