@@ -27,9 +27,22 @@ pub fn accept(error: F64, tolerance: F64) fails Problem {
   if not (error <= error_limit or error <= tolerance) { fail :ruined_by_rounding(error) }
 }
 
-// One way of working out an answer, and the trace of each power on the way to it. A trace is the
-// sum of the eigenvalues, whatever units the states are in.
-pub data Run { value: Matrix, traces: List<F64> }
+// A nudge is at least 16 times an entry's last digit. Fewer squarings magnify the later ones, so
+// those are larger. Terms that cancel exactly are then unlikely to do so again by chance.
+pub fn nudge(edit power: Matrix, squarings_left: Int) {
+  power.shake(16.0 * F64.epsilon() + 1e-12.ldexp(-squarings_left), seed: squarings_left)
+}
+
+// One way of working out an answer.
+pub data Run {
+  value: Matrix,
+  // A stepped system's b. Each column has a scale of its own, since they can be in different units.
+  inputs: Matrix = Matrix.zero(0, 0),
+  // The trace of each power on the way. That's the sum of its eigenvalues, in any units.
+  traces: List<F64>,
+}
+
+fn Run.is_finite(self) -> Bool { @value.is_finite() and @inputs.is_finite() }
 
 // Estimates the answer's largest error, as a share of the true answer's largest entry. An answer
 // that has overflowed has no error, unless that's because of rounding.
@@ -39,8 +52,8 @@ pub inline fn Run.error(self, nudged: Run, precise: fn() -> Run) -> F64 {
 }
 
 fn Run.error_against(self, precise: Run) -> F64 {
-  if not @value.is_finite() {
-    return if precise.value.is_finite() { F64.infinity() } else { 0.0 }
+  if not @is_finite() {
+    return if precise.is_finite() { F64.infinity() } else { 0.0 }
   }
 
   // Rounding can make an eigenvalue of 1 fade to zero. After enough squarings the same happens with
@@ -50,13 +63,24 @@ fn Run.error_against(self, precise: Run) -> F64 {
   if error.is_nan() { F64.infinity() } else { error }
 }
 
-// Below the smallest normal float, an answer has faded to zero, and isn't expected to keep its
-// digits.
 fn Run.miss(self, other: Run) -> F64 {
-  if not @value.is_finite() { return 0.0 }
-  scale = max(other.value.largest_entry(), F64.smallest_normal())
-  @value.minus(other.value).largest_entry() / scale
+  if not @is_finite() { return 0.0 }
+  var worst = share(@value.minus(other.value).largest_entry(), other.value.largest_entry())
+  for input in 0..@inputs.width {
+    var gap = 0.0, largest = 0.0
+    for i, row in other.inputs.rows {
+      gap = max(gap, (@inputs.at(i, input) - row[input]).abs())
+      largest = max(largest, row[input].abs())
+    }
+
+    worst = max(worst, share(gap, largest))
+  }
+
+  worst
 }
+
+// Below the smallest normal float, an answer has faded to zero, and can't keep its digits.
+fn share(gap: F64, largest: F64) -> F64 { gap / max(largest, F64.smallest_normal()) }
 
 // How far apart the traces came, until either run overflowed.
 fn drift(traces: [F64], others: [F64]) -> F64 {

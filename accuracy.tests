@@ -1,16 +1,7 @@
 // Exponentials, rounded whole powers and stepped systems are either accurate or refused.
 import random
-import ./helpers { is_close, rotation }
+import ./helpers { is_accurate_or_refused, is_close, is_ruin, rotation }
 import ./matfun { Continuous, Stepped, apply }
-
-fn is_ruin(problem: Problem, limit: F64) -> Bool {
-  problem is :ruined_by_rounding(error) and error > limit
-}
-
-fn is_accurate_or_refused(expected: Matrix, call: fn() -> Matrix fails Problem) -> Bool {
-  found = call() catch problem { return is_ruin(problem, 1e-6) }
-  is_close(found, expected, 1e-6)
-}
 
 test "an exponential whose terms cancel isn't returned 21% off" {
   square = Matrix([[999999, -1000000], [1000001, -1000002]])

@@ -111,7 +111,7 @@ fn Attempt.underflow(self, square: Matrix) -> Matrix {
 fn square_up(start: Matrix, squarings: Int, is_nudged: Bool) -> Run {
   var power = NearIdentity.identity_plus(start), traces = List<F64>()
   loop {
-    if is_nudged { power.nudge(traces.size) }
+    if is_nudged { power.nudge(squarings - traces.size) }
     if traces.size == squarings or not power.matrix.is_finite() { break }
     power = power.squared()
     traces.push(power.matrix.trace())

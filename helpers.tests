@@ -1,6 +1,7 @@
 // What the tests share. The arithmetic here is plain, and uses none of the package's.
 import random
 import ./matrix { Matrix }
+import ./problem { Problem }
 
 // Entries are spread evenly between -1 and 1.
 pub fn random_matrix(seed: u32, height: Size, width: Size) -> Matrix {
@@ -45,6 +46,15 @@ fn differs_by_at_most(actual: Matrix, expected: Matrix, allowed: fn(F64) -> F64)
   }
 
   true
+}
+
+pub fn is_ruin(problem: Problem, limit: F64) -> Bool {
+  problem is :ruined_by_rounding(error) and error > limit
+}
+
+pub fn is_accurate_or_refused(expected: Matrix, call: fn() -> Matrix fails Problem) -> Bool {
+  found = call() catch problem { return is_ruin(problem, 1e-6) }
+  is_close(found, expected, 1e-6)
 }
 
 pub table Extreme | value: F64 {

@@ -26,7 +26,9 @@ pub type Stepped = systems.Stepped
 pub const default_tolerance = 1e-10
 
 // Works out a function of a square matrix, one independent block at a time. A root or a logarithm
-// fails unless each block's round-trip residual is within the tolerance.
+// fails unless each block's round-trip residual is within the tolerance. An exponential or a
+// rounded power fails if rounding puts a block off by more than 1e-6, and by more than the
+// tolerance.
 pub fn apply(square: Matrix, function: Function, tolerance: F64 = default_tolerance) -> Answer
     fails Problem {
   // However the matrix can be cut into two independent parts, the answer can be cut the same way.

@@ -70,12 +70,11 @@ pub fn Matrix.scaled(self, factor: F64) -> Matrix {
   Matrix.filled_by(@height(), @width, (i, j) => factor * @at(i, j))
 }
 
-// Moves each entry by up to 16 times its last digit, as rounding might if it were that much worse.
-// The same seed always moves them in the same way.
-internal fn Matrix.nudge(edit self, seed: Int) {
+// Moves each entry by up to this share of itself. The same seed always moves them in the same way.
+internal fn Matrix.shake(edit self, share: F64, seed: Int) {
   var rng = random.new(seed)
   for edit row in @rows {
-    for edit x in row { x *= 1.0 + 32.0 * F64.epsilon() * (rng.float() - 0.5) }
+    for edit x in row { x *= 1.0 + 2.0 * share * (rng.float() - 0.5) }
   }
 }
 
@@ -123,6 +122,11 @@ internal fn Matrix.select(self, indexes: [Int]) -> Matrix {
   claim never panics
 
   Matrix.filled_by(indexes.size, indexes.size, (i, j) => @at(indexes[i], indexes[j]))
+}
+
+// The entries where these rows meet these columns.
+internal fn Matrix.pick(self, rows: [Int], columns: [Int]) -> Matrix {
+  Matrix.filled_by(rows.size, columns.size, (i, j) => @at(rows[i], columns[j]))
 }
 
 // These rows, with all of their columns.

@@ -1,6 +1,7 @@
 // Scaling takes a matrix very near to the identity, where a diagonal entry such as 1 + 1e-20 would
 // be rounded to 1. A slow rate in the same block as a fast one would then be lost altogether. So
 // each diagonal entry's excess over 1 is kept as a float of its own.
+import ./accuracy
 import ./matrix { Matrix }
 
 pub type NearIdentity { pub readonly matrix: Matrix, excess: List<F64> }
@@ -28,7 +29,9 @@ pub fn NearIdentity.minus_identity(self) -> Matrix {
 
 // An entry that's near 1 is as accurate as its excess, so the next square won't take that from
 // here.
-pub fn NearIdentity.nudge(edit self, seed: Int) { @matrix.nudge(seed) }
+pub fn NearIdentity.nudge(edit self, squarings_left: Int) {
+  accuracy.nudge(edit @matrix, squarings_left)
+}
 
 pub fn NearIdentity.squared(self) -> NearIdentity {
   square = @matrix.times(@matrix)

@@ -22,6 +22,10 @@ inline fn from_sums(height: Size, width: Size, entry: fn(Int, Int) -> (F64, F64)
   }
 }
 
+pub fn Precise.pick(self, rows: [Int], columns: [Int]) -> Precise {
+  Precise { rounded: @rounded.pick(rows, columns), rest: @rest.pick(rows, columns) }
+}
+
 pub fn Precise.plus(self, other: Precise) -> Precise {
   from_sums(@rounded.height(), @rounded.width, (i, j) => {
     (sum, rest) = exact_sum(@rounded.at(i, j), other.rounded.at(i, j))

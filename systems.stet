@@ -1,7 +1,9 @@
 // Converts linear systems between continuous and stepped time. The input is taken to be held
 // constant through each step. An output y = C x + D u is the same in both forms.
+import ./accuracy
 import ./answer { Answer, Block, cover }
 import ./blocks { is_independent, is_inseparable, separates }
+import ./flow { Flow, held_input }
 import ./lu
 import ./matfun { apply, default_tolerance }
 import ./matrix { Matrix, is_zero_or_nan }
@@ -40,17 +42,25 @@ spec fn misses(b: Matrix, input: Int, side: [Bool]) -> Bool {
   }
 }
 
-pub fn Continuous.to_stepped(self, step: F64) -> Conversion<Stepped> fails Problem {
+// Fails if rounding puts a block's a, or one input's column of its b, off by more than 1e-6 and by
+// more than the tolerance.
+pub fn Continuous.to_stepped(
+  self,
+  step: F64,
+  tolerance: F64 = default_tolerance,
+) -> Conversion<Stepped> fails Problem {
   claim if succeeds {
     result.system.a.is_finite() and result.system.b.is_finite() and result.system.step == step
   }
 
   claim if succeeds { keeps_parts(@a, @b, result.system.a, result.system.b) }
 
-  check_system(@a, @b, step)
-  (a, mean, found) = exp_and_mean(finite(@a.scaled(step)))
-  b = held_input(mean, step, @b)
-  Conversion { system: Stepped { a, b, step }, blocks: found, residual: none }
+  check_system(@a, @b, step, tolerance)
+  found = Flow.of(finite(@a.scaled(step)))
+  held = held_input(found.mean, step, @b)
+  accuracy.accept(found.error(@a, @b, step, held), tolerance)
+  system = Stepped { a: finite(found.exp), b: finite(held), step }
+  Conversion { system, blocks: found.blocks(), residual: none }
 }
 
 // A block's residual is the larger of its logarithm's, and that of stepping the new system again.
@@ -65,7 +75,7 @@ pub fn Stepped.to_continuous(self, tolerance: F64 = default_tolerance) -> Conver
 
   // Stepping the answer again leads back to this system, in every block.
   claim if succeeds {
-    result.system.to_stepped(@step) returns again
+    result.system.to_stepped(@step, tolerance) returns again
       and result.residual is some(worst)
       and worst <= tolerance
       and every block in result.blocks {
@@ -75,27 +85,29 @@ pub fn Stepped.to_continuous(self, tolerance: F64 = default_tolerance) -> Conver
 
   // So does each input by itself, however large the others are.
   claim if succeeds {
-    result.system.to_stepped(@step) returns again and every block in result.blocks {
+    result.system.to_stepped(@step, tolerance) returns again and every block in result.blocks {
       block.residual is some(residual) and every input in 0..@b.width {
         @input_miss(again.system, block.indexes, input) <= residual
       }
     }
   }
 
-  check_system(@a, @b, @step)
+  check_system(@a, @b, @step, tolerance)
   log = apply(@a, :log, tolerance)
   a = per_step(log.value, @step)
-  (stepped_a, mean, _) = exp_and_mean(finite(a.scaled(@step)))
-  solved = solve_by_blocks(mean, @b, log.blocks)
+  found = Flow.of(finite(a.scaled(@step)))
+  solved = solve_by_blocks(found.mean, @b, log.blocks)
   b = per_step(solved, @step)
   proof parts_are_kept(@a, @b, log, solved, a, b)
 
-  again = Stepped { a: stepped_a, b: held_input(mean, @step, b), step: @step }
+  held = held_input(found.mean, @step, b)
+  again = Stepped { a: finite(found.exp), b: finite(held), step: @step }
+  (checked, worst) = @check_blocks(again, log.blocks, tolerance)
+  accuracy.accept(found.error(a, b, @step, held), tolerance)
 
   // That's what `to_stepped` would give, without finding the exponential a second time.
-  prove Continuous { a, b }.to_stepped(@step) returns conversion
+  prove Continuous { a, b }.to_stepped(@step, tolerance) returns conversion
     and identical(conversion.system, again)
-  (checked, worst) = @check_blocks(again, log.blocks, tolerance)
   Conversion { system: Continuous { a, b }, blocks: checked, residual: worst }
 }
 
@@ -151,11 +163,6 @@ fn Stepped.input_miss(self, other: Stepped, states: [Int], input: Int) -> F64 {
   other.b.select_column(states, input).relative_error(@b.select_column(states, input))
 }
 
-// What the inputs add to the state, if they're held through a step.
-fn held_input(mean: Matrix, step: F64, b: Matrix) -> Matrix fails Problem {
-  finite(mean.scaled(step).times(b))
-}
-
 // Returns the X for which mean * X is `right`.
 fn solve_by_blocks(mean: Matrix, right: Matrix, found: [Block]) -> Matrix fails Problem {
   claim if succeeds {
@@ -209,49 +216,12 @@ proof fn parts_are_kept(
   claim keeps_parts(a, b, new_a, new_b)
 }
 
-fn check_system(a: Matrix, b: Matrix, step: F64) fails Problem {
+fn check_system(a: Matrix, b: Matrix, step: F64, tolerance: F64) fails Problem {
   if not a.is_square() { fail :not_square }
   if b.height() != a.height() { fail :mismatched_inputs }
   if not a.is_finite() or not b.is_finite() { fail :not_finite }
   if not (step.is_finite() and step > 0.0) { fail :bad_step }
-}
-
-// Returns exp(a), and the mean of exp(a t) as t goes from 0 to 1. They're the top half of the
-// exponential of [a, 1; 0, 0], which needs no inverse of a. With the identity there and not b, an
-// input that's shared doesn't join independent blocks, and b's units don't affect the scaling.
-fn exp_and_mean(a: Matrix) -> (Matrix, Matrix, List<Block>) fails Problem {
-  require a.is_square()
-  claim if succeeds {
-    result.0.is_finite()
-      and result.0.is_square()
-      and result.0.width == a.width
-      and result.1.is_square()
-      and result.1.width == a.width
-  }
-
-  claim if succeeds {
-    every side: List<Bool> {
-      if separates(side, a) { separates(side, result.0) and separates(side, result.1) }
-    }
-  }
-
-  size = a.width
-  augmented = Matrix.filled_by(2 * size, 2 * size, (i, j) => {
-    if i < size and j < size { a.at(i, j) } else if j == i + size { 1.0 } else { 0.0 }
-  })
-
-  found = apply(augmented, :exp)
-  prove every side: List<Bool> {
-    if separates(side, a) {
-      separates(side + side, augmented) and separates(side + side, found.value)
-    }
-  }
-
-  exp = Matrix.filled_by(size, size, (i, j) => found.value.at(i, j))
-  mean = Matrix.filled_by(size, size, (i, j) => found.value.at(i, size + j))
-  states =
-    found.blocks.map(block => Block { ..block, indexes: block.indexes.filter(i => i < size) })
-  (exp, mean, states)
+  if not (tolerance.is_finite() and tolerance >= 0.0) { fail :bad_tolerance }
 }
 
 fn per_step(matrix: Matrix, step: F64) -> Matrix fails Problem {

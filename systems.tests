@@ -1,4 +1,6 @@
-import ./helpers { Extreme, is_close, is_each_close, plain_product, random_matrix }
+import ./helpers {
+  Extreme, is_accurate_or_refused, is_close, is_each_close, plain_product, random_matrix,
+}
 
 test "a pushed mass moves by half the step squared, though its matrix is singular" {
   mass = Continuous { a: Matrix([[0, 1], [0, 0]]), b: Matrix([[0], [1]]) }
@@ -195,26 +197,56 @@ test "a system too large for floats is an overflow" {
 
 test "stepping a fast equilibrium by an hour makes no material" {
   reaction = Continuous { a: Matrix([[-1e11, 2e11], [1e11, -2e11]]), b: Matrix([[1], [0]]) }
-  stepped = reaction.to_stepped(3600.0).system catch problem {
-    expect problem is :ruined_by_rounding(_)
-    return
-  }
-
-  expect is_close(stepped.a, Matrix([[2, 2], [1, 1]]).scaled(1.0 / 3.0), 1e-6)
-  expect is_close(stepped.b, Matrix([[2400], [1200]]), 1e-6)
+  (a, b) = (Matrix([[2, 2], [1, 1]]).scaled(1.0 / 3.0), Matrix([[2400], [1200]]))
+  expect is_accurate_or_refused(a, () => reaction.to_stepped(3600.0).system.a)
+  expect is_accurate_or_refused(b, () => reaction.to_stepped(3600.0).system.b)
 }
 
 // What the second input does almost cancels over a whole cycle. The step is 2.4e-16 short of one.
 test "a large input doesn't hide a small one that's ruined" {
   swing = Continuous { a: Matrix([[0, 1], [-1, 0]]), b: Matrix([[1e30, 1], [0, 0]]) }
-  stepped = swing.to_stepped(6.283185307179586).system catch problem {
-    expect problem is :ruined_by_rounding(_)
+  expect is_accurate_or_refused(Matrix([[-2.4492935982947064e-16], [0]]), () => {
+    swing.to_stepped(6.283185307179586).system.b.select_column([0, 1], 1)
+  })
+}
+
+// The input fills a tank that drains into another at once, and takes as much from that one.
+test "an input that cancels exactly, but only in floats, isn't taken to be right" {
+  (rate, step) = (3972827183483356.5, 11117.558767497252)
+  tanks = Continuous { a: Matrix([[-rate, 0], [rate, 0]]), b: Matrix([[1], [-1]]) }
+  expect is_accurate_or_refused(tanks.b.scaled(1.0 / rate), () => tanks.to_stepped(step).system.b)
+}
+
+test "stepping takes a tolerance, which can only raise the limit" {
+  reaction = Continuous { a: Matrix([[-1e11, 2e11], [1e11, -2e11]]), b: Matrix([[1], [0]]) }
+  expect reaction.to_stepped(3600.0) fails :ruined_by_rounding(_)
+  expect is_close(reaction.to_stepped(3600.0, 0.1).system.b, Matrix([[2400], [1200]]), 0.1)
+  expect reaction.to_stepped(0.001, 0.0).residual is none
+  expect reaction.to_stepped(1.0, each(-1.0, F64.nan(), F64.infinity())) fails :bad_tolerance
+}
+
+test "fast rates that do no harm are still stepped" {
+  chain = Continuous { a: Matrix([[-1, 0], [1, -1e18]]), b: Matrix([[0, 0], [0, 1]]) }
+  stepped = chain.to_stepped(each(1e3, 1e30)).system
+  expect stepped.a == Matrix.zero(2, 2)
+  expect is_each_close(stepped.b, Matrix([[0, 0], [0, 1e-18]]), 1e-12)
+}
+
+// The terms of these cancel, so the larger they are, the less of an exponential is left.
+test "whatever is made continuous can be stepped again, with the same tolerance" (seed: u32) {
+  (tolerance, step) = (each(1e-10, 1e-4, 0.5), each(1.0, 0.3))
+  size = 10.0.pow(3.0 + 3.0 * random_matrix(seed, 1, 1).at(0, 0)).round()
+  stepped = Stepped {
+    a: Matrix([[1.0 + size, size], [-size, 1.0 - size]]),
+    b: Matrix([[1], [0]]),
+    step,
+  }
+
+  found = stepped.to_continuous(tolerance) catch _ {
+    expect size > 10.0
     return
   }
 
-  expect is_close(
-    stepped.b.select_column([0, 1], 1),
-    Matrix([[-2.4492935982947064e-16], [0]]),
-    1e-6,
-  )
+  again = found.system.to_stepped(step, tolerance).system
+  expect is_close(again.a, stepped.a, tolerance) and is_close(again.b, stepped.b, tolerance)
 }
