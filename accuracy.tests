@@ -235,3 +235,16 @@ test "a stepped system is accurate or refused, in its a and in each input" (seed
   expect is_close(stepped.a.select(states), expected.a, near_limit)
   expect is_close(stepped.b.select_column(states, 0), expected.b, near_limit)
 }
+
+test "a rounded power doesn't come back with the wrong sign in every entry" {
+  square = Matrix([[100000.5, 100000], [-100000, -99999.5]])
+  expected = Matrix([[-2047998976, -2048000000], [2048000000, 2048001024]])
+  expect is_accurate_or_refused(expected, () => apply(square, :power(-10)).value)
+}
+
+// This comes out 0.5% too small, with a residual of 1e-16.
+test "a fractional power doesn't hide a ruined whole one" {
+  chances = Matrix([[0.875, 0.125], [0.3125, 0.6875]])
+  expected = Matrix([[5, 2], [5, 2]]).scaled(1.0 / 7.0)
+  expect is_accurate_or_refused(expected, () => apply(chances, :power(1e15 + 0.5)).value)
+}
