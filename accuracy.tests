@@ -1,6 +1,6 @@
 // Exponentials, rounded whole powers and stepped systems are either accurate or refused.
 import random
-import ./helpers { is_accurate_or_refused, is_close, is_ruin, rotation }
+import ./helpers { is_accurate_or_refused, is_close, is_ruin, plain_product, rotation }
 import ./matfun { Continuous, Stepped, apply }
 
 test "an exponential whose terms cancel isn't returned 21% off" {
@@ -247,4 +247,85 @@ test "a fractional power doesn't hide a ruined whole one" {
   chances = Matrix([[0.875, 0.125], [0.3125, 0.6875]])
   expected = Matrix([[5, 2], [5, 2]]).scaled(1.0 / 7.0)
   expect is_accurate_or_refused(expected, () => apply(chances, :power(1e15 + 0.5)).value)
+}
+
+// Returns the exponent too. A float holds each of these entries exactly, but not their products.
+fn known_power(edit rng: random.Rng, hazard: Hazard, strength: F64) -> (Known, F64) {
+  (count, sign) = (min(strength, 1e18).round(), if rng.chance(0.5) { 1.0 } else { -1.0 })
+  (p, q) = (F64(rng.between(1, 1 << 20)).ldexp(-21), F64(rng.between(1, 1 << 20)).ldexp(-21))
+  match hazard {
+    :equilibrium => {
+      (change, identity) = (Matrix([[-p, p], [q, -q]]), Matrix.identity(2))
+      expected = identity.plus(change, (1.0 - (1.0 - p - q).pow(count)) / (p + q))
+      (Known { square: identity.plus(change), expected }, count)
+    }
+    // This one's cube is the identity.
+    :turning => {
+      square = Matrix([[p, 1], [-(1.0 + p + p * p), -1.0 - p]])
+      var expected = Matrix.identity(2)
+      for _ in 0..(sign * count).floor_mod(3.0).to_int_clamped(0, 2) {
+        expected = plain_product(expected, square)
+      }
+
+      (Known { square, expected }, sign * count)
+    }
+    :cancellation => {
+      (part, identity) = (cancelling(edit rng, min(strength, 1e20).pow(0.2)), Matrix.identity(3))
+      exponent = sign * F64(rng.between(1, 12))
+      expected = identity.plus(part, exponent / 1.5).scaled(1.5.pow(exponent))
+      (Known { square: part.plus(identity, 1.5), expected }, exponent)
+    }
+  }
+}
+
+test "a rounded whole power is accurate or refused, and only refused if it's hard" (seed: u32) {
+  var rng = random.new(seed)
+  strength = draw_strength(edit rng)
+  (plain, exponent) = known_power(edit rng, each(Hazard.all), strength)
+  known = plain.in_units(edit rng, each(0, 60))
+  found = apply(known.square, :power(exponent)) catch problem {
+    expect is_ruin(problem, 1e-6) or (problem is :singular and exponent < 0.0)
+    expect strength > mild
+    return
+  }
+
+  expect is_close(found.value, known.expected, near_limit) and found.residual is none
+}
+
+test "so is the whole part of a fractional power" (seed: u32) {
+  var rng = random.new(seed)
+  strength = 10.0.pow(15.0 * rng.float())
+  (known, whole) = known_power(edit rng, :equilibrium, strength)
+  found = apply(known.square, :power(whole + 0.5)) catch problem {
+    expect is_ruin(problem, 1e-6) and strength > mild
+    return
+  }
+
+  expected = plain_product(known.expected, apply(known.square, :sqrt).value)
+  expect is_close(found.value, expected, near_limit)
+}
+
+test "a high power isn't refused where rounding does no harm" {
+  (square, exponent, expected) = each(
+    (Matrix([[0.9, 0.1], [0.2, 0.8]]), 1e6, Matrix([[2, 1], [2, 1]]).scaled(1.0 / 3.0)),
+    (Matrix([[0.9, 0.1], [0, 1]]), 1e18, Matrix([[0, 1], [0, 1]])),
+    (Matrix([[0.5, 0.5], [0.5, 0.5]]), 1e18, Matrix([[0.5, 0.5], [0.5, 0.5]])),
+    (Matrix([[1, 0.1], [0, 1]]), -1e18, Matrix([[1, -1e17], [0, 1]])),
+    (Matrix([[0, 1], [1, 0]]), -1e18, Matrix.identity(2)),
+    (Matrix([[0.3, 0.1], [0.2, 0.4]]), 1e18, Matrix.zero(2, 2)),
+    (Matrix([[1e8 + 0.5, 1e8 + 0.5], [-1e8 - 0.5, -1e8 - 0.5]]), 2.0, Matrix.zero(2, 2)),
+    (
+      Matrix([[100000001, 1e8], [-1e8, -99999999]]),
+      10.0,
+      Matrix([[1e9 + 1.0, 1e9], [-1e9, 1.0 - 1e9]]),
+    ),
+  )
+
+  expect is_close(apply(square, :power(exponent)).value, expected, 1e-9)
+}
+
+test "nor is one that passes through the smallest floats as it fades" {
+  for exponent in 1000..1100 {
+    expect apply(Matrix([[0.3, 0.1], [0.2, 0.4]]), :power(F64(exponent))) succeeds
+  }
 }
