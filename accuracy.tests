@@ -282,10 +282,13 @@ test "a rounded whole power is accurate or refused, and only refused if it's har
   var rng = random.new(seed)
   strength = draw_strength(edit rng)
   (plain, exponent) = known_power(edit rng, each(Hazard.all), strength)
-  known = plain.in_units(edit rng, each(0, 60))
+  spread = each(0, 60)
+  known = plain.in_units(edit rng, spread)
   found = apply(known.square, :power(exponent)) catch problem {
     expect is_ruin(problem, 1e-6) or (problem is :singular and exponent < 0.0)
-    expect strength > mild
+
+    // In mixed units, even mild noise in one of the identity's zeros can outweigh its ones.
+    expect strength > mild or (spread > 0 and known.expected == Matrix.identity(2))
     return
   }
 

@@ -45,9 +45,9 @@ pub fn evaluate(block: Matrix, task: Task, tolerance: F64) -> Outcome fails Prob
     :root(order) => checked_root(block, order, tolerance)
     :fractional_power(whole, fraction) => checked_power(block, whole, fraction, tolerance)
     :exact_power(n) => Outcome { value: exact_power(block, n), method: :exact_integers }
-    :rounded_power(n) => in_triangular_order(block, ordered => Outcome {
-      value: rounded_power(ordered, n),
-      method: :repeated_squaring,
+    :rounded_power(n) => in_triangular_order(block, ordered => {
+      found = rounded_power(ordered, n)
+      Outcome { value: found.value, method: :repeated_squaring, error: found.error }
     })
   }
 
@@ -156,7 +156,7 @@ fn checked_power(block: Matrix, whole: Int, fraction: F64, tolerance: F64) -> Ou
   found = find_power(block, whole, fraction)
   if not found.value.is_finite() { fail :overflow }
   residual = round_trip.accept(found.residual(block, found.value), tolerance)
-  Outcome { value: found.value, method: found.method, residual }
+  Outcome { value: found.value, method: found.method, residual, error: found.whole_error }
 }
 
 // A power A^t whose fraction is f, and the other powers of A that it's checked with.
@@ -166,6 +166,8 @@ type Power {
   is_negative: Bool,
   // A^(t - f).
   whole: Matrix,
+  // That's on both sides of the round trip, which therefore can't show this error in it.
+  whole_error: F64,
   // The power that takes A^t up to the next whole one: A^(1 - f), or A^-f if f is negative.
   rest: Matrix,
   // How far A^|f| * A^(1 - |f|) is from A.
@@ -188,10 +190,11 @@ fn find_power(block: Matrix, whole: Int, fraction: F64) -> Power fails Problem {
   (part, rest) = if is_negative { (2, 0) } else { (0, 1) }
   whole_power = rounded_power(ordered, whole)
   Power {
-    value: whole_power.times(powers[part]).select(back),
+    value: whole_power.value.times(powers[part]).select(back),
     method,
     is_negative,
-    whole: whole_power.select(back),
+    whole: whole_power.value.select(back),
+    whole_error: whole_power.error,
     rest: powers[rest].select(back),
     fraction_residual: powers[0].times(powers[1]).relative_error(ordered),
   }

@@ -522,7 +522,7 @@ test "a block's residual can be worked out again from the answer that's returned
   for block in found.blocks {
     (part, value) = (square.select(block.indexes), found.value.select(block.indexes))
     returned = if function is :root(order) {
-      rounded_power(value, order)
+      rounded_power(value, order).value
     } else {
       apply(value, :exp).value
     }
