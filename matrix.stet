@@ -72,10 +72,18 @@ pub fn Matrix.scaled(self, factor: F64) -> Matrix {
 
 // Moves each entry by up to this share of itself. The same seed always moves them in the same way.
 internal fn Matrix.shake(edit self, share: F64, seed: Int) {
-  var rng = random.new(seed)
-  for edit row in @rows {
-    for edit x in row { x *= 1.0 + 2.0 * share * (rng.float() - 0.5) }
+  for i, edit row in @rows {
+    start = (89 * seed + 37 * i) & 1023
+    for j, edit x in row { x *= 1.0 + share * jitters[(start + j) & 1023] }
   }
+}
+
+// Numbers from -1 to 1. Drawing fresh ones would cost as much as a small matrix's product.
+const jitters: List<F64> = draw_jitters()
+
+fn draw_jitters() -> List<F64> {
+  var rng = random.new(0)
+  List.filled_by(1024, _ => 2.0 * rng.float() - 1.0)
 }
 
 // Returns self + factor * other.
@@ -100,13 +108,29 @@ pub fn Matrix.times(self, other: Matrix) -> Matrix {
     }
   }
 
-  rows = @rows.map(weights => {
-    var row = List.filled(other.width, 0.0)
-    add_weighted_rows(edit row, weights, other.rows)
-    row
-  })
+  var product = Matrix.zero(@height(), other.width)
+  product.add_product(self, other)
+  product
+}
 
-  Matrix { rows, width: other.width }
+// Overwrites this with a * b. For a small matrix, making a new one costs as much as the arithmetic.
+internal fn Matrix.set_product(edit self, a: Matrix, b: Matrix) {
+  for edit row in @rows { row.fill(0.0) }
+  @add_product(a, b)
+}
+
+fn Matrix.add_product(edit self, a: Matrix, b: Matrix) {
+  require a.rows.size == @rows.size, a.width == b.rows.size, b.width == @width
+
+  for pair in 0..@rows.size / 2 {
+    (i, k) = (2 * pair, 2 * pair + 1)
+    @rows.edit_two(i, k, (edit row, edit next) => {
+      add_weighted_rows_twice(edit row, edit next, a.rows[i], a.rows[k], b.rows)
+    })
+  }
+
+  last = @rows.size - 1
+  if @rows.size % 2 == 1 { add_weighted_rows(edit @rows[last], a.rows[last], b.rows) }
 }
 
 // Whether the indexes are in rising order, from 0 up to but not including `end`.
@@ -327,6 +351,52 @@ internal simd fn add_weighted_rows(edit total: [F64], weights: [F64], rows: [Lis
   }
 
   for last in k..rows.size { add_multiple(edit total, weights[last], rows[last]) }
+}
+
+// The same sums for two totals at once, which reads each of the rows half as often.
+simd fn add_weighted_rows_twice(
+  edit total: [F64],
+  edit next: [F64],
+  weights: [F64],
+  next_weights: [F64],
+  rows: [List<F64>],
+) {
+  require weights.size == rows.size, next_weights.size == rows.size, next.size == total.size
+  claim every j in 0..total.size {
+    if is_zero_or_nan((old total)[j]) and has_no_terms(weights, rows, j) {
+      is_zero_or_nan(total[j])
+    }
+  }
+
+  claim every j in 0..next.size {
+    if is_zero_or_nan((old next)[j]) and has_no_terms(next_weights, rows, j) {
+      is_zero_or_nan(next[j])
+    }
+  }
+
+  size = total.size
+  var k = 0
+  while k + 4 <= rows.size {
+    (a, b, c, d) = (weights[k], weights[k + 1], weights[k + 2], weights[k + 3])
+    (e, f, g, h) = (next_weights[k], next_weights[k + 1], next_weights[k + 2], next_weights[k + 3])
+    has_terms = a != 0.0 or b != 0.0 or c != 0.0 or d != 0.0
+    if has_terms or e != 0.0 or f != 0.0 or g != 0.0 or h != 0.0 {
+      (p, q, r, s) =
+        (rows[k][..size], rows[k + 1][..size], rows[k + 2][..size], rows[k + 3][..size])
+      for j in 0..size {
+        (w, x, y, z) = (p[j], q[j], r[j], s[j])
+        total[j] += (a * w + b * x) + (c * y + d * z)
+        next[j] += (e * w + f * x) + (g * y + h * z)
+      }
+    }
+
+    k += 4
+  }
+
+  for last in k..rows.size {
+    add_multiple(edit total, weights[last], rows[last])
+    add_multiple(edit next, next_weights[last], rows[last])
+  }
 }
 
 internal simd fn add_multiple(edit total: [F64], weight: F64, row: [F64]) {

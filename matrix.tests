@@ -20,6 +20,14 @@ test "a product of any shape matches the plain one" (seed: u32, shape: (u8, u8, 
   expect Matrix.identity(height).times(a) == a
 }
 
+test "a product can overwrite another matrix" (seed: u32) {
+  size = each(0..7)
+  (a, b) = (random_matrix(seed, size, size), random_matrix(seed +% 1, size, size))
+  var product = a.scaled(F64.nan())
+  product.set_product(a, b)
+  expect product == a.times(b)
+}
+
 test "sizes of a matrix" {
   a = Matrix([[1, -2], [-4, 3]])
   expect a.largest_entry() == 4.0 and a.norm() == 5.0

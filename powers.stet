@@ -47,11 +47,17 @@ fn squarings(exponent: u64) -> Int { 63 - exponent.leading_zeros() }
 fn raise(square: Matrix, exponent: u64, is_nudged: Bool) -> Run {
   require exponent > 0
 
-  var power = copy square, traces = List<F64>()
+  var power = copy square, spare = copy square, traces = List<F64>()
+  traces.reserve(squarings(exponent))
   for bit in reverse 0..squarings(exponent) {
     if is_nudged { nudge(edit power, bit + 1) }
-    power = power.times(power)
-    if ((exponent >> bit) & 1) == 1 { power = power.times(square) }
+    spare.set_product(power, power)
+    if ((exponent >> bit) & 1) == 1 {
+      power.set_product(spare, square)
+    } else {
+      swap(edit power, edit spare)
+    }
+
     traces.push(power.trace())
   }
 
