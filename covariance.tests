@@ -1,5 +1,6 @@
 // A covariance has roots, even if rounding has made some of its eigenvalues negative.
-import ./helpers { is_close, plain_product }
+import random
+import ./helpers { is_close, plain_product, random_units }
 import ./matfun { Function, apply }
 import ./matrix { Matrix }
 
@@ -30,4 +31,56 @@ test "a matrix that's truly indefinite has no root" {
   )
 
   expect apply(square, :sqrt) fails :negative_eigenvalue | :no_convergence
+}
+
+type Shape = gaussian | rational | periodic
+
+// A smooth kernel on scattered points, whose eigenvalues fade into rounding noise. Each point may
+// have units of its own.
+fn drawn_kernel(seed: u32, shape: Shape, has_units: Bool, less: F64 = 0.0) -> Matrix {
+  var rng = random.new(seed)
+  (size, span) = (rng.between(12, 24), 0.1 + 0.4 * rng.float())
+  points = List.filled_by(size, _ => span * rng.float())
+  units = if has_units { random_units(seed, size) } else { List.filled(size, 1.0) }
+  Matrix.filled_by(size, size, (i, j) => {
+    distance = (points[i] - points[j]).abs()
+    correlation = match shape {
+      :gaussian => (-distance * distance).exp()
+      :rational => 1.0 / (1.0 + distance * distance)
+      :periodic => distance.cos().exp() / 1.0.exp()
+    }
+
+    (units[i] * units[j]) * if i == j { correlation - less } else { correlation }
+  })
+}
+
+test "any covariance has roots and positive powers, which lead back to it" (
+  seed: u32,
+  shape: Shape,
+  has_units: Bool,
+) {
+  square = drawn_kernel(seed, shape, has_units)
+  (function, order, power) =
+    each((Function.sqrt, 2, 1), (Function.root(5), 5, 1), (Function.power(1.25), 4, 5))
+  found = apply(square, function).value
+  expect is_close(raised(found, order), raised(square, power), 1e-9)
+}
+
+fn raised(square: Matrix, exponent: Int) -> Matrix {
+  var power = copy square
+  for _ in 1..exponent { power = plain_product(power, square) }
+  power
+}
+
+// Its negative eigenvalues may be tiny beside its largest, but not beside the entries they come
+// from.
+test "one that's indefinite by more than rounding has none, in any units" (
+  seed: u32,
+  shape: Shape,
+  has_units: Bool,
+) {
+  square = drawn_kernel(seed, shape, has_units, less: each(1e-11, 1e-4))
+  expect apply(square, each(Function.sqrt, :root(3))) fails :negative_eigenvalue
+    | :no_convergence
+    | :failed_round_trip(_)
 }
