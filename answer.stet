@@ -43,6 +43,8 @@ pub type Method =
   | inverse_scaling_and_squaring(square_roots: Int)
   // The logarithm was found in that way, and a multiple of it was exponentiated.
   | exp_of_log(square_roots: Int)
+  // The other methods failed on a covariance, so its eigenvalues were found by Jacobi's method.
+  | eigenvectors(sweeps: Int)
 
 // Whether each index below `size` is in one of the blocks.
 pub spec fn cover(blocks: [Block], size: Int) -> Bool {

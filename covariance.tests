@@ -1,8 +1,7 @@
 // A covariance has roots, even if rounding has made some of its eigenvalues negative.
 import random
-import ./helpers { is_close, plain_product, random_units }
+import ./helpers { is_close, plain_product, random_matrix, random_units }
 import ./matfun { Function, apply }
-import ./matrix { Matrix }
 
 fn kernel(size: Size, width: F64) -> Matrix {
   Matrix.filled_by(size, size, (i, j) => (-F64((i - j) * (i - j)) / width).exp())
@@ -83,4 +82,44 @@ test "one that's indefinite by more than rounding has none, in any units" (
   expect apply(square, each(Function.sqrt, :root(3))) fails :negative_eigenvalue
     | :no_convergence
     | :failed_round_trip(_)
+}
+
+// Its correlations add up to 12.53 in a row, so the line is at 1.8e-13.
+test "the line is drawn at the noise of a row's correlations" {
+  square = kernel(50, 50.0)
+  expect apply(square.plus(Matrix.identity(50), -1.7e-13), :sqrt).blocks[0].method
+    is :eigenvectors(_)
+  expect not is_covariance(square.plus(Matrix.identity(50), -1.9e-13))
+  expect not is_covariance(
+    each(Matrix([[1, 0.5], [0.4, 1]]), Matrix([[1, 1e-30], [1e-30, -1e-40]]))
+  )
+}
+
+test "a negative eigenvalue just inside that line still counts as zero" {
+  square =
+    each(kernel(50, 50.0).plus(Matrix.identity(50), -1.7e-13), Matrix([[1, 1], [1, 1.0 - 4e-14]]))
+  expect apply(square, :sqrt) succeeds
+  expect apply(square, each(Function.log, :power(-0.5), :power(-1))) fails :singular
+}
+
+test "a covariance's root still has to pass its round trip" {
+  expect apply(kernel(50, 50.0), each(Function.sqrt, :power(1.5)), 1e-18) fails :failed_round_trip(
+    _
+  )
+}
+
+test "eigenvectors give the same principal powers as the iterations" (seed: u32, count: u8) {
+  size = 2 + count % 7
+  samples = random_matrix(seed, size, size)
+  square = plain_product(samples, Matrix.filled_by(size, size, (i, j) => samples.at(j, i)))
+    .plus(Matrix.identity(size), 0.01)
+    .scaled(each(1e-250, 1.0, 1e250))
+  exponent = each(0.1, 0.5)
+  expect is_close(Spectrum.of(square).power(exponent), apply(square, :power(exponent)).value, 1e-11)
+}
+
+test "eigenvalues that are only noise stay at zero, even in a high root" {
+  direction = Matrix([[0.1], [0.7], [0.7], [0.1]])
+  projection = plain_product(direction, Matrix([[0.1, 0.7, 0.7, 0.1]]))
+  expect is_close(Spectrum.of(projection).power(0.01), projection, 1e-14)
 }

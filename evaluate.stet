@@ -2,6 +2,7 @@
 import ./accuracy
 import ./answer { Method }
 import ./blocks
+import ./covariance { Spectrum, counts_as_singular, is_covariance }
 import ./exact_blocks { is_exact_power, is_small_power }
 import ./exponential { Attempt, exponential }
 import ./logarithm { logarithm }
@@ -20,6 +21,10 @@ pub data Outcome {
   // An estimate of the error that no round trip would show.
   error: F64 = 0.0,
 }
+
+// How a root or a fractional power is found. The second is slower, and only for a covariance that
+// the first has failed on.
+type Route = iteration | eigenvectors
 
 pub fn evaluate(block: Matrix, task: Task, tolerance: F64) -> Outcome fails Problem {
   require block.is_square()
@@ -42,8 +47,16 @@ pub fn evaluate(block: Matrix, task: Task, tolerance: F64) -> Outcome fails Prob
   outcome = match task {
     :exp => exp(block)
     :log => checked_log(block, tolerance)
-    :root(order) => checked_root(block, order, tolerance)
-    :fractional_power(whole, fraction) => checked_power(block, whole, fraction, tolerance)
+    :root(order) => checked_root(block, order, tolerance, :iteration) catch problem {
+      if not is_covariance(block) { fail problem }
+      checked_root(block, order, tolerance, :eigenvectors)
+    }
+    :fractional_power(whole, fraction) => checked_power(
+      block, whole, fraction, tolerance, :iteration,
+    ) catch problem {
+      if fraction < 0.0 or not is_covariance(block) { fail problem }
+      checked_power(block, whole, fraction, tolerance, :eigenvectors)
+    }
     :exact_power(n) => Outcome { value: exact_power(block, n), method: :exact_integers }
     :rounded_power(n) => in_triangular_order(block, ordered => {
       found = rounded_power(ordered, n)
@@ -76,7 +89,10 @@ pub spec fn is_residual(residual: F64?, task: Task, block: Matrix, value: Matrix
     :log => log_residual(block, value) returns missed and residual == missed
     :root(order) => residual == root_residual(block, value, order)
     :fractional_power(whole, fraction) => {
-      find_power(block, whole, fraction) returns found and residual == found.residual(block, value)
+      any route in Route.all {
+        find_power(block, whole, fraction, route) returns found
+          and residual == found.residual(block, value)
+      }
     }
     :exp | :exact_power(_) | :rounded_power(_) => residual is none
   }
@@ -119,17 +135,17 @@ fn log_residual(block: Matrix, value: Matrix) -> F64 fails Problem {
 }
 
 fn log(block: Matrix) -> Outcome fails Problem {
-  if rank.is_singular(block) { fail :singular }
+  if counts_as_singular(block) { fail :singular }
   if block.width == 1 { return scalar(not_negative(block).ln()) }
   found = logarithm(block)
   Outcome { value: found.value, method: :inverse_scaling_and_squaring(found.square_roots) }
 }
 
-fn checked_root(block: Matrix, order: u64, tolerance: F64) -> Outcome fails Problem {
+fn checked_root(block: Matrix, order: u64, tolerance: F64, route: Route) -> Outcome fails Problem {
   claim if succeeds { result.residual is some(residual) and residual <= tolerance }
   claim if succeeds { result.residual == root_residual(block, result.value, order) }
 
-  outcome = in_triangular_order(block, ordered => root(ordered, order))
+  outcome = in_triangular_order(block, ordered => root(ordered, order, route))
   residual = round_trip.accept(root_residual(block, outcome.value, order), tolerance)
   Outcome { ..outcome, residual }
 }
@@ -142,18 +158,18 @@ fn root_residual(block: Matrix, value: Matrix, order: u64) -> F64 {
   natural_power(value, order - 1).times(value.scaled(shrink)).relative_error(block.scaled(shrink))
 }
 
-fn root(block: Matrix, order: u64) -> Outcome fails Problem {
+fn root(block: Matrix, order: u64, route: Route) -> Outcome fails Problem {
   if order == 1 { return Outcome { value: block, method: :repeated_squaring } }
-  if order == 2 { return sqrt(block) }
-  (powers, method) = fractional_powers(block, [1.0 / F64(order)])
+  if order == 2 and route is :iteration { return sqrt(block) }
+  (powers, method) = fractional_powers(block, [1.0 / F64(order)], route)
   Outcome { value: powers[0], method }
 }
 
-fn checked_power(block: Matrix, whole: Int, fraction: F64, tolerance: F64) -> Outcome
+fn checked_power(block: Matrix, whole: Int, fraction: F64, tolerance: F64, route: Route) -> Outcome
     fails Problem {
   claim if succeeds { result.residual is some(residual) and residual <= tolerance }
 
-  found = find_power(block, whole, fraction)
+  found = find_power(block, whole, fraction, route)
   if not found.value.is_finite() { fail :overflow }
   residual = round_trip.accept(found.residual(block, found.value), tolerance)
   Outcome { value: found.value, method: found.method, residual, error: found.whole_error }
@@ -174,7 +190,8 @@ type Power {
   fraction_residual: F64,
 }
 
-fn find_power(block: Matrix, whole: Int, fraction: F64) -> Power fails Problem {
+fn find_power(block: Matrix, whole: Int, fraction: F64, route: Route = :iteration) -> Power
+    fails Problem {
   claim if succeeds {
     result.value.is_square() and result.value.width == block.width
   }
@@ -182,11 +199,11 @@ fn find_power(block: Matrix, whole: Int, fraction: F64) -> Power fails Problem {
   order = blocks.triangular_order(block)
   (ordered, back) = (block.select(order), blocks.inverse_order(order))
   is_negative = fraction < 0.0
-  if is_negative and rank.is_singular(ordered) { fail :singular }
+  if is_negative and counts_as_singular(ordered) { fail :singular }
 
   var exponents: List<F64> = [fraction.abs(), 1.0 - fraction.abs()]
   if is_negative { exponents.push(fraction) }
-  (powers, method) = fractional_powers(ordered, exponents)
+  (powers, method) = fractional_powers(ordered, exponents, route)
   (part, rest) = if is_negative { (2, 0) } else { (0, 1) }
   whole_power = rounded_power(ordered, whole)
   Power {
@@ -215,11 +232,17 @@ fn sqrt(block: Matrix) -> Outcome fails Problem {
   Outcome { value: reduced.expand(found.value), method }
 }
 
-// The block to each of these powers, which share one logarithm.
-fn fractional_powers(block: Matrix, exponents: [F64]) -> (List<Matrix>, Method) fails Problem {
+// The block to each of these powers, which share one logarithm or one set of eigenvectors.
+fn fractional_powers(block: Matrix, exponents: [F64], route: Route) -> (List<Matrix>, Method)
+    fails Problem {
   if block.width == 1 {
     base = not_negative(block)
     return (exponents.map(exponent => scalar(base.pow(exponent)).value), :scalar)
+  }
+
+  if route is :eigenvectors {
+    spectrum = Spectrum.of(block)
+    return (exponents.map(exponent => spectrum.power(exponent)), :eigenvectors(spectrum.sweeps))
   }
 
   reduced = rank.reduce(block)

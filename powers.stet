@@ -1,12 +1,12 @@
 // Whole powers of a matrix of floats.
 import ./accuracy { Run, nudge }
+import ./covariance { counts_as_singular }
 import ./exact_blocks { as_ints, is_exact_power, is_exactly, is_small_power }
 import ./integers
 import ./lu
 import ./matrix { Matrix }
 import ./precise { Precise }
 import ./problem { Problem }
-import ./rank
 
 // The error is an estimate, as a share of the largest entry.
 pub data RoundedPower { value: Matrix, error: F64 }
@@ -28,7 +28,7 @@ pub fn rounded_power(square: Matrix, exponent: Int) -> RoundedPower fails Proble
     return RoundedPower { value: found.value, error }
   }
 
-  if rank.is_singular(square) { fail :singular }
+  if counts_as_singular(square) { fail :singular }
   inverse = (lu.factor(square) else fail :singular).inverse()
   found = raise(inverse, count, is_nudged: false)
   nudged = raise(nudged_inverse(square, inverse, squarings(count)), count, is_nudged: true)

@@ -6,7 +6,7 @@ import ./problem { Problem }
 
 // An entry that cancels to this share of the terms that made it is taken to be rounding noise.
 // Comparing it with its own terms, and not with the whole matrix, spares one that's merely small.
-const noise = 64.0 * F64.epsilon()
+pub const noise = 64.0 * F64.epsilon()
 
 // Whether the matrix is singular, or so nearly that rounding its entries could make it so. Entries
 // that aren't on a cycle have no effect on that, and eliminating them could only add cancellation.
