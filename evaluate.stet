@@ -35,6 +35,7 @@ pub fn evaluate(block: Matrix, task: Task, tolerance: F64) -> Outcome fails Prob
 
   claim if succeeds { has_passed(result.residual, task, tolerance) }
   claim if succeeds { is_residual(result.residual, task, block, result.value) }
+  claim if succeeds { is_unruined(task, block, result.value, tolerance) }
   claim if is_exp_of_single_zero(block, task) { succeeds and result.value.at(0, 0) == 1.0 }
   claim if task is :exact_power(n) and block.is_finite() {
     if succeeds {
@@ -47,21 +48,13 @@ pub fn evaluate(block: Matrix, task: Task, tolerance: F64) -> Outcome fails Prob
   outcome = match task {
     :exp => exp(block)
     :log => checked_log(block, tolerance)
-    :root(order) => checked_root(block, order, tolerance, :iteration) catch problem {
-      if not is_covariance(block) { fail problem }
-      checked_root(block, order, tolerance, :eigenvectors)
-    }
-    :fractional_power(whole, fraction) => checked_power(
-      block, whole, fraction, tolerance, :iteration,
-    ) catch problem {
-      if fraction < 0.0 or not is_covariance(block) { fail problem }
-      checked_power(block, whole, fraction, tolerance, :eigenvectors)
-    }
+    :root(order) => by_either_route(block, route => checked_root(block, order, tolerance, route))
+    :fractional_power(whole, fraction) if fraction < 0.0 =>
+      checked_power(block, whole, fraction, tolerance, :iteration)
+    :fractional_power(whole, fraction) =>
+      by_either_route(block, route => { checked_power(block, whole, fraction, tolerance, route) })
     :exact_power(n) => Outcome { value: exact_power(block, n), method: :exact_integers }
-    :rounded_power(n) => in_triangular_order(block, ordered => {
-      found = rounded_power(ordered, n)
-      Outcome { value: found.value, method: :repeated_squaring, error: found.error }
-    })
+    :rounded_power(n) => whole_power(block, n)
   }
 
   accuracy.accept(outcome.error, tolerance)
@@ -98,6 +91,29 @@ pub spec fn is_residual(residual: F64?, task: Task, block: Matrix, value: Matrix
   }
 }
 
+// Whether `value` is the answer whose error was estimated, and that error is within the limit.
+pub spec fn is_unruined(task: Task, block: Matrix, value: Matrix, tolerance: F64) -> Bool {
+  opaque
+
+  match task {
+    :exp => exp(block) returns found and found.vouches_for(value, tolerance)
+    :rounded_power(n) => whole_power(block, n) returns found and found.vouches_for(value, tolerance)
+    :log | :root(_) | :fractional_power(_, _) | :exact_power(_) => true
+  }
+}
+
+spec fn Outcome.vouches_for(self, value: Matrix, tolerance: F64) -> Bool {
+  identical(@value, value) and accuracy.is_allowed(@error, tolerance)
+}
+
+inline fn by_either_route(block: Matrix, method: fn(Route) -> Outcome fails Problem) -> Outcome
+    fails Problem {
+  method(:iteration) catch problem {
+    if not is_covariance(block) { fail problem }
+    method(:eigenvectors)
+  }
+}
+
 // Runs a method with the block in triangular order, and puts its answer back in the block's own.
 // A round trip belongs outside this, so that it's made from the matrix that the caller gets.
 inline fn in_triangular_order(block: Matrix, method: fn(Matrix) -> Outcome fails Problem) -> Outcome
@@ -116,6 +132,13 @@ fn exp(block: Matrix) -> Outcome fails Problem {
   in_triangular_order(block, ordered => {
     found = Attempt(ordered)
     Outcome { value: found.run.value, method: found.method(), error: found.error(ordered) }
+  })
+}
+
+fn whole_power(block: Matrix, exponent: Int) -> Outcome fails Problem {
+  in_triangular_order(block, ordered => {
+    found = rounded_power(ordered, exponent)
+    Outcome { value: found.value, method: :repeated_squaring, error: found.error }
   })
 }
 
@@ -205,13 +228,13 @@ fn find_power(block: Matrix, whole: Int, fraction: F64, route: Route = :iteratio
   if is_negative { exponents.push(fraction) }
   (powers, method) = fractional_powers(ordered, exponents, route)
   (part, rest) = if is_negative { (2, 0) } else { (0, 1) }
-  whole_power = rounded_power(ordered, whole)
+  of_whole = rounded_power(ordered, whole)
   Power {
-    value: whole_power.value.times(powers[part]).select(back),
+    value: of_whole.value.times(powers[part]).select(back),
     method,
     is_negative,
-    whole: whole_power.value.select(back),
-    whole_error: whole_power.error,
+    whole: of_whole.value.select(back),
+    whole_error: of_whole.error,
     rest: powers[rest].select(back),
     fraction_residual: powers[0].times(powers[1]).relative_error(ordered),
   }

@@ -61,7 +61,11 @@ pub fn Flow.blocks(self) -> List<Block> {
 }
 
 // What the inputs add to the state, if they're held through a step.
-pub fn held_input(mean: Matrix, step: F64, b: Matrix) -> Matrix { mean.scaled(step).times(b) }
+pub fn held_input(mean: Matrix, step: F64, b: Matrix) -> Matrix {
+  claim result.is_zero_without_terms(mean, b)
+
+  mean.scaled(step).times(b)
+}
 
 // The largest error in any block's exp, or in what one of the inputs adds to a block. `a` and `b`
 // are the continuous system's, and `held` is the stepped b.

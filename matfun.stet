@@ -4,7 +4,7 @@ pub module
 
 import ./answer
 import ./blocks
-import ./evaluate { evaluate, has_passed, is_residual }
+import ./evaluate { evaluate, has_passed, is_residual, is_unruined }
 import ./exact
 import ./exact_blocks { has_only_integers, is_exact_power, is_small_power, whole_exponent }
 import ./integers
@@ -83,6 +83,18 @@ pub fn apply(square: Matrix, function: Function, tolerance: F64 = default_tolera
     }
   }
 
+  // No block of an exponential or a rounded whole power gets past the estimate of its error.
+  claim if succeeds {
+    Task.of(function, square) returns asked and every block in result.blocks {
+      is_unruined(
+        asked,
+        square.select(block.indexes),
+        result.value.select(block.indexes),
+        tolerance,
+      )
+    }
+  }
+
   // A whole power of an integer matrix is exact, and only overflows if its numbers are large.
   claim if function is :power(exponent)
       and whole_exponent(exponent) is some(n)
@@ -116,6 +128,10 @@ pub fn apply(square: Matrix, function: Function, tolerance: F64 = default_tolera
     // Placing a block disturbs none that came before it, so their residuals stay true.
     invariant every block in found {
       is_residual(block.residual, task, square.select(block.indexes), value.select(block.indexes))
+    }
+
+    invariant every block in found {
+      is_unruined(task, square.select(block.indexes), value.select(block.indexes), tolerance)
     }
 
     invariant if task is :exact_power(n) {

@@ -101,16 +101,20 @@ pub fn Matrix.minus(self, other: Matrix) -> Matrix {
 
 pub fn Matrix.times(self, other: Matrix) -> Matrix {
   require other.rows.size == @width
-  claim result.rows.size == @rows.size and result.width == other.width
-  claim every i in 0..@rows.size {
-    every j in 0..other.width {
-      if has_no_terms(@rows[i], other.rows, j) { is_zero_or_nan(result.rows[i][j]) }
-    }
-  }
+  claim result.is_zero_without_terms(self, other)
 
   var product = Matrix.zero(@height(), other.width)
   product.add_product(self, other)
   product
+}
+
+// Whether this has the shape of a * b, and nothing where each of that product's terms has a zero.
+internal spec fn Matrix.is_zero_without_terms(self, a: Matrix, b: Matrix) -> Bool {
+  @rows.size == a.rows.size and @width == b.width and every i in 0..@rows.size {
+    every j in 0..@width {
+      if has_no_terms(a.rows[i], b.rows, j) { is_zero_or_nan(@rows[i][j]) }
+    }
+  }
 }
 
 // Overwrites this with a * b. For a small matrix, making a new one costs as much as the arithmetic.

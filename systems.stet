@@ -54,12 +54,22 @@ pub fn Continuous.to_stepped(
   }
 
   claim if succeeds { keeps_parts(@a, @b, result.system.a, result.system.b) }
+  claim if succeeds { tolerance.is_finite() and tolerance >= 0.0 }
+
+  // The error that's estimated is that of the a and the b that are returned.
+  claim if succeeds {
+    Flow.of(@a.scaled(step)) returns estimated
+      and identical(estimated.exp, result.system.a)
+      and accuracy.is_allowed(estimated.error(@a, @b, step, result.system.b), tolerance)
+  }
 
   check_system(@a, @b, step, tolerance)
-  found = Flow.of(finite(@a.scaled(step)))
+  scaled = over_step(@a, step)
+  found = Flow.of(scaled)
   held = held_input(found.mean, step, @b)
   accuracy.accept(found.error(@a, @b, step, held), tolerance)
   system = Stepped { a: finite(found.exp), b: finite(held), step }
+  proof step_keeps_parts(@a, @b, scaled, found.exp, found.mean, system.b)
   Conversion { system, blocks: found.blocks(), residual: none }
 }
 
@@ -95,7 +105,7 @@ pub fn Stepped.to_continuous(self, tolerance: F64 = default_tolerance) -> Conver
   check_system(@a, @b, @step, tolerance)
   log = apply(@a, :log, tolerance)
   a = per_step(log.value, @step)
-  found = Flow.of(finite(a.scaled(@step)))
+  found = Flow.of(over_step(a, @step))
   solved = solve_by_blocks(found.mean, @b, log.blocks)
   b = per_step(solved, @step)
   proof parts_are_kept(@a, @b, log, solved, a, b)
@@ -196,6 +206,24 @@ spec fn is_left_empty(rows: [List<F64>], before: Matrix, input: Int, found: [Blo
   }
 }
 
+proof fn step_keeps_parts(
+  a: Matrix,
+  b: Matrix,
+  scaled: Matrix,
+  exp: Matrix,
+  mean: Matrix,
+  held: Matrix,
+) {
+  require a.is_square(), b.height() == a.width, keeps_zeros(a, scaled)
+  require exp.is_square(), exp.width == a.width, mean.is_square(), mean.width == a.width
+  require every side: List<Bool> {
+    if separates(side, scaled) { separates(side, exp) and separates(side, mean) }
+  }
+
+  require held.is_finite(), held.is_zero_without_terms(mean, b)
+  claim keeps_parts(a, b, exp, held)
+}
+
 proof fn parts_are_kept(
   a: Matrix,
   b: Matrix,
@@ -222,6 +250,12 @@ fn check_system(a: Matrix, b: Matrix, step: F64, tolerance: F64) fails Problem {
   if not a.is_finite() or not b.is_finite() { fail :not_finite }
   if not (step.is_finite() and step > 0.0) { fail :bad_step }
   if not (tolerance.is_finite() and tolerance >= 0.0) { fail :bad_tolerance }
+}
+
+fn over_step(matrix: Matrix, step: F64) -> Matrix fails Problem {
+  claim if succeeds { keeps_zeros(matrix, result) }
+
+  finite(matrix.scaled(step))
 }
 
 fn per_step(matrix: Matrix, step: F64) -> Matrix fails Problem {
