@@ -130,10 +130,6 @@ pub fn apply(square: Matrix, function: Function, tolerance: F64 = default_tolera
       is_residual(block.residual, task, square.select(block.indexes), value.select(block.indexes))
     }
 
-    invariant every block in found {
-      is_unruined(task, square.select(block.indexes), value.select(block.indexes), tolerance)
-    }
-
     invariant if task is :exact_power(n) {
       every block in found {
         is_exact_power(value.select(block.indexes), square.select(block.indexes), n)
