@@ -332,3 +332,13 @@ test "nor is one that passes through the smallest floats as it fades" {
     expect apply(Matrix([[0.3, 0.1], [0.2, 0.4]]), :power(F64(exponent))) succeeds
   }
 }
+
+// At an odd exponent, the diagonal is too small for a float just before it's multiplied by the
+// corner.
+test "a power isn't returned if underflow has lost a term that matters" {
+  (corner, exponent) = (each(1e30, 1e100), each(1075, 1100, 1101))
+  expected = Matrix([[0, (corner * F64(exponent)).ldexp(1 - exponent)], [0, 0]])
+  square = Matrix([[0.5, corner], [0, 0.5]])
+  expect is_accurate_or_refused(expected, () => apply(square, :power(F64(exponent))).value)
+  expect apply(square, :power(2001)).value == Matrix.zero(2, 2)
+}
