@@ -51,11 +51,17 @@ fn raise(square: Matrix, exponent: u64, is_nudged: Bool) -> Run {
   traces.reserve(squarings(exponent))
   for bit in reverse 0..squarings(exponent) {
     if is_nudged { nudge(edit power, bit + 1) }
-    spare.set_product(power, power)
-    if ((exponent >> bit) & 1) == 1 {
-      power.set_product(spare, square)
-    } else {
+    if ((exponent >> bit) & 1) == 0 {
+      spare.set_product(power, power)
       swap(edit power, edit spare)
+    } else if is_nudged {
+      // A square can underflow and lose a term that the last factor would have made large again.
+      // The runs that check an answer multiply in the other order, so that they don't lose it too.
+      spare.set_product(power, square)
+      power = power.times(spare)
+    } else {
+      spare.set_product(power, power)
+      power.set_product(spare, square)
     }
 
     traces.push(power.trace())
@@ -67,8 +73,12 @@ fn raise(square: Matrix, exponent: u64, is_nudged: Bool) -> Run {
 fn raise_precisely(square: Precise, exponent: u64) -> Run {
   var power = copy square, traces = List<F64>()
   for bit in reverse 0..squarings(exponent) {
-    power = power.times(power)
-    if ((exponent >> bit) & 1) == 1 { power = power.times(square) }
+    power = if ((exponent >> bit) & 1) == 0 {
+      power.times(power)
+    } else {
+      power.times(power.times(square))
+    }
+
     traces.push(power.rounded.trace())
   }
 
