@@ -1,5 +1,5 @@
 # matfun
-Exponentials, roots, logarithms and powers of square matrices, and conversion of linear systems between continuous and stepped time. It finds a matrix's independent blocks, works on each by itself, and tells you the method that it chose. A root or a logarithm also comes with the residual of undoing it.
+Exponentials, roots, logarithms and powers of square matrices, and conversion of linear systems between continuous and stepped time. It finds a matrix's independent blocks, works on each by itself, and tells you the method that it chose. A root or a logarithm also comes with the residual of undoing it. An answer that rounding has ruined is refused.
 
 Add it to a project with `stet add PATH_TO_THIS_FOLDER numerics/matfun`.
 
@@ -29,10 +29,10 @@ demo/main.stet is a longer example, which `stet build demo/main.stet -o tmp/demo
 | `Matrix(rows)` | A matrix of F64s. It has `rows`, `at(row, column)`, `times`, `plus`, `minus` and `scaled`. |
 | `apply(matrix, function, tolerance = 1e-10)` | The `value`, the `blocks` (each with its `indexes`, `method` and `residual`), and the largest `residual`. |
 | `integer_power(rows, exponent)` | An exact power of a matrix of Ints. |
-| `Continuous { a, b }.to_stepped(step)` | The stepped `system`, with its `blocks`. The input is held constant through each step. |
+| `Continuous { a, b }.to_stepped(step, tolerance = 1e-10)` | The stepped `system`, with its `blocks`. The input is held constant through each step. |
 | `Stepped { a, b, step }.to_continuous(tolerance = 1e-10)` | The continuous `system`, with its `blocks` and their largest `residual`. |
 
-Each of them fails with a `Problem`, such as `:singular`, `:negative_eigenvalue`, `:overflow` or `:failed_round_trip(residual)`. problem.stet lists them all.
+Each of them fails with a `Problem`, such as `:singular`, `:negative_eigenvalue`, `:overflow`, `:failed_round_trip(residual)` or `:ruined_by_rounding(error)`. problem.stet lists them all.
 
 | Function | Method, for a block larger than one number | Round trip, for a block A and its answer X |
 |-|-|-|
@@ -44,6 +44,21 @@ Each of them fails with a `Problem`, such as `:singular`, `:negative_eigenvalue`
 | `:power(t)`, any other t | A whole power times exp(f log(A)), where f is t's fraction | X A^(n-t) against A^n, where n is t rounded up. Also A^f A^(1-f) against A, without f's sign |
 
 A residual is the round trip's largest miss, as a share of the block's largest entry. Against A^n, it's a share of that power's largest entry, or of the terms that were added up for an entry, if those are larger. `to_continuous` also steps its answer again, and compares each block's a, and each input's column of its b, with yours.
+
+## Ruined answers
+An exponential, a rounded whole power or a stepped system has no round trip and reports no residual. It's either accurate, or fails with `:ruined_by_rounding` and its estimated error. Accurate means that no entry is off by more than 1e-6 of the largest entry in its block's true answer, or by your tolerance if that's larger. A stepped system's a goes by itself, and so does each input's column of its b. An answer below 2e-308 has faded to zero, and its error is a share of that. The whole part of a fractional power has the same check. An exact power needs none.
+
+To estimate the error, the answer is worked out again with its entries nudged at every step. If that moves it by more than 1e-8, it's worked out with about 32 digits, and compared with that. So large entries alone cause no refusal.
+
+The estimate can be fooled in these ways:
+- The nudged answer can land on the first by chance. In trials with 750,000 ruined answers, four got through, and the worst was off by 3e-5.
+- Every run has a float's range. If the entries of a block, or of a power on the way, span more than about 300 orders of magnitude, all of the runs can lose the same term to underflow. A good answer can be refused there too.
+- Even 32 digits can be lost, with rates above about 1e30, or terms that cancel by as much. That gives a wrong answer only if the runs go wrong in the same way. But from about 1e23, an answer may be refused that went wrong on the way and was right in the end, as when a fast rotation fades to zero.
+
+## Covariances
+In a symmetric block, an eigenvalue that's negative only by as much as rounding could cause counts as zero. The block has roots and positive powers, but no logarithm and no negative power. If the methods above fail on it, Jacobi's method finds its `:eigenvectors`, and the answer has the same round trip.
+
+The line is drawn on the block's correlations, which are its entries divided by the square roots of their two diagonal entries, so units make no difference. Their lowest eigenvalue must be above -1.4e-14 (64 times a float's epsilon) times the largest sum of magnitudes in one of their rows. For the kernel exp(-(i - j)² / 50) on 50 points, that's -1.8e-13. Every diagonal entry must be positive.
 
 ## What's proved
 These hold for every call that doesn't panic or run forever.
@@ -63,12 +78,15 @@ These hold for every call that doesn't panic or run forever.
 For these, the proof is that no answer gets past the check. It doesn't say that an answer is ever found.
 - `apply`, `to_stepped` and `to_continuous` never return an entry that's infinite or NaN.
 - Every block of a root, a logarithm or a fractional power has a residual within the tolerance. It's the residual of the round trip above, made from your matrix and the answer as you get it.
-- `to_stepped` succeeds on the answer of `to_continuous`. In each block, the a that it gives is within that block's residual of yours, and so within the tolerance. So is each input's column of b, by itself.
+- Every block of an exponential, a rounded whole power or a stepped system has an estimated error within the limit. It's the estimate for the answer as you get it. That the estimate is any good is only tested.
+- Given the same tolerance, `to_stepped` succeeds on the answer of `to_continuous`. In each block, the a that it gives is within that block's residual of yours, and so within the tolerance. So is each input's column of b, by itself.
 
 These proofs stop at the arithmetic of the round trip. It's proved that the comparison with A, or with a system, overlooks no entry and no NaN. The products and the exponential that lead up to it are only tested, and so is the comparison with A^n. A fractional power's round trip takes A^(n-t) from the same code as the answer, so it can't show that the exponent is the one you asked for. That's only tested too.
 
 ## What's only tested
 - Accuracy, and that an answer is found where one exists, apart from the exact answers above. The tests compare with closed forms, Taylor series and 80-digit references.
+- That a ruined answer is refused, and that a good one isn't. The tests draw matrices and systems whose answers are known in closed form. The check on a fractional power's whole part is only tested too.
+- That a covariance gets its roots, and that an indefinite matrix doesn't.
 - That a root or a logarithm is the principal one, since any other would pass the round trip too.
 - That a singular matrix is recognized, and refused a logarithm and an inverse.
 - That a stepped system agrees with the continuous one at every step. The tests compare with step-by-step integration and a closed form.
@@ -79,7 +97,8 @@ These proofs stop at the arithmetic of the round trip. It's proved that the comp
 
 ## Limits
 - A small residual says that the answer is right for a matrix very near yours. If yours is ill-conditioned, the exact answer may still differ by more. "Near" goes by the block's largest entry, and a logarithm or a negative power depends most on the smallest eigenvalues. So where a block's entries span dozens of orders of magnitude, a root or a power can pass its round trip and still be far off. In trials on such matrices, fewer than 1 in 10,000 did.
-- The exponential and rounded whole powers have no round trip, so nothing warns you if they're inaccurate. The exponential's error is usually about 1e-16 times the matrix's norm, relative to the answer's largest entry, and a positive power's is about 1e-16 times its exponent. A negative power's also grows with the condition number. It can be far more if the eigenvectors are nearly parallel, or if a block's entries span more than 300 orders of magnitude. Roots and logarithms of those matrices tend to fail their round trips.
-- A covariance whose eigenvalues fade smoothly into rounding noise, such as a large Gaussian kernel, is often refused a root. Add a little to its diagonal first.
+- An exponential's error is usually about 1e-16 times the matrix's norm, and a positive power's about 1e-16 times its exponent. So fast two-way rates, fast rotations and high powers of transitions tend to be refused from about 1e10. It can be far sooner if the eigenvectors are nearly parallel. Roots and logarithms of those matrices tend to fail their round trips.
+- A covariance's smallest eigenvalues are lost in the rounding of its entries, which leaves its square root uncertain by about 1e-8 of the largest entry, and a higher root by more.
 - The principal root of a transition matrix can have negative entries. They're returned as they are.
-- Time grows with the cube of a block's size. On one core, a dense block of 500 rows takes about 0.3 s for an exponential and 4 s for a logarithm. A matrix of 4,000 rows in blocks of four takes under 0.2 s for a logarithm.
+- Time grows with the cube of a block's size. On one core, a dense block of 500 rows takes about 0.3 s for an exponential, 2 to 4 s for a logarithm, and up to 7 s for a root that needs eigenvectors. A matrix of 4,000 rows in blocks of four takes under 0.2 s for a logarithm.
+- Those times include the estimate of the error. If it needs 32 digits, which is from a norm or an exponent of about 1e7, or with nearly parallel eigenvectors, the call takes up to about ten times as long.
