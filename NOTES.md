@@ -1,7 +1,7 @@
 # Notes
 
 ## Open questions about the spec
-- **Is a fractional power refused if rounding has ruined its whole part?** Taken as yes. A^10.5 is A^10 times A^0.5, and its round trip can't see an error in A^10. So it fails with `:ruined_by_rounding` where A^10 would.
+- **What tolerance is the root or logarithm held to, before it's repaired?** Taken as the caller's, but no less than the default, or than 1e-13 for each part. So a tight tolerance is told what the repair costs, and not the root's rounding. A root that misses by more than that fails as it does in `apply`, with its own residual.
 
 ## Rules that must always hold
 1. Parts of my matrix that have nothing to do with each other stay that way: every entry that links them is exactly zero.
@@ -10,21 +10,24 @@
 4. I never get a root or a logarithm that doesn't lead back to my matrix, and I'm told how close it came.
 5. I never get an infinity or a NaN as an answer.
 6. A system that I convert to stepped time agrees with the continuous one at every step.
-7. An exponential, a rounded power or a stepped system that rounding has ruined is refused, and never handed to me as if it were right.
+7. An exponential, a rounded power, a stepped system or a table from rates that rounding has ruined is refused, and never handed to me as if it were right.
 8. What `to_continuous` gives me can be stepped again, with the same tolerance.
+9. Every table or set of rates that `split`, `to_rates` or `to_table` gives me is valid, and has no move that was impossible in mine.
+10. A split or rates, as I get them, lead back to the table that I gave, within the residual that I'm told.
 
 ## Other rules that a user would notice
 - Only the exponents 0, 1, 2… are exact. A negative one is rounded, even where the answer is all integers: the inverse of [[10946, 6765], [6765, 4181]] begins with 4181.000000004.
 - Roots and logarithms are real and principal. So a matrix with a negative eigenvalue is refused, even where it has another real root, as -8 has the cube root -2.
 - The default tolerance is 1e-10. A round trip goes by its block's largest entry, and not by each entry.
 - A fractional power's round trip multiplies it up to the next whole power. Terms that have to cancel there are allowed for.
+- A fractional power fails with `:ruined_by_rounding` if its whole part would, as A^10 is for A^10.5.
 - Inputs are held constant through a step.
 - An overflow that only rounding caused fails with `:ruined_by_rounding`, and its estimated error is infinite.
 - If the true answer cancels to almost nothing, it's still judged by its own largest entry. So an undamped swing that's stepped by a whole cycle is refused, since its b is then only noise.
 - `to_continuous` fails with `:ruined_by_rounding` if `to_stepped` would on its answer.
 - Only a block that's exactly symmetric can be a covariance, whose slightly negative eigenvalues count as zero. It then fails with `:singular` for a logarithm or a negative power.
 - Any nonzero entry links two indexes into a block, however small it is and whichever way it points.
-- If state j can't be reached from state i, entry (i, j) of the answer is zero too, so an absorbing state is never left. In a root or a fractional power of a singular block, that only holds to within rounding.
+- If state j can't be reached from state i, entry (i, j) of the answer is zero too, so an absorbing state is never left. In `apply`'s root or fractional power of a singular block, that only holds to within rounding.
 - A block counts as singular if elimination cancels it to within rounding, which happens from a condition number of about 1e14. A block with small entries, or a triangular one with no zero on its diagonal, doesn't count.
 - A singular block has no logarithm and no negative power. It has roots and positive powers, which keep its zero eigenvalues at zero. If those lack a full set of eigenvectors, as in [[0, 1], [0, 0]], only whole powers are given.
 - Apart from a covariance's noise, a negative determinant fails with `:negative_eigenvalue`. An even number of negative eigenvalues in one block fails with `:no_convergence` or `:failed_round_trip`. Rarely, a repeated one is missed, and the answer is then a real root or logarithm that isn't principal.
@@ -33,3 +36,10 @@
 - A root of order p has a residual of about p times 1e-16 at best, so an order above 100,000 or so needs a wider tolerance. The first root is the matrix itself.
 - A matrix with no rows is square, and so is its answer.
 - `to_continuous` gives the system that turns by less than half a cycle in each step, since a faster one looks the same at the steps.
+- A row that's exactly 1% off, such as 0.33, 0.33, 0.33, is accepted, though its floats may add up to a hair more than 1% off.
+- `:bad_row` comes after any bad shape, number, step, tolerance or order.
+- A split fails with `:bad_step` if one part's step is too small for a float.
+- If the repairs of several blocks miss the tolerance, the failure has the largest of their residuals.
+- Rounding noise in an entry that has no path is dropped, and isn't listed as a repair.
+- A table from rates is judged after its rows are made to add up to 1. So it may be given where the plain exponential is refused.
+- `to_rates` fails with `:ruined_by_rounding` if `to_table` would on its answer. If rounding has left nothing of a row, `split` and `to_table` fail that way whatever the tolerance, with an infinite error.
