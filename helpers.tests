@@ -68,3 +68,20 @@ pub table Extreme | value: F64 {
   huge            | -1e160
   largest         | 1.7976931348623157e308
 }
+
+// The nearest row that adds up to `total`, and has no negative entry outside the column `free`. By
+// Lagrange's conditions, every entry moves by one amount unless zero stops it. Bisection finds
+// that.
+pub fn plain_nearest_row(row: [F64], total: F64, free: Int? = none) -> List<F64> {
+  var low = -1000.0, high = 1000.0
+  for _ in 0..70 {
+    middle = (low + high) / 2.0
+    if shifted(row, middle, free).sum() < total { low = middle } else { high = middle }
+  }
+
+  shifted(row, low, free)
+}
+
+fn shifted(row: [F64], shift: F64, free: Int?) -> List<F64> {
+  List.filled_by(row.size, j => if free == j { row[j] + shift } else { max(row[j] + shift, 0.0) })
+}
