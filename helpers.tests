@@ -70,8 +70,7 @@ pub table Extreme | value: F64 {
 }
 
 // The nearest row that adds up to `total`, and has no negative entry outside the column `free`. By
-// Lagrange's conditions, every entry moves by one amount unless zero stops it. Bisection finds
-// that.
+// Lagrange's conditions, every entry moves by one amount unless zero stops it. Bisection finds it.
 pub fn plain_nearest_row(row: [F64], total: F64, free: Int? = none) -> List<F64> {
   var low = -1000.0, high = 1000.0
   for _ in 0..70 {

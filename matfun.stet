@@ -10,8 +10,10 @@ import ./exact_blocks { has_only_integers, is_exact_power, is_small_power, whole
 import ./integers
 import ./matrix
 import ./problem
+import ./repair
 import ./systems
 import ./task { Task }
+import ./transitions
 
 pub type Answer = answer.Answer
 pub type Block = answer.Block
@@ -21,7 +23,10 @@ pub type Function = answer.Function
 pub type Matrix = matrix.Matrix
 pub type Method = answer.Method
 pub type Problem = problem.Problem
+pub type Repair = repair.Repair
+pub type Repaired<Value> = transitions.Repaired<Value>
 pub type Stepped = systems.Stepped
+pub type Table = transitions.Table
 
 pub const default_tolerance = 1e-10
 

@@ -42,6 +42,13 @@ pub fn natural_power(square: Matrix, exponent: u64) -> Matrix {
   raise(square, exponent, is_nudged: false).value
 }
 
+// The same with twice the digits, so that a round trip adds no rounding of its own.
+pub fn precise_power(square: Matrix, exponent: u64) -> Matrix {
+  require exponent > 0
+
+  raise_precisely(Precise.of(square), exponent).value
+}
+
 fn squarings(exponent: u64) -> Int { 63 - exponent.leading_zeros() }
 
 fn raise(square: Matrix, exponent: u64, is_nudged: Bool) -> Run {

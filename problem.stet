@@ -24,11 +24,14 @@ pub type Problem =
   // An exponential, a rounded power or a stepped system would be off by about this share of its
   // largest entry. That's more than 1e-6, and more than the tolerance.
   | ruined_by_rounding(error: F64)
-  // The order of a root is less than 1.
+  // The order of a root, or a number of parts, is less than 1.
   | bad_order
   // A system's b doesn't have a row for each state.
   | mismatched_inputs
   | bad_step
+  // This is the first row of a table or of rates, counting from 0, that has a negative chance, a
+  // negative rate off the diagonal, or a sum that's more than 1% off.
+  | bad_row(row: Int)
 
 pub Problem is Shown {
   fn text(self) -> Text {
@@ -47,6 +50,7 @@ pub Problem is Shown {
       :bad_order => "the order of a root must be 1 or more"
       :mismatched_inputs => "b must have as many rows as a"
       :bad_step => "the step must be a finite number above 0"
+      :bad_row(row) => "row {row} has a negative chance or rate, or its sum is more than 1% off"
     }
   }
 }

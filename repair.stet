@@ -1,6 +1,5 @@
 // Replaces each row of an answer by the nearest valid one, in the sense of least squares. That
-// raises the negative entries to zero, and takes the same cut from each of the others to pay for
-// it.
+// raises the negative entries to zero, and pays for it with the same cut from each of the others.
 import ./matrix { Matrix }
 import ./problem { Problem }
 

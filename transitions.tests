@@ -1,0 +1,242 @@
+import ./helpers { is_close, is_each_close, plain_nearest_row, plain_product, random_matrix }
+
+fn yearly(take rows: List<List<F64>>) -> Table { Table { chances: Matrix(rows), step: 1.0 } }
+
+fn ratings() -> Table {
+  yearly([
+    [0.8910, 0.0963, 0.0078, 0.0019, 0.0030, 0, 0, 0],
+    [0.0086, 0.9010, 0.0747, 0.0099, 0.0029, 0.0029, 0, 0],
+    [0.0009, 0.0291, 0.8894, 0.0649, 0.0101, 0.0045, 0, 0.0009],
+    [0.0006, 0.0043, 0.0656, 0.8427, 0.0644, 0.0160, 0.0018, 0.0045],
+    [0.0004, 0.0022, 0.0079, 0.0719, 0.7764, 0.1043, 0.0127, 0.0241],
+    [0, 0.0019, 0.0031, 0.0066, 0.0517, 0.8246, 0.0435, 0.0685],
+    [0, 0, 0.0116, 0.0116, 0.0203, 0.0754, 0.6493, 0.2319],
+    [0, 0, 0, 0, 0, 0, 0, 1],
+  ])
+}
+
+const rating_repairs: List<(Int, Int)> = [
+  (0, 5),
+  (0, 6),
+  (0, 7),
+  (1, 6),
+  (1, 7),
+  (2, 6),
+  (5, 0),
+  (6, 0),
+  (6, 1),
+]
+
+fn places(repairs: [Repair]) -> List<(Int, Int)> { repairs.map(entry => (entry.row, entry.column)) }
+
+fn rounded(square: Matrix, digits: Int = 6) -> List<List<F64>> {
+  square.rows.map(row => row.map(x => x.round_to(digits)))
+}
+
+fn rounds_to(residual: F64?, expected: F64) -> Bool { residual?.round_to(6) == expected }
+
+// The residual that a call is refused with.
+fn refusal<Value>(call: fn() -> Value fails Problem) -> F64? {
+  _ = call() catch :failed_round_trip(residual) { return residual }
+  none
+}
+
+test "a rating table is made monthly, if the tolerance allows its repairs" {
+  expect rounds_to(refusal(() => ratings().split(12)), 0.000316)
+  found = ratings().split(12, 0.001)
+  expect rounds_to(found.residual, 0.000316) and found.value.step == 1.0 / 12.0
+  expect rounded(found.value.chances, 8)[0]
+    == [0.99038234, 0.00886674, 0.00037156, 0.00010815, 0.00027121, 0, 0, 0]
+  expect found.value.chances.rows[7] == [0, 0, 0, 0, 0, 0, 0, 1]
+  expect places(found.repairs) == rating_repairs
+  expect found.repairs[0].value.round_to(8) == -0.00003096
+}
+
+test "a valid root needs no repairs" {
+  found = Table { chances: Matrix([[0.9, 0.1], [0.2, 0.8]]), step: 12.0 }.split(12)
+  expect rounded(found.value.chances) == [[0.990238, 0.009762], [0.019524, 0.980476]]
+  expect found.value.step == 1.0 and found.repairs.is_empty()
+  expect found.blocks.map(block => block.method) == [:exp_of_log(0)]
+}
+
+fn two_blocks() -> Table {
+  yearly([
+    [0.8, 0, 0.2, 0, 0],
+    [0, 0.9, 0, 0.1, 0],
+    [0, 0, 0.7, 0, 0.3],
+    [0, 0.2, 0, 0.8, 0],
+    [0, 0, 0, 0, 1],
+  ])
+}
+
+test "each block of a split has its own residual" {
+  found = two_blocks().split(2, 0.02)
+  expect rounded(found.value.chances)[0] == [0.889446, 0, 0.110554, 0, 0]
+  expect rounded(found.value.chances)[1] == [0, 0.945553, 0, 0.054447, 0]
+  expect found.blocks.map(block => block.indexes) == [[0, 2, 4], [1, 3]]
+  expect rounds_to(found.blocks[0].residual, 0.018058)
+  expect found.blocks[1].residual is some(residual) and residual <= 1e-10
+  expect places(found.repairs) == [(0, 4)] and rounds_to(found.repairs[0].value, -0.009962)
+  expect refusal(() => two_blocks().split(2, 0.01)) == found.residual
+}
+
+test "a singular table is split" {
+  found = yearly([[0.9, 0.1, 0], [0, 0, 1], [0, 0, 1]]).split(2, 0.1)
+  expect rounded(found.value.chances) == [[0.921637, 0.078363, 0], [0, 0, 1], [0, 0, 1]]
+  expect rounds_to(found.residual, 0.078363)
+}
+
+test "the residual goes by the table as it was given, before its rows were divided" {
+  found = yearly([[0.666, 0.333], [0.25, 0.75]]).split(1, 0.001)
+  expect rounded(found.value.chances) == [[0.666667, 0.333333], [0.25, 0.75]]
+  expect found.repairs.is_empty() and rounds_to(found.residual, 0.000889)
+}
+
+test "a table's first bad row is named" {
+  expect yearly([[0.9, 0.1], [0.2, 0.7]]).split(2) fails :bad_row(1)
+  expect yearly([[1, 0], [-0.001, 1.001]]).split(2) fails :bad_row(1)
+  expect yearly([[90, 10], [20, 80]]).split(2) fails :bad_row(0)
+  expect yearly([[1, 0], [0, 0]]).split(2) fails :bad_row(1)
+  expect yearly([[1e308, 1e308], [0, 1]]).split(2) fails :bad_row(0)
+}
+
+test "a row of a table may be 0.01 off, and no more" {
+  expect yearly([[0.33, 0.33, 0.33], [0, 0.99, 0], [0, 0.07, 0.94]]).split(1, 0.1) succeeds
+  expect yearly([[each(0.9899999999999, 1.0100000000001)]]).split(1, 0.1) fails :bad_row(0)
+}
+
+test "a split fails as a root does" {
+  good = Matrix([[0.9, 0.1], [0.2, 0.8]])
+  expect yearly([[0.2, 0.8], [0.7, 0.3]]).split(12, 1.0) fails :negative_eigenvalue
+  expect yearly([[0, 1, 0], [0, 0, 1], [0, 0, 1]]).split(2, 1.0) fails :singular
+  expect yearly([[0.5, 0.5]]).split(2) fails :not_square
+  expect yearly([[F64.nan()]]).split(2) fails :not_finite
+  for parts in [0, -1] { expect yearly(good.rows).split(parts) fails :bad_order }
+  for bad in [-1.0, F64.infinity(), F64.nan()] {
+    expect yearly(good.rows).split(2, bad) fails :bad_tolerance
+  }
+
+  for step in [0.0, 5e-324, -1.0, F64.infinity(), F64.nan()] {
+    expect Table { chances: good, step }.split(2) fails :bad_step
+  }
+}
+
+test "a refused split names the tolerance that it needs" {
+  (parts, tolerance) = (each(2, 12, 1_000_000_000), each(0.0, 1e-10))
+
+  // The second block needs more repair than the first.
+  given = yearly([[0.999, 0, 0, 0], [0, 0.8, 0.2, 0], [0, 0, 0.7, 0.3], [0, 0, 0, 1]])
+  needed = refusal(() => given.split(parts, tolerance)) else panic("it needs repair")
+  expect given.split(parts, needed).residual == needed
+}
+
+test "the residual of very many parts isn't blurred by the round trip's own rounding" {
+  parts = each(1_000_000, 1_000_000_000_000)
+  found = yearly([[0.5, 0.5], [0, 1]]).split(parts, 0.01)
+  (stays, leaves) = (found.value.chances.at(0, 0), found.value.chances.at(0, 1))
+  stayed = stays.pow(F64(parts))
+  miss = max((stayed - 0.5).abs(), (leaves * (1.0 - stayed) / (1.0 - stays) - 0.5).abs())
+  expect found.residual is some(residual) and (residual - miss).abs() <= 1e-15
+}
+
+test "a smooth symmetric table keeps the roots that it has as a covariance" {
+  size = each(24, 30, 36)
+  bell = List.filled_by(size, gap => {
+    [-2, -1, 0, 1].sum(lap => (-F64((gap + lap * size).pow(2)) / 50.0).exp())
+  })
+
+  ring = Matrix.filled_by(size, size, (i, j) => bell[(i - j).abs()] / bell.sum())
+  expect is_close(yearly(ring.rows).split(2, 1e-6).value.chances, apply(ring, :sqrt).value, 1e-6)
+}
+
+type State = Int where 0 <= it < 5
+
+// The moves that can be made in one step, with a seed for how likely each one is.
+data Moves { pairs: List<(State, State)>, seed: u32 }
+
+fn Moves.weights(self) -> Matrix {
+  noise = random_matrix(@seed, 5, 5)
+  Matrix.filled_by(5, 5, (i, j) => {
+    if i != j and @pairs.any(((from, to)) => from == i and to == j) {
+      noise.at(i, j).abs()
+    } else {
+      0.0
+    }
+  })
+}
+
+fn shares(weights: Matrix) -> Matrix {
+  Matrix(weights.rows.map(row => row.map(x => x / row.sum())))
+}
+
+// A state is likelier to stay than to leave, so there's a logarithm. The figures have three places.
+fn Moves.published(self) -> Table {
+  yearly(rounded(shares(@weights().plus(Matrix.identity(5), 4.1)), 3))
+}
+
+fn has_no_new_move(found: Matrix, given: Matrix) -> Bool {
+  size = given.width
+  links = Matrix.filled_by(size, size, (i, j) => if given.at(i, j) == 0.0 { 0.0 } else { 1.0 })
+  var walks = Matrix.identity(size)
+  for _ in 0..size { walks = walks.plus(plain_product(walks, links)) }
+  found == Matrix.filled_by(size, size, (i, j) => min(walks.at(i, j), 1.0) * found.at(i, j))
+}
+
+fn is_valid_table(found: Matrix, given: Matrix) -> Bool {
+  has_no_new_move(found, given) and found.rows.all(row => {
+    row.all(x => 0.0 <= x <= 1.0)
+      and (row.sum() - 1.0).abs() <= 1e-12
+      and (row.has(1.0) or row.count(x => x > 0.0) > 1)
+  })
+}
+
+// Whether each block's residual is how far `again` is from the given table.
+fn are_residuals(found: [Block], again: Matrix, given: Matrix) -> Bool {
+  found.all(block => {
+    var miss = 0.0, largest = 0.0
+    for i in block.indexes {
+      for j in block.indexes {
+        miss = max(miss, (again.at(i, j) - given.at(i, j)).abs())
+        largest = max(largest, given.at(i, j))
+      }
+    }
+
+    block.residual is some(residual) and (residual - miss / largest).abs() <= 1e-14
+  })
+}
+
+fn plain_power(square: Matrix, exponent: Int) -> Matrix {
+  var power = Matrix.identity(square.width)
+  for _ in 0..exponent { power = plain_product(power, square) }
+  power
+}
+
+fn places_below(square: Matrix, limit: F64) -> List<(Int, Int)> {
+  size = square.width
+  List.filled_by(size * size, k => (k / size, k % size)).filter(((i, j)) => square.at(i, j) < limit)
+}
+
+type Parts = Int where 1 <= it <= 13
+
+test "a split is the nearest valid table to the root, and leads back" (moves: Moves, parts: Parts) {
+  given = moves.published()
+  (found, root) = (given.split(parts, 1.0), apply(shares(given.chances), :root(parts)).value)
+  part = found.value.chances
+  expect is_valid_table(part, given.chances)
+  expect is_close(part, Matrix(root.rows.map(row => plain_nearest_row(row, 1.0))), 1e-13)
+  expect places(found.repairs) == places_below(root, -1e-12)
+  expect are_residuals(found.blocks, plain_power(part, parts), given.chances)
+}
+
+test "a singular table's split has no new move" (
+  moves: Moves,
+  twins: (State, State),
+  parts: Parts,
+) {
+  var rows = moves.published().chances.rows
+  rows[twins.0] = rows[twins.1]
+  given = yearly(rows)
+  found = given.split(parts, 1.0)
+  expect is_valid_table(found.value.chances, given.chances)
+  expect are_residuals(found.blocks, plain_power(found.value.chances, parts), given.chances)
+}
