@@ -23,6 +23,7 @@ pub type Function = answer.Function
 pub type Matrix = matrix.Matrix
 pub type Method = answer.Method
 pub type Problem = problem.Problem
+pub type Rates = transitions.Rates
 pub type Repair = repair.Repair
 pub type Repaired<Value> = transitions.Repaired<Value>
 pub type Stepped = systems.Stepped

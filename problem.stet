@@ -21,8 +21,8 @@ pub type Problem =
   | no_convergence
   // An answer was found, but undoing it missed the matrix by more than the tolerance.
   | failed_round_trip(residual: F64)
-  // An exponential, a rounded power or a stepped system would be off by about this share of its
-  // largest entry. That's more than 1e-6, and more than the tolerance.
+  // An exponential, a rounded power, a stepped system or a table from rates would be off by about
+  // this share of its largest entry. That's more than 1e-6, and more than the tolerance.
   | ruined_by_rounding(error: F64)
   // The order of a root, or a number of parts, is less than 1.
   | bad_order

@@ -1,4 +1,4 @@
-// Checks a table or rates whose figures were rounded, and makes their rows add up.
+// Takes in a table or rates whose figures were rounded, so that their rows only nearly add up.
 import ./matrix { Matrix }
 import ./problem { Problem }
 
@@ -21,5 +21,18 @@ fn are_chances(row: [F64]) -> Bool {
   row.all(x => x >= 0.0) and (row.sum() - 1.0).abs() <= leeway + noise(row)
 }
 
-// The most that floats can put off a sum that's near 1.
-fn noise(row: [F64]) -> F64 { F64(row.size) * F64.epsilon() }
+pub fn check_rates(given: Matrix) fails Problem {
+  for i, row in given.rows {
+    if not are_rates(row, i) { fail :bad_row(i) }
+  }
+}
+
+// As shares of the rate at which a state is left, its other rates are the chances of where it goes.
+fn are_rates(row: [F64], state: Int) -> Bool {
+  if row[state] >= 0.0 { return row.all(x => x == 0.0) }
+  others = row[..state] + row[state + 1..]
+  others.all(x => x >= 0.0) and are_chances(others.map(x => x / -row[state]))
+}
+
+// The most that floats can put off a sum that's near 1, by rounding its terms and each addition.
+fn noise(row: [F64]) -> F64 { F64(row.size + 1) * F64.epsilon() }

@@ -1,5 +1,6 @@
 // Splits transition tables, and converts between them and rates. Row i says where state i goes.
 // Every answer is valid, and has no move that was impossible in what it came from.
+import ./accuracy
 import ./answer { Block }
 import ./matfun { apply, default_tolerance }
 import ./matrix { Matrix }
@@ -7,11 +8,15 @@ import ./paths { without_new_moves }
 import ./powers { precise_power }
 import ./problem { Problem }
 import ./published
+import ./rate_exponential { RateExponential }
 import ./repair { Repair, nearest_chances, negative_entries }
 import ./round_trip
 
 // The chance of going from each state to each, in one step of this length.
 pub data Table { chances: Matrix, step: F64 }
+
+// How fast each state goes to each other one, per unit of time. Each row adds up to 0.
+pub data Rates { matrix: Matrix }
 
 // A valid table or rates, and how each independent block of states was worked out.
 pub data Repaired<Value> {
@@ -42,6 +47,18 @@ pub fn Table.split(self, parts: Int, tolerance: F64 = default_tolerance) -> Repa
   (checked, residual) = check_blocks(root.blocks, misses, tolerance)
   repairs = negative_entries(unrepaired)
   Repaired { value: Table { chances, step }, blocks: checked, residual, repairs }
+}
+
+// The exponential of the rates times the step. It fails if rounding puts a block off by more than
+// 1e-6, and by more than the tolerance.
+pub fn Rates.to_table(self, step: F64, tolerance: F64 = default_tolerance) -> Repaired<Table>
+    fails Problem {
+  check_arguments(@matrix, step, tolerance)
+  published.check_rates(@matrix)
+  found = RateExponential.of(@matrix, step)
+  chances = nearest_chances(without_new_moves(found.value, @matrix))
+  accuracy.accept(found.error(@matrix, step, chances), tolerance)
+  Repaired { value: Table { chances, step }, blocks: found.blocks(), residual: none, repairs: [] }
 }
 
 // How far from this table these states land, after this many steps of `part`.

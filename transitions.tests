@@ -1,4 +1,6 @@
-import ./helpers { is_close, is_each_close, plain_nearest_row, plain_product, random_matrix }
+import ./helpers {
+  is_accurate_or_refused, is_close, is_each_close, plain_nearest_row, plain_product, random_matrix,
+}
 
 fn yearly(take rows: List<List<F64>>) -> Table { Table { chances: Matrix(rows), step: 1.0 } }
 
@@ -239,4 +241,79 @@ test "a singular table's split has no new move" (
   found = given.split(parts, 1.0)
   expect is_valid_table(found.value.chances, given.chances)
   expect are_residuals(found.blocks, plain_power(found.value.chances, parts), given.chances)
+}
+
+fn rates(take rows: List<List<F64>>) -> Rates { Rates { matrix: Matrix(rows) } }
+
+test "rates become a table, with each diagonal entry taken from the rest of its row" {
+  found = rates([[-0.301, 0.2, 0.1], [0.1, -0.5, 0.4], [0, 0, 0]]).to_table(0.25)
+  expect rounded(found.value.chances)
+    == [[0.928314, 0.045256, 0.026430], [0.022628, 0.883058, 0.094314], [0, 0, 1]]
+  expect found.value.step == 0.25 and found.residual is none and found.repairs.is_empty()
+}
+
+test "fast rates give rows that add up to 1, though their plain exponential's don't" {
+  fast = rates([[-1e8, 1e8], [2e8, -2e8]])
+  found = fast.to_table(1.0).value.chances
+  expect rounded(found) == [[0.666667, 0.333333], [0.666667, 0.333333]]
+  expect is_valid_table(found, fast.matrix)
+}
+
+test "the first bad row of rates is named" {
+  expect rates([[-1, 1], [2, -1]]).to_table(1.0) fails :bad_row(1)
+  expect rates([[1, -1], [0, 0]]).to_table(1.0) fails :bad_row(0)
+  expect rates([[0, 5e-324], [0, -1]]).to_table(1.0) fails :bad_row(0)
+  expect rates([[0, 0], [0, -5e-324]]).to_table(1.0) fails :bad_row(1)
+  expect rates([[-1e9, 1e9, -5e-324], [0, 0, 0], [0, 0, 0]]).to_table(1.0) fails :bad_row(0)
+}
+
+test "a row of rates may be off by 1% of its diagonal, and no more" {
+  percent = each(99, 101)
+  for thousandths in 1..=1000 {
+    (leaving, arriving) = (F64(thousandths) / 1e3, F64(thousandths * percent) / 1e5)
+    expect rates([[-leaving, arriving], [0, 0]]).to_table(1.0) succeeds
+  }
+
+  beyond = each(0.9899999999999, 1.0100000000001)
+  expect rates([[-1, beyond], [0, 0]]).to_table(1.0) fails :bad_row(0)
+}
+
+test "rates fail as a continuous system does" {
+  good = rates([[-2, 2], [1, -1]])
+  expect rates([[-1, 1]]).to_table(1.0) fails :not_square
+  expect rates([[F64.infinity()]]).to_table(1.0) fails :not_finite
+  expect good.to_table(each(0.0, -1.0, F64.infinity(), F64.nan())) fails :bad_step
+  expect good.to_table(1.0, -1.0) fails :bad_tolerance
+  expect good.to_table(1e308) fails :overflow
+}
+
+test "a table from rates is their exponential, with its blocks and methods" (moves: Moves) {
+  (weights, step) = (moves.weights(), each(1e-9, 0.3, 50.0))
+  given =
+    Matrix.filled_by(5, 5, (i, j) => if i == j { -weights.rows[i].sum() } else { weights.at(i, j) })
+  (found, plain) = (Rates { matrix: given }.to_table(step), apply(given.scaled(step), :exp))
+  expect is_valid_table(found.value.chances, given)
+  expect is_close(found.value.chances, plain.value, 1e-12) and found.blocks == plain.blocks
+}
+
+// Two states swap so fast that they act as one, which is left at a rate of 1/2. From a speed of
+// 1e8, that's right to within 1e-8.
+fn leaking_pair(speed: F64) -> (Rates, Matrix) {
+  (stays, leaves) = ((-0.5).exp() / 2.0, 1.0 - (-0.5).exp())
+  (
+    rates([[-speed, speed, 1], [speed, -speed, 0], [0, 0, 0]]),
+    Matrix([[stays, stays, leaves], [stays, stays, leaves], [0, 0, 1]]),
+  )
+}
+
+test "a slow rate beside fast ones is never lost without a refusal" (seed: u32) {
+  power = 60.0 + 33.0 * random_matrix(seed, 1, 1).at(0, 0)
+  (given, expected) = leaking_pair(2.0.pow(each(power, power.round(), 2.0 * power)))
+  expect is_accurate_or_refused(expected, () => given.to_table(1.0).value.chances)
+}
+
+test "a wider tolerance accepts a table that rounding has put off" {
+  (given, expected) = leaking_pair(1e13)
+  expect given.to_table(1.0) fails :ruined_by_rounding(_)
+  expect is_close(given.to_table(1.0, 0.01).value.chances, expected, 0.01)
 }
