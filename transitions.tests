@@ -142,7 +142,7 @@ test "the residual of very many parts isn't blurred by the round trip's own roun
 }
 
 test "a smooth symmetric table keeps the roots that it has as a covariance" {
-  size = each(24, 30, 36)
+  size = each(24, 30, 36, 50)
   bell = List.filled_by(size, gap => {
     [-2, -1, 0, 1].sum(lap => (-F64((gap + lap * size).pow(2)) / 50.0).exp())
   })
