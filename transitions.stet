@@ -9,7 +9,7 @@ import ./powers { precise_power }
 import ./problem { Problem }
 import ./published
 import ./rate_exponential { RateExponential }
-import ./repair { Repair, nearest_chances, negative_entries }
+import ./repair { Repair, nearest_chances, nearest_rates, negative_entries, off_diagonal }
 import ./round_trip
 
 // The chance of going from each state to each, in one step of this length.
@@ -49,6 +49,19 @@ pub fn Table.split(self, parts: Int, tolerance: F64 = default_tolerance) -> Repa
   Repaired { value: Table { chances, step }, blocks: checked, residual, repairs }
 }
 
+// The principal logarithm divided by the step, with each row replaced by the nearest valid one.
+// That fails unless `to_table` leads back from it to within the tolerance.
+pub fn Table.to_rates(self, tolerance: F64 = default_tolerance) -> Repaired<Rates> fails Problem {
+  check_arguments(@chances, @step, tolerance)
+  log = apply(published.chances(@chances), :log, before_repair(tolerance, parts: 1))
+  unrepaired = without_new_moves(log.value, @chances)
+  value = Rates { matrix: nearest_rates(unrepaired, @step) }
+  again = value.to_table(@step, tolerance).value
+  misses = log.blocks.map(block => @miss(again, block.indexes))
+  (checked, residual) = check_blocks(log.blocks, misses, tolerance)
+  Repaired { value, blocks: checked, residual, repairs: negative_entries(off_diagonal(unrepaired)) }
+}
+
 // The exponential of the rates times the step. It fails if rounding puts a block off by more than
 // 1e-6, and by more than the tolerance.
 pub fn Rates.to_table(self, step: F64, tolerance: F64 = default_tolerance) -> Repaired<Table>
@@ -64,6 +77,11 @@ pub fn Rates.to_table(self, step: F64, tolerance: F64 = default_tolerance) -> Re
 // How far from this table these states land, after this many steps of `part`.
 fn Table.split_miss(self, part: Matrix, parts: Int, states: [Int]) -> F64 {
   precise_power(part.select(states), u64(parts)).relative_error(@chances.select(states))
+}
+
+// How far the other table is from this one, in these states.
+fn Table.miss(self, other: Table, states: [Int]) -> F64 {
+  other.chances.select(states).relative_error(@chances.select(states))
 }
 
 // The tolerance for a root or a logarithm as it's found. If that failed for its rounding alone, the

@@ -1,5 +1,5 @@
 import ./helpers {
-  is_accurate_or_refused, is_close, is_each_close, plain_nearest_row, plain_product, random_matrix,
+  Extreme, is_accurate_or_refused, is_close, plain_nearest_row, plain_product, random_matrix,
 }
 
 fn yearly(take rows: List<List<F64>>) -> Table { Table { chances: Matrix(rows), step: 1.0 } }
@@ -238,7 +238,9 @@ test "a singular table's split has no new move" (
   var rows = moves.published().chances.rows
   rows[twins.0] = rows[twins.1]
   given = yearly(rows)
-  found = given.split(parts, 1.0)
+
+  // A heavy repair can miss by nearly 1, and the largest entry may be as small as a fifth.
+  found = given.split(parts, 6.0)
   expect is_valid_table(found.value.chances, given.chances)
   expect are_residuals(found.blocks, plain_power(found.value.chances, parts), given.chances)
 }
@@ -316,4 +318,79 @@ test "a wider tolerance accepts a table that rounding has put off" {
   (given, expected) = leaking_pair(1e13)
   expect given.to_table(1.0) fails :ruined_by_rounding(_)
   expect is_close(given.to_table(1.0, 0.01).value.chances, expected, 0.01)
+}
+
+test "a rating table becomes rates, if the tolerance allows its repairs" {
+  found = ratings().to_rates(0.001)
+  expect rounds_to(found.residual, 0.000343)
+  expect refusal(() => ratings().to_rates(each(0.0, 1e-10))) == found.residual
+  expect rounded(found.value.matrix)[0]
+    == [-0.116021, 0.107376, 0.004118, 0.001244, 0.003283, 0, 0, 0]
+  expect "{found.value.matrix.rows[7]}" == "[0, 0, 0, 0, 0, 0, 0, 0]"
+  expect places(found.repairs) == rating_repairs and rounds_to(found.repairs[0].value, -0.000409)
+}
+
+test "rates are per unit of time, but their repairs aren't" {
+  found = Table { chances: Matrix([[0.9, 0.1], [0.2, 0.8]]), step: 12.0 }.to_rates()
+  expect rounded(found.value.matrix) == [[-0.009908, 0.009908], [0.019815, -0.019815]]
+  expect found.repairs.is_empty()
+  expect Table { ..ratings(), step: 1e12 }.to_rates(0.001).repairs
+    == ratings().to_rates(0.001).repairs
+}
+
+test "rates fail as a logarithm does" {
+  expect yearly([[0.9, 0.1, 0], [0, 0, 1], [0, 0, 1]]).to_rates(0.1) fails :singular
+  expect yearly([[0.2, 0.8], [0.7, 0.3]]).to_rates(1.0) fails :negative_eigenvalue
+  expect yearly([[0.9, 0.1], [0.2, 0.7]]).to_rates() fails :bad_row(1)
+  expect yearly([[0.5, 0.5]]).to_rates() fails :not_square
+  expect yearly([[F64.nan()]]).to_rates() fails :not_finite
+  good = yearly([[0.9, 0.1], [0.2, 0.8]])
+  expect good.to_rates(-1.0) fails :bad_tolerance
+  expect Table { ..good, step: 0.0 }.to_rates() fails :bad_step
+  expect Table { ..good, step: 1e-320 }.to_rates() fails :overflow
+}
+
+fn are_valid_rates(found: Matrix, given: Matrix) -> Bool {
+  for i, row in found.rows {
+    if not (row.sum().abs() <= 1e-12 * row[i].abs()) { return false }
+  }
+
+  has_no_new_move(found, given) and places_below(found, 0.0).all(((i, j)) => i == j)
+}
+
+test "rates are the nearest valid ones to the logarithm, and lead back" (moves: Moves) {
+  given = Table { ..moves.published(), step: each(1e-200, 12.0, 1e200) }
+  (found, log) = (given.to_rates(1.0), apply(shares(given.chances), :log).value)
+  nearest = Matrix(List.filled_by(5, i => plain_nearest_row(log.rows[i], 0.0, free: i)))
+  expect are_valid_rates(found.value.matrix, given.chances)
+  expect found.value.matrix.scaled(given.step).minus(nearest).largest_entry() <= 1e-13
+  expect places(found.repairs) == places_below(log, -1e-12).filter(((i, j)) => i != j)
+  again = apply(found.value.matrix.scaled(given.step), :exp).value
+  expect are_residuals(found.blocks, again, given.chances)
+}
+
+test "a table or rates may have no states" {
+  expect yearly([]).split(3).value.chances.rows.is_empty()
+  expect yearly([]).to_rates().value.to_table(1.0).value.chances.rows.is_empty()
+}
+
+test "extreme tables give a valid answer or a failure" (entries: [Extreme; 16], step: Extreme) {
+  weights = Matrix.filled_by(4, 4, (i, j) => entries[4 * i + j].value.abs())
+  given = Table { chances: shares(weights), step: step.value.abs() }
+  for parts in [1, 2, 12, Int.max_value()] {
+    part = given.split(parts, F64.max_value()) catch _ { continue }
+    expect is_valid_table(part.value.chances, given.chances)
+  }
+
+  found = given.to_rates(F64.max_value()) catch _ { return }
+  expect are_valid_rates(found.value.matrix, given.chances)
+}
+
+test "so do extreme rates" (entries: [Extreme; 9], step: Extreme) {
+  moves =
+    Matrix.filled_by(3, 3, (i, j) => if i == j { 0.0 } else { entries[3 * i + j].value.abs() })
+  given =
+    Matrix.filled_by(3, 3, (i, j) => if i == j { -moves.rows[i].sum() } else { moves.at(i, j) })
+  found = Rates { matrix: given }.to_table(step.value.abs(), F64.max_value()) catch _ { return }
+  expect is_valid_table(found.value.chances, given)
 }
