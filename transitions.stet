@@ -1,10 +1,11 @@
 // Splits transition tables, and converts between them and rates. Row i says where state i goes.
 // Every answer is valid, and has no move that was impossible in what it came from.
 import ./accuracy
-import ./answer { Block }
+import ./answer { Block, cover }
+import ./blocks { is_independent, is_inseparable }
 import ./matfun { apply, default_tolerance }
 import ./matrix { Matrix }
-import ./paths { without_new_moves }
+import ./paths { adds_no_moves, without_new_moves }
 import ./powers { precise_power }
 import ./problem { Problem }
 import ./published
@@ -31,10 +32,30 @@ pub data Repaired<Value> {
 // Rounding alone puts a root's round trip off by about 1e-16 for each part, which is far less.
 const rounding_per_part = 1e-13
 
+// Whether the blocks cover every state, and each is independent of the rest and can't be split.
+spec fn are_blocks_of(found: [Block], square: Matrix) -> Bool {
+  cover(found, square.width) and every block in found {
+    is_independent(block.indexes, square) and is_inseparable(block.indexes, square)
+  }
+}
+
 // The table for one of this many equal parts of the step. It's the principal root, with each row
 // replaced by the nearest valid one. That fails unless it leads back to within the tolerance.
 pub fn Table.split(self, parts: Int, tolerance: F64 = default_tolerance) -> Repaired<Table>
     fails Problem {
+  claim if succeeds { repair.is_table(result.value.chances) }
+  claim if succeeds { adds_no_moves(result.value.chances, @chances) }
+  claim if succeeds { are_blocks_of(result.blocks, published.chances(@chances)) }
+
+  // Each residual is that of the caller's own table, and of the answer as it's returned.
+  claim if succeeds {
+    result.residual is some(worst) and worst <= tolerance and every block in result.blocks {
+      block.residual is some(residual)
+        and @split_miss(result.value.chances, parts, block.indexes) == residual
+        and residual <= worst
+    }
+  }
+
   check_arguments(@chances, @step, tolerance)
   if parts < 1 { fail :bad_order }
   step = @step / F64(parts)
@@ -52,6 +73,22 @@ pub fn Table.split(self, parts: Int, tolerance: F64 = default_tolerance) -> Repa
 // The principal logarithm divided by the step, with each row replaced by the nearest valid one.
 // That fails unless `to_table` leads back from it to within the tolerance.
 pub fn Table.to_rates(self, tolerance: F64 = default_tolerance) -> Repaired<Rates> fails Problem {
+  claim if succeeds { repair.are_rates(result.value.matrix) }
+  claim if succeeds { adds_no_moves(result.value.matrix, @chances) }
+  claim if succeeds { are_blocks_of(result.blocks, published.chances(@chances)) }
+
+  // The answer can be turned back into a table, and each residual is that table's miss.
+  claim if succeeds {
+    result.value.to_table(@step, tolerance) returns back
+      and result.residual is some(worst)
+      and worst <= tolerance
+      and every block in result.blocks {
+        block.residual is some(residual)
+          and @miss(back.value, block.indexes) == residual
+          and residual <= worst
+      }
+  }
+
   check_arguments(@chances, @step, tolerance)
   log = apply(published.chances(@chances), :log, before_repair(tolerance, parts: 1))
   unrepaired = without_new_moves(log.value, @chances)
@@ -66,6 +103,15 @@ pub fn Table.to_rates(self, tolerance: F64 = default_tolerance) -> Repaired<Rate
 // 1e-6, and by more than the tolerance.
 pub fn Rates.to_table(self, step: F64, tolerance: F64 = default_tolerance) -> Repaired<Table>
     fails Problem {
+  claim if succeeds { repair.is_table(result.value.chances) }
+  claim if succeeds { adds_no_moves(result.value.chances, @matrix) }
+
+  // The error that's estimated is that of the table that's returned.
+  claim if succeeds {
+    RateExponential.of(@matrix, step) returns estimated
+      and accuracy.is_allowed(estimated.error(@matrix, step, result.value.chances), tolerance)
+  }
+
   check_arguments(@matrix, step, tolerance)
   published.check_rates(@matrix)
   found = RateExponential.of(@matrix, step)
@@ -93,6 +139,16 @@ fn before_repair(tolerance: F64, parts: Int) -> F64 {
 // Makes each block's miss its residual, and returns the blocks with the largest of those. A failure
 // has the largest too, since that's the tolerance that the caller would need.
 fn check_blocks(found: [Block], misses: [F64], tolerance: F64) -> (List<Block>, F64) fails Problem {
+  require misses.size == found.size
+  claim if succeeds {
+    result.1 <= tolerance and result.0.size == found.size and every k in 0..found.size {
+      result.0[k].indexes == found[k].indexes
+        and result.0[k].residual is some(residual)
+        and misses[k] == residual
+        and residual <= result.1
+    }
+  }
+
   var worst = 0.0
   for miss in misses { worst = max(worst, miss) }
   checked = List.filled_by(found.size, k => Block { ..found[k], residual: misses[k] })

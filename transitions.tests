@@ -82,6 +82,12 @@ test "each block of a split has its own residual" {
   expect refusal(() => two_blocks().split(2, 0.01)) == found.residual
 }
 
+test "dividing a row by its sum doesn't lose the smallest link" {
+  given = yearly([[1.01, 5e-324], [0, 1]])
+  expect given.split(2, 0.1).blocks.map(block => block.indexes) == [[0, 1]]
+  expect given.to_rates(0.1).blocks.map(block => block.indexes) == [[0, 1]]
+}
+
 test "a singular table is split" {
   found = yearly([[0.9, 0.1, 0], [0, 0, 1], [0, 0, 1]]).split(2, 0.1)
   expect rounded(found.value.chances) == [[0.921637, 0.078363, 0], [0, 0, 1], [0, 0, 1]]
