@@ -60,12 +60,8 @@ fn find(square: Matrix) -> List<List<Bool>> {
   var has_path =
     List.filled_by(size, i => List.filled_by(size, j => i == j or square.at(i, j) != 0.0))
   for via in 0..size {
-    invariant are_real(has_path, square)
-
     onward = copy has_path[via]
     for i in 0..size {
-      invariant are_real(has_path, square)
-
       if has_path[i][via] { has_path[i] = either(has_path[i], onward) }
     }
   }

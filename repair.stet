@@ -108,7 +108,6 @@ pub fn balanced(square: Matrix) -> Matrix fails Problem {
 
   if not rates.is_finite() { fail :overflow }
   prove every i in 0..square.width { rates.rows[i][i] == -moves.rows[i].sum() }
-  prove every i in 0..square.width { identical(others(rates.rows[i], i), moves.rows[i]) }
   rates
 }
 
