@@ -1,7 +1,7 @@
 # Notes
 
 ## Open questions about the spec
-- **What tolerance is the root or logarithm held to, before it's repaired?** Taken as the caller's, but no less than the default, or than 1e-13 for each part. So a tight tolerance is told what the repair costs, and not the root's rounding. A root that misses by more than that fails as it does in `apply`, with its own residual.
+- **What tolerance is the root or logarithm held to, before it's repaired?** Taken as the caller's, but no less than the default, or than 1e-13 for each part. So a tight tolerance is told what the repair costs, and not the root's rounding. A root that misses by more than that fails as it does in `apply`, with its own residual. The cost is that a very wide tolerance can pass a table that has no root, as it can in `apply`. The answer is still valid and has its true residual, but its repairs mean nothing.
 
 ## Rules that must always hold
 1. Parts of my matrix that have nothing to do with each other stay that way: every entry that links them is exactly zero.

@@ -1,5 +1,5 @@
 # matfun
-Exponentials, roots, logarithms and powers of square matrices, and conversion of linear systems between continuous and stepped time. It finds a matrix's independent blocks, works on each by itself, and tells you the method that it chose. A root or a logarithm also comes with the residual of undoing it. An answer that rounding has ruined is refused.
+Exponentials, roots, logarithms and powers of square matrices, and conversion of linear systems between continuous and stepped time. It finds a matrix's independent blocks, works on each by itself, and tells you the method that it chose. A root or a logarithm also comes with the residual of undoing it. An answer that rounding has ruined is refused. It also splits transition tables, and converts between them and rates, with answers that are always valid.
 
 Add it to a project with `stet add PATH_TO_THIS_FOLDER numerics/matfun`.
 
@@ -31,6 +31,9 @@ demo/main.stet is a longer example, which `stet build demo/main.stet -o tmp/demo
 | `integer_power(rows, exponent)` | An exact power of a matrix of Ints. |
 | `Continuous { a, b }.to_stepped(step, tolerance = 1e-10)` | The stepped `system`, with its `blocks`. The input is held constant through each step. |
 | `Stepped { a, b, step }.to_continuous(tolerance = 1e-10)` | The continuous `system`, with its `blocks` and their largest `residual`. |
+| `Table { chances, step }.split(parts, tolerance = 1e-10)` | The Table for one part as its `value`, with the `blocks`, their largest `residual` and the `repairs`. |
+| `Table { chances, step }.to_rates(tolerance = 1e-10)` | The same, with Rates per unit of time as the `value`. |
+| `Rates { matrix }.to_table(step, tolerance = 1e-10)` | The Table for that step as its `value`, with the `blocks`. It has no `residual` and lists no `repairs`. |
 
 Each of them fails with a `Problem`, such as `:singular`, `:negative_eigenvalue`, `:overflow`, `:failed_round_trip(residual)` or `:ruined_by_rounding(error)`. problem.stet lists them all.
 
@@ -45,8 +48,39 @@ Each of them fails with a `Problem`, such as `:singular`, `:negative_eigenvalue`
 
 A residual is the round trip's largest miss, as a share of the block's largest entry. Against A^n, it's a share of that power's largest entry, or of the terms that were added up for an entry, if those are larger. `to_continuous` also steps its answer again, and compares each block's a, and each input's column of its b, with yours.
 
+## Transition tables and rates
+Row i says where state i goes. The plain root of a table often has negative "chances", and `split` repairs them. Here a good borrower never defaults within a year, though they can turn poor and a poor one can default. No monthly table gives exactly that.
+
+```stet
+import numerics/matfun { Matrix, Table }
+
+fn main() {
+  yearly = Table { chances: Matrix([[0.95, 0.05, 0], [0.1, 0.85, 0.05], [0, 0, 1]]), step: 1.0 }
+
+  // The default tolerance only allows for a float's rounding. The failure says what's needed.
+  _ = yearly.split(12) catch :failed_round_trip(residual) {
+    Console.print(residual.to_fixed(6))  // 0.001269
+  }
+
+  monthly = yearly.split(12, tolerance: 0.002)
+  good = monthly.value.chances.rows[0]
+  Console.print(good.map(x => x.to_fixed(5)).join(" "))  // 0.99545 0.00455 0.00000
+  for repair in monthly.repairs {
+    Console.print("{repair.row} {repair.column} {repair.value.to_fixed(6)}")  // 0 2 -0.000110
+  }
+}
+```
+
+**Choosing the tolerance.** It's how much repair you'll accept. The residual is how far the repaired answer lands from your table as you gave it, as a share of the block's largest entry. A split is raised to the number of parts for that, and rates go through `to_table`. So 0.002 above says that twelve months may miss no yearly chance by more than 0.2 percentage points. Choose the largest miss that you can live with. Rows that don't add up count too, so a table that's published to four places needs about 1e-4 even with no repairs, and 0.001 is a fair start. If that's too tight, the failure tells you the residual. A tolerance near 1 checks almost nothing, and can even pass a table that has no root.
+
+**What you give** may be rounded. A table has no negative entry, and each row adds up to within 0.01 of 1, and is then divided by its sum. Rates have no negative entry off the diagonal, and each row adds up to 0 to within 1% of its diagonal, which is then taken as minus the sum of the others. Anything else fails with `:bad_row(row)`, for the first bad row, counting from 0.
+
+**What you get** is valid. Chances are from 0 to 1, and each row adds up to within 1e-12 of 1. No rate off the diagonal is negative, and each one on it is minus the sum of the others. If yours has no path from one state to another, that entry is exactly zero. A state that's never left has a chance of exactly 1, or rates that are all zero.
+
+**Repairs.** `split` starts from the principal root, and `to_rates` from the principal logarithm, and they fail as `apply` does if there's none. Each row is replaced by the valid one with the least sum of squared changes. `repairs` lists each entry of the root, or of the logarithm off its diagonal, that was below -1e-12, in order of `row` and then `column`. Its `value` isn't divided by the step.
+
 ## Ruined answers
-An exponential, a rounded whole power or a stepped system has no round trip and reports no residual. It's either accurate, or fails with `:ruined_by_rounding` and its estimated error. Accurate means that no entry is off by more than 1e-6 of the largest entry in its block's true answer, or by your tolerance if that's larger. A stepped system's a goes by itself, and so does each input's column of its b. An answer below 2e-308 has faded to zero, and its error is a share of that. The whole part of a fractional power has the same check. An exact power needs none.
+An exponential, a rounded whole power, a stepped system or a table from rates has no round trip and reports no residual. It's either accurate, or fails with `:ruined_by_rounding` and its estimated error. Accurate means that no entry is off by more than 1e-6 of the largest entry in its block's true answer, or by your tolerance if that's larger. A stepped system's a goes by itself, and so does each input's column of its b. An answer below 2e-308 has faded to zero, and its error is a share of that. The whole part of a fractional power has the same check. An exact power needs none.
 
 To estimate the error, the answer is worked out again with its entries nudged at every step. If that moves it by more than 1e-8, it's worked out with about 32 digits, and compared with that. So large entries alone cause no refusal.
 
@@ -68,6 +102,10 @@ These hold for every call that doesn't panic or run forever.
 - The blocks that `apply` reports cover every index. Each is independent of the rest, and can't be split.
 - If only zeros link two parts of a system's a, only zeros link them after `to_stepped` or `to_continuous`. An input that doesn't drive a part still doesn't.
 
+**Tables and rates**
+- If your table or rates have no path from one state to another, that entry is exactly zero in the answer of `split`, `to_rates` or `to_table`.
+- The rates of `to_rates` are finite, none off the diagonal is negative, and each one on it is minus the sum of the others, as floats add them up.
+
 **Exact answers**
 - The exponential of a zero matrix is exactly the identity.
 - Given a square matrix and an exponent of 0 or more, `integer_power` returns the true power or fails with `:overflow`. It only fails if that power or a lower one has an entry that doesn't fit an Int.
@@ -78,8 +116,10 @@ These hold for every call that doesn't panic or run forever.
 For these, the proof is that no answer gets past the check. It doesn't say that an answer is ever found.
 - `apply`, `to_stepped` and `to_continuous` never return an entry that's infinite or NaN.
 - Every block of a root, a logarithm or a fractional power has a residual within the tolerance. It's the residual of the round trip above, made from your matrix and the answer as you get it.
-- Every block of an exponential, a rounded whole power or a stepped system has an estimated error within the limit. It's the estimate for the answer as you get it. That the estimate is any good is only tested.
+- Every block of an exponential, a rounded whole power, a stepped system or a table from rates has an estimated error within the limit. It's the estimate for the answer as you get it. That the estimate is any good is only tested.
 - Given the same tolerance, `to_stepped` succeeds on the answer of `to_continuous`. In each block, the a that it gives is within that block's residual of yours, and so within the tolerance. So is each input's column of b, by itself.
+- The chances of `split` and `to_table` are from 0 to 1, and each row adds up to within 1e-12 of 1.
+- The blocks of `split` and `to_rates` cover every state, and each has a residual within the one that you're told, which is within the tolerance. It's made from your table as you gave it and the answer as you get it. Given the same step and tolerance, `to_table` succeeds on the answer of `to_rates`.
 
 These proofs stop at the arithmetic of the round trip. It's proved that the comparison with A, or with a system, overlooks no entry and no NaN. The products and the exponential that lead up to it are only tested, and so is the comparison with A^n. A fractional power's round trip takes A^(n-t) from the same code as the answer, so it can't show that the exponent is the one you asked for. That's only tested too.
 
@@ -90,8 +130,10 @@ These proofs stop at the arithmetic of the round trip. It's proved that the comp
 - That a root or a logarithm is the principal one, since any other would pass the round trip too.
 - That a singular matrix is recognized, and refused a logarithm and an inverse.
 - That a stepped system agrees with the continuous one at every step. The tests compare with step-by-step integration and a closed form.
-- Which blocks `to_stepped` reports, and which method any call reports.
-- That a state which can't be reached from another in the same block stays that way.
+- That a repaired row is the nearest valid one, which repairs are listed, which rows are refused as bad, and a table's step.
+- That a state which is never left has a chance of exactly 1, and not just within 1e-12 of it.
+- Which blocks `to_stepped` and `to_table` report, that dividing a table's rows doesn't change its blocks, and which method any call reports.
+- That a state which can't be reached from another in the same block stays that way, in `apply` and in a system.
 - That `apply` gives an exact power of 2^53 or more where floats can hold it.
 - That no input causes a panic. The tests try entries from the smallest float to the largest.
 
@@ -99,6 +141,7 @@ These proofs stop at the arithmetic of the round trip. It's proved that the comp
 - A small residual says that the answer is right for a matrix very near yours. If yours is ill-conditioned, the exact answer may still differ by more. "Near" goes by the block's largest entry, and a logarithm or a negative power depends most on the smallest eigenvalues. So where a block's entries span dozens of orders of magnitude, a root or a power can pass its round trip and still be far off. In trials on such matrices, fewer than 1 in 10,000 did.
 - An exponential's error is usually about 1e-16 times the matrix's norm, and a positive power's about 1e-16 times its exponent. So fast two-way rates, fast rotations and high powers of transitions tend to be refused from about 1e10. It can be far sooner if the eigenvectors are nearly parallel. Roots and logarithms of those matrices tend to fail their round trips.
 - A covariance's smallest eigenvalues are lost in the rounding of its entries, which leaves its square root uncertain by about 1e-8 of the largest entry, and a higher root by more.
-- The principal root of a transition matrix can have negative entries. They're returned as they are.
+- The principal root of a transition matrix can have negative entries. `apply` returns them as they are, and `split` repairs them. It repairs each row by itself, so some other valid table may have a smaller residual.
 - Time grows with the cube of a block's size. On one core, a dense block of 500 rows takes about 0.3 s for an exponential, 2 to 4 s for a logarithm, and up to 7 s for a root that needs eigenvectors. A matrix of 4,000 rows in blocks of four takes under 0.2 s for a logarithm.
+- On a dense block, `split`, `to_rates` and `to_table` take up to a quarter longer than the plain root, logarithm and exponential. A split's round trip has 32 digits, so a billion parts take about three times as long as twelve. With 4,000 rows in blocks of four, each takes under a second.
 - Those times include the estimate of the error. If it needs 32 digits, which is from a norm or an exponent of about 1e7, or with nearly parallel eigenvectors, the call takes up to about ten times as long.

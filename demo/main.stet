@@ -1,5 +1,5 @@
 // A program that uses the package, for each of the jobs that it's meant for.
-import ../matfun { Continuous, Matrix }
+import ../matfun { Continuous, Matrix, Table }
 
 fn print_matrix(title: Str, matrix: Matrix) {
   Console.print(title)
@@ -24,6 +24,20 @@ fn monthly_transitions() {
   if monthly.residual is some(residual) { Console.print("Twelve months miss a year by {residual}") }
 }
 
+// A good borrower never defaults within a year, which no monthly table can quite give.
+fn repaired_transitions() {
+  yearly = Table { chances: Matrix([[0.95, 0.05, 0], [0.1, 0.85, 0.05], [0, 0, 1]]), step: 1.0 }
+  monthly = yearly.split(12, tolerance: 0.002)
+  print_matrix("Valid monthly chances:", monthly.value.chances)
+  for repair in monthly.repairs {
+    Console.print("({repair.row}, {repair.column}) was {repair.value.to_fixed(6)}")
+  }
+
+  rates = yearly.to_rates(tolerance: 0.002).value
+  print_matrix("Rates per year:", rates.matrix)
+  print_matrix("Their chances in a week:", rates.to_table(1.0 / 52.0).value.chances)
+}
+
 // A mass on a damped spring, with a force as its input.
 fn stepped_spring() {
   spring = Continuous { a: Matrix([[0, 1], [-4, -0.4]]), b: Matrix([[0], [1]]) }
@@ -45,6 +59,7 @@ fn fibonacci(n: Int) {
 
 fn main() {
   monthly_transitions()
+  repaired_transitions()
   stepped_spring()
   fibonacci(90)
   fibonacci(100)
