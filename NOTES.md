@@ -1,7 +1,7 @@
 # Notes
 
 ## Open questions about the spec
-- **What tolerance is the root or logarithm held to, before it's repaired?** Taken as the caller's, but no less than the default, or than 1e-13 for each part. So a tight tolerance is told what the repair costs, and not the root's rounding. A root that misses by more than that fails as it does in `apply`, with its own residual. The cost is that a very wide tolerance can pass a table that has no root, as it can in `apply`. The answer is still valid and has its true residual, but its repairs mean nothing.
+- **Does the tolerance cover a split's decimals too?** The ticket doesn't say. Taken as yes, by rules 4 and 10: the residual is that of the figures that are returned, and only they are held to the tolerance, once a root is found. So a split that passes without decimals can fail with them, and the failure has the tolerance that's needed.
 
 ## Rules that must always hold
 1. Parts of my matrix that have nothing to do with each other stay that way: every entry that links them is exactly zero.
@@ -37,9 +37,13 @@
 - A matrix with no rows is square, and so is its answer.
 - `to_continuous` gives the system that turns by less than half a cycle in each step, since a faster one looks the same at the steps.
 - A row that's exactly 1% off, such as 0.33, 0.33, 0.33, is accepted, though its floats may add up to a hair more than 1% off.
-- `:bad_row` comes after any bad shape, number, step, tolerance or order.
+- `:bad_decimals` comes after any bad shape, number, step, tolerance or order, and `:bad_row` comes after all of those.
+- Before its repair, a root or a logarithm is held to the caller's tolerance, but no less than the default, or than 1e-13 for each part. One that misses by more fails as it does in `apply`, with its own residual.
 - A split fails with `:bad_step` if one part's step is too small for a float.
 - If the repairs of several blocks miss the tolerance, the failure has the largest of their residuals.
 - Rounding noise in an entry that has no path is dropped, and isn't listed as a repair.
 - A table from rates is judged after its rows are made to add up to 1. So it may be given where the plain exponential is refused.
 - `to_rates` fails with `:ruined_by_rounding` if `to_table` would on its answer. If rounding has left nothing of a row, `split` and `to_table` fail that way whatever the tolerance, with an infinite error.
+- A split's figures add up to exactly 1 in each row, as decimals, since rule 9 outranks each one's nearness. They're the nearest row that does, so three thirds to 2 decimals are 0.34, 0.33 and 0.33. In a tie, the earlier column is rounded up.
+- A chance below one unit of the last decimal may become zero, so a state that's seldom left may never be left in the figures.
+- If a row's chances miss 1 by a whole unit of the last decimal, and no figures within a unit of them add up, the split fails with `:ruined_by_rounding` and an infinite error. That would take 12 decimals and a block of some 9,000 states, with every rounding going the same way.
