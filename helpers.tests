@@ -84,3 +84,29 @@ pub fn plain_nearest_row(row: [F64], total: F64, free: Int? = none) -> List<F64>
 fn shifted(row: [F64], shift: F64, free: Int?) -> List<F64> {
   List.filled_by(row.size, j => if free == j { row[j] + shift } else { max(row[j] + shift, 0.0) })
 }
+
+// Whether each number reads back from its printed figure, and those figures add up to exactly 1.
+pub fn is_publishable(row: [F64], decimals: Int) -> Bool {
+  printed = row.map(x => x.to_fixed(decimals))
+  printed.filter_map(figure => figure.to_float()) == row
+    and printed.all(figure => not figure.starts_with("-"))
+    and printed.filter_map(figure => figure.replace(".", "").to_int()).sum() == 10.pow(decimals)
+}
+
+// Whether each figure is less than a unit from its chance, and no other way of rounding each up or
+// down adds up to 1 and is nearer. It tries them all, with the chances cut to six more decimals.
+pub fn are_nearest_figures(found: [F64], chances: [F64], decimals: Int) -> Bool {
+  unit = 1_000_000
+  exact = chances.map(x => digits(x.to_fixed(100)[..decimals + 8]))
+  misses = List.filled_by(exact.size, j => unit * digits(found[j].to_fixed(decimals)) - exact[j])
+  if misses.any(miss => miss.abs() >= unit) { return false }
+  for choice in 0..1 << exact.size {
+    other = List.filled_by(exact.size, j => exact[j] / unit + ((choice >> j) & 1))
+    distance = List.filled_by(exact.size, j => (unit * other[j] - exact[j]).abs()).sum()
+    if other.sum() == 10.pow(decimals) and distance < misses.sum(x => x.abs()) { return false }
+  }
+
+  true
+}
+
+fn digits(figure: Str) -> Int { figure.replace(".", "").to_int() else panic("it's a figure") }

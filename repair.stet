@@ -45,9 +45,13 @@ pub fn negative_entries(square: Matrix) -> List<Repair> {
 pub fn nearest_chances(square: Matrix) -> Matrix fails Problem {
   claim if succeeds { is_table(result) and keeps_zeros(square, result) }
 
-  rows = square.rows.map(row => nearest_row(row))
+  checked_chances(square.width, square.rows.map(row => nearest_row(row)))
+}
+
+// Refuses rows that should have been valid chances, and that rounding has spoiled.
+pub fn checked_chances(width: Size, take rows: List<List<F64>>) -> Matrix fails Problem {
   if not rows.all(row => are_chances(row)) { fail :ruined_by_rounding(F64.infinity()) }
-  Matrix.of_width(square.width, rows)
+  Matrix.of_width(width, rows)
 }
 
 fn nearest_row(row: [F64]) -> List<F64> {
