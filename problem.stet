@@ -26,6 +26,8 @@ pub type Problem =
   | ruined_by_rounding(error: F64)
   // The order of a root, or a number of parts, is less than 1.
   | bad_order
+  // A split's number of decimals isn't from 1 to 12.
+  | bad_decimals
   // A system's b doesn't have a row for each state.
   | mismatched_inputs
   | bad_step
@@ -48,6 +50,7 @@ pub Problem is Shown {
       :failed_round_trip(residual) => "the round trip missed by {residual}"
       :ruined_by_rounding(error) => "rounding has ruined the answer: its estimated error is {error}"
       :bad_order => "the order of a root must be 1 or more"
+      :bad_decimals => "the number of decimals must be from 1 to 12"
       :mismatched_inputs => "b must have as many rows as a"
       :bad_step => "the step must be a finite number above 0"
       :bad_row(row) => "row {row} has a negative chance or rate, or its sum is more than 1% off"

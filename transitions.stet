@@ -3,6 +3,7 @@
 import ./accuracy
 import ./answer { Block, cover }
 import ./blocks { is_independent, is_inseparable }
+import ./figures { Decimals, nearest_figures }
 import ./matfun { apply, default_tolerance }
 import ./matrix { Matrix }
 import ./paths { adds_no_moves, without_new_moves }
@@ -40,9 +41,14 @@ spec fn are_blocks_of(found: [Block], square: Matrix) -> Bool {
 }
 
 // The table for one of this many equal parts of the step. It's the principal root, with each row
-// replaced by the nearest valid one. That fails unless it leads back to within the tolerance.
-pub fn Table.split(self, parts: Int, tolerance: F64 = default_tolerance) -> Repaired<Table>
-    fails Problem {
+// replaced by the nearest valid one. With `decimals`, from 1 to 12, each row is then rounded to the
+// nearest figures that add up to 1. The answer fails unless it leads back to within the tolerance.
+pub fn Table.split(
+  self,
+  parts: Int,
+  tolerance: F64 = default_tolerance,
+  decimals: Int? = none,
+) -> Repaired<Table> fails Problem {
   claim if succeeds { repair.is_table(result.value.chances) }
   claim if succeeds { adds_no_moves(result.value.chances, @chances) }
   claim if succeeds { are_blocks_of(result.blocks, published.chances(@chances)) }
@@ -60,10 +66,12 @@ pub fn Table.split(self, parts: Int, tolerance: F64 = default_tolerance) -> Repa
   if parts < 1 { fail :bad_order }
   step = @step / F64(parts)
   if step == 0.0 { fail :bad_step }
+  places = decimals.map(count => Decimals.of(count) else fail Problem.bad_decimals)
 
   root = apply(published.chances(@chances), :root(parts), before_repair(tolerance, parts))
   unrepaired = without_new_moves(root.value, @chances)
-  chances = nearest_chances(unrepaired)
+  var chances = nearest_chances(unrepaired)
+  if places is some(count) { chances = nearest_figures(chances, count) }
   misses = root.blocks.map(block => @split_miss(chances, parts, block.indexes))
   (checked, residual) = check_blocks(root.blocks, misses, tolerance)
   repairs = negative_entries(unrepaired)

@@ -1,5 +1,6 @@
 import ./helpers {
-  Extreme, is_accurate_or_refused, is_close, plain_nearest_row, plain_product, random_matrix,
+  Extreme, are_nearest_figures, is_accurate_or_refused, is_close, is_publishable, plain_nearest_row,
+  plain_product, random_matrix,
 }
 
 fn yearly(take rows: List<List<F64>>) -> Table { Table { chances: Matrix(rows), step: 1.0 } }
@@ -251,6 +252,91 @@ test "a singular table's split has no new move" (
   expect are_residuals(found.blocks, plain_power(found.value.chances, parts), given.chances)
 }
 
+test "a split gives the figures to publish" {
+  given = Table { chances: Matrix([[0.9, 0.1], [0.2, 0.8]]), step: 12.0 }
+  (four, six) = (given.split(12, 0.001, decimals: 4), given.split(12, 0.001, decimals: 6))
+  expect four.value.chances.rows == [[0.9902, 0.0098], [0.0195, 0.9805]]
+  expect six.value.chances.rows == [[0.990238, 0.009762], [0.019524, 0.980476]]
+  for found in [four, six] { expect found.value.step == 1.0 and found.repairs.is_empty() }
+}
+
+test "a root that has short figures needs no wider tolerance" {
+  found = yearly([[0.83, 0.17], [0.34, 0.66]]).split(2, decimals: each(1, 12))
+  expect "{found.value.chances}" == "[[0.9, 0.1], [0.2, 0.8]]"
+}
+
+test "the step and the repairs keep all their digits" {
+  found = yearly([[0.95, 0.05, 0], [0.1, 0.85, 0.05], [0, 0, 1]]).split(12, 0.002, decimals: 4)
+  expect "{found.value.chances}" == "[[0.9955, 0.0045, 0], [0.0092, 0.9863, 0.0045], [0, 0, 1]]"
+  expect found.value.step == 1.0 / 12.0
+  expect places(found.repairs) == [(0, 2)] and found.repairs[0].value.round_to(11) == -0.00010964345
+}
+
+test "a split into one part is rounded too" {
+  found = yearly([[0.666, 0.333], [0.25, 0.75]]).split(1, 0.01, decimals: 2)
+  expect found.value.chances.rows == [[0.67, 0.33], [0.25, 0.75]]
+}
+
+test "so is a singular table's" {
+  found = yearly([[0.9, 0.1, 0], [0, 0, 1], [0, 0, 1]]).split(2, 0.1, decimals: 2)
+  expect found.value.chances.rows == [[0.92, 0.08, 0], [0, 0, 1], [0, 0, 1]]
+}
+
+test "bad decimals come after a bad order, and before a bad row" {
+  given = Table { chances: Matrix([[0.9, 0.1], [0.2, 0.8]]), step: 12.0 }
+  bad = each(0, -1, 13, Int.min_value(), Int.max_value())
+  expect given.split(12, 0.001, decimals: bad) fails :bad_decimals
+  expect yearly([[90, 10], [20, 80]]).split(2, decimals: bad) fails :bad_decimals
+  expect yearly([]).split(2, decimals: bad) fails :bad_decimals
+  expect given.split(0, decimals: bad) fails :bad_order
+  expect Table { ..given, step: 5e-324 }.split(2, decimals: bad) fails :bad_step
+}
+
+test "a rating table's figures add up, though each one rounded by itself wouldn't" {
+  found = ratings().split(12, 0.002, decimals: 4).value.chances
+  expect found.rows[0] == [0.9904, 0.0088, 0.0004, 0.0001, 0.0003, 0, 0, 0]
+  expect found.rows.all(row => is_publishable(row, 4))
+}
+
+test "figures that don't lead back are refused, with the tolerance that they need" {
+  // To one decimal, nobody moves in a month, and so nobody does in a year.
+  given = yearly([[0.9, 0.1], [0.2, 0.8]])
+  needed = refusal(() => given.split(12, each(0.0, 0.2), decimals: 1)) else panic("it's far off")
+  expect rounds_to(needed, 0.222222)
+  found = given.split(12, needed, decimals: 1)
+  expect found.value.chances == Matrix.identity(2) and found.residual == needed
+  expect found.blocks.map(block => block.indexes) == [[0, 1]]
+}
+
+test "figures that lead back are given, even if the chances before rounding wouldn't" {
+  // Dividing the first row by its sum takes it further from the square of these figures.
+  given = yearly([[0.825, 0.165], [0.34, 0.66]])
+  expect given.split(2, 0.007) fails :failed_round_trip(_)
+  expect given.split(2, 0.007, decimals: 1).value.chances.rows == [[0.9, 0.1], [0.2, 0.8]]
+}
+
+test "decimals change only a split's chances and residuals" (
+  moves: Moves,
+  parts: Parts,
+  decimals: Decimals,
+) {
+  given = moves.published()
+
+  // Coarse figures can miss by a lot, but never by more than 1, and the largest entry is over half.
+  (found, full) = (given.split(parts, 2.0, decimals), given.split(parts, 2.0))
+  part = found.value.chances
+  for i, row in part.rows {
+    expect is_publishable(row, decimals)
+    expect are_nearest_figures(row, full.value.chances.rows[i], decimals)
+  }
+
+  expect is_valid_table(part, given.chances)
+  expect are_residuals(found.blocks, plain_power(part, parts), given.chances)
+  expect found.value.step == full.value.step and found.repairs == full.repairs
+  expect found.blocks.map(block => (block.indexes, block.method))
+    == full.blocks.map(block => (block.indexes, block.method))
+}
+
 fn rates(take rows: List<List<F64>>) -> Rates { Rates { matrix: Matrix(rows) } }
 
 test "rates become a table, with each diagonal entry taken from the rest of its row" {
@@ -377,6 +463,7 @@ test "rates are the nearest valid ones to the logarithm, and lead back" (moves: 
 
 test "a table or rates may have no states" {
   expect yearly([]).split(3).value.chances.rows.is_empty()
+  expect yearly([]).split(3, decimals: 4).value.chances.rows.is_empty()
   expect yearly([]).to_rates().value.to_table(1.0).value.chances.rows.is_empty()
 }
 
@@ -390,6 +477,15 @@ test "extreme tables give a valid answer or a failure" (entries: [Extreme; 16], 
 
   found = given.to_rates(F64.max_value()) catch _ { return }
   expect are_valid_rates(found.value.matrix, given.chances)
+}
+
+test "so do their figures" (entries: [Extreme; 16], decimals: Decimals) {
+  given = yearly(shares(Matrix.filled_by(4, 4, (i, j) => entries[4 * i + j].value.abs())).rows)
+  for parts in [1, 2, 12, Int.max_value()] {
+    part = given.split(parts, F64.max_value(), decimals) catch _ { continue }
+    expect is_valid_table(part.value.chances, given.chances)
+    expect part.value.chances.rows.all(row => is_publishable(row, decimals))
+  }
 }
 
 test "so do extreme rates" (entries: [Extreme; 9], step: Extreme) {
