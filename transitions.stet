@@ -3,7 +3,7 @@
 import ./accuracy
 import ./answer { Block, cover }
 import ./blocks { is_independent, is_inseparable }
-import ./figures { Decimals, nearest_figures }
+import ./figures { Decimals, are_near, has_decimals, nearest_figures }
 import ./matfun { apply, default_tolerance }
 import ./matrix { Matrix }
 import ./paths { adds_no_moves, without_new_moves }
@@ -52,6 +52,7 @@ pub fn Table.split(
   claim if succeeds { repair.is_table(result.value.chances) }
   claim if succeeds { adds_no_moves(result.value.chances, @chances) }
   claim if succeeds { are_blocks_of(result.blocks, published.chances(@chances)) }
+  claim if succeeds and decimals is some(count) { has_decimals(result.value.chances, count) }
 
   // Each residual is that of the caller's own table, and of the answer as it's returned.
   claim if succeeds {
@@ -76,6 +77,16 @@ pub fn Table.split(
   (checked, residual) = check_blocks(root.blocks, misses, tolerance)
   repairs = negative_entries(unrepaired)
   Repaired { value: Table { chances, step }, blocks: checked, residual, repairs }
+}
+
+// Decimals move each chance by less than a unit, and leave the step and the repairs alone.
+pub proof fn decimals_only_round(given: Table, parts: Int, tolerance: F64, decimals: Int) {
+  claim if given.split(parts, tolerance) returns full
+      and given.split(parts, tolerance, decimals) returns short {
+    are_near(short.value.chances, full.value.chances, decimals)
+      and identical(short.value.step, full.value.step)
+      and identical(short.repairs, full.repairs)
+  }
 }
 
 // The principal logarithm divided by the step, with each row replaced by the nearest valid one.
