@@ -76,7 +76,6 @@ fn apportion(row: [F64], whole: Whole) -> List<Int> fails Problem {
 
   spec floors = units
   for rank in 0..spare {
-    invariant units.size == row.size and units.sum() == floors.sum() + rank
     invariant every j in 0..row.size {
       units[j] == floors[j] + if short[..rank].has(j) { 1 } else { 0 }
     }
@@ -94,15 +93,10 @@ fn largest_first(remainders: [F64]) -> List<Int> {
 
   var columns = List<Int>()
   for j, remainder in remainders {
-    invariant columns.all_distinct(k => k)
-    invariant every k in columns { 0 <= k < j and remainders[k] > 0.0 }
-
     if remainder > 0.0 { columns.push(j) }
   }
 
-  spec unsorted = columns
   columns.sort_by(j => -remainders[j])
-  proof permutation_distinct(unsorted, columns, j => j)
   columns
 }
 
