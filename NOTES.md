@@ -44,6 +44,6 @@
 - Rounding noise in an entry that has no path is dropped, and isn't listed as a repair.
 - A table from rates is judged after its rows are made to add up to 1. So it may be given where the plain exponential is refused.
 - `to_rates` fails with `:ruined_by_rounding` if `to_table` would on its answer. If rounding has left nothing of a row, `split` and `to_table` fail that way whatever the tolerance, with an infinite error.
-- A split's figures add up to exactly 1 in each row, as decimals, since rule 9 outranks each one's nearness. They're the nearest row that does, so three thirds to 2 decimals are 0.34, 0.33 and 0.33. In a tie, the earlier column is rounded up.
-- A chance below one unit of the last decimal may become zero, so a state that's seldom left may never be left in the figures.
+- If two of a row's chances have an equal claim to be rounded up, the earlier column is.
+- A state that's seldom left may never be left in a split's figures, if the tolerance allows that.
 - If a row's chances miss 1 by a whole unit of the last decimal, and no figures within a unit of them add up, the split fails with `:ruined_by_rounding` and an infinite error. That would take 12 decimals and a block of some 9,000 states, with every rounding going the same way.

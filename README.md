@@ -31,7 +31,7 @@ demo/main.stet is a longer example, which `stet build demo/main.stet -o tmp/demo
 | `integer_power(rows, exponent)` | An exact power of a matrix of Ints. |
 | `Continuous { a, b }.to_stepped(step, tolerance = 1e-10)` | The stepped `system`, with its `blocks`. The input is held constant through each step. |
 | `Stepped { a, b, step }.to_continuous(tolerance = 1e-10)` | The continuous `system`, with its `blocks` and their largest `residual`. |
-| `Table { chances, step }.split(parts, tolerance = 1e-10)` | The Table for one part as its `value`, with the `blocks`, their largest `residual` and the `repairs`. |
+| `Table { chances, step }.split(parts, tolerance = 1e-10, decimals = none)` | The Table for one part as its `value`, with the `blocks`, their largest `residual` and the `repairs`. |
 | `Table { chances, step }.to_rates(tolerance = 1e-10)` | The same, with Rates per unit of time as the `value`. |
 | `Rates { matrix }.to_table(step, tolerance = 1e-10)` | The Table for that step as its `value`, with the `blocks`. It has no `residual` and lists no `repairs`. |
 
@@ -79,6 +79,28 @@ fn main() {
 
 **Repairs.** `split` starts from the principal root, and `to_rates` from the principal logarithm, and they fail as `apply` does if there's none. Each row is replaced by the valid one with the least sum of squared changes. `repairs` lists each entry of the root, or of the logarithm off its diagonal, that was below -1e-12, in order of `row` and then `column`. Its `value` isn't divided by the step.
 
+### Figures to publish
+Give `split` a number of `decimals` from 1 to 12, and each chance is the float nearest to a figure with at most that many. Any other number fails with `:bad_decimals`.
+
+```stet
+import numerics/matfun { Matrix, Table }
+
+fn main() {
+  yearly = Table { chances: Matrix([[0.95, 0.05, 0], [0.1, 0.85, 0.05], [0, 0, 1]]), step: 1.0 }
+  monthly = yearly.split(12, tolerance: 0.002, decimals: 4).value
+  Console.print("{monthly.chances}")  // [[0.9955, 0.0045, 0], [0.0092, 0.9863, 0.0045], [0, 0, 1]]
+
+  // With three decimals, twelve months miss the year by more than the tolerance.
+  _ = yearly.split(12, tolerance: 0.002, decimals: 3) catch :failed_round_trip(residual) {
+    Console.print(residual.to_fixed(6))  // 0.005635
+  }
+}
+```
+
+**Each row's figures add up to exactly 1.** They're the nearest ones that do, and each is less than one unit of the last decimal from the chance that you'd get without the option. So a figure isn't always what you'd get by rounding it alone: three thirds become 0.34, 0.33 and 0.33. A zero stays zero, and a chance below one unit may become zero.
+
+**The residual is that of the figures,** so your tolerance has to allow for them. They can add about one unit of the last decimal for each part, which is 0.0012 for twelve parts at four decimals. The default tolerance is seldom enough below 12 decimals. The step, the blocks, their methods and the repairs are as they are without the option, with all their digits.
+
 ## Ruined answers
 An exponential, a rounded whole power, a stepped system or a table from rates has no round trip and reports no residual. It's either accurate, or fails with `:ruined_by_rounding` and its estimated error. Accurate means that no entry is off by more than 1e-6 of the largest entry in its block's true answer, or by your tolerance if that's larger. A stepped system's a goes by itself, and so does each input's column of its b. An answer below 2e-308 has faded to zero, and its error is a share of that. The whole part of a fractional power has the same check. An exact power needs none.
 
@@ -105,6 +127,8 @@ These hold for every call that doesn't panic or run forever.
 **Tables and rates**
 - If your table or rates have no path from one state to another, that entry is exactly zero in the answer of `split`, `to_rates` or `to_table`.
 - The rates of `to_rates` are finite, none off the diagonal is negative, and each one on it is minus the sum of the others, as floats add them up.
+- With `decimals`, each chance of a split is the float nearest to a figure with at most that many, and each row's figures add up to exactly 1. No number outside 1 to 12 gets an answer.
+- If a split succeeds both with and without `decimals`, each figure is less than one unit of the last decimal from its full chance, and the step and the repairs are the same.
 
 **Exact answers**
 - The exponential of a zero matrix is exactly the identity.
@@ -131,6 +155,7 @@ These proofs stop at the arithmetic of the round trip. It's proved that the comp
 - That a singular matrix is recognized, and refused a logarithm and an inverse.
 - That a stepped system agrees with the continuous one at every step. The tests compare with step-by-step integration and a closed form.
 - That a repaired row is the nearest valid one, which repairs are listed, which rows are refused as bad, and a table's step.
+- That a split's figures are the nearest ones that add up, how a tie goes, that `decimals` leaves the blocks' order and methods alone, and which problem comes first.
 - That a state which is never left has a chance of exactly 1, and not just within 1e-12 of it.
 - Which blocks `to_stepped` and `to_table` report, that dividing a table's rows doesn't change its blocks, and which method any call reports.
 - That a state which can't be reached from another in the same block stays that way, in `apply` and in a system.
@@ -141,7 +166,7 @@ These proofs stop at the arithmetic of the round trip. It's proved that the comp
 - A small residual says that the answer is right for a matrix very near yours. If yours is ill-conditioned, the exact answer may still differ by more. "Near" goes by the block's largest entry, and a logarithm or a negative power depends most on the smallest eigenvalues. So where a block's entries span dozens of orders of magnitude, a root or a power can pass its round trip and still be far off. In trials on such matrices, fewer than 1 in 10,000 did.
 - An exponential's error is usually about 1e-16 times the matrix's norm, and a positive power's about 1e-16 times its exponent. So fast two-way rates, fast rotations and high powers of transitions tend to be refused from about 1e10. It can be far sooner if the eigenvectors are nearly parallel. Roots and logarithms of those matrices tend to fail their round trips.
 - A covariance's smallest eigenvalues are lost in the rounding of its entries, which leaves its square root uncertain by about 1e-8 of the largest entry, and a higher root by more.
-- The principal root of a transition matrix can have negative entries. `apply` returns them as they are, and `split` repairs them. It repairs each row by itself, so some other valid table may have a smaller residual.
+- The principal root of a transition matrix can have negative entries. `apply` returns them as they are, and `split` repairs them. It repairs each row by itself, so some other valid table may have a smaller residual. The same goes for rounding to `decimals`.
 - Time grows with the cube of a block's size. On one core, a dense block of 500 rows takes about 0.3 s for an exponential, 2 to 4 s for a logarithm, and up to 7 s for a root that needs eigenvectors. A matrix of 4,000 rows in blocks of four takes under 0.2 s for a logarithm.
 - On a dense block, `split`, `to_rates` and `to_table` take up to a quarter longer than the plain root, logarithm and exponential. A split's round trip has 32 digits, so a billion parts take about three times as long as twelve. With 4,000 rows in blocks of four, each takes under a second.
 - Those times include the estimate of the error. If it needs 32 digits, which is from a norm or an exponent of about 1e7, or with nearly parallel eigenvectors, the call takes up to about ten times as long.

@@ -33,6 +33,9 @@ fn repaired_transitions() {
     Console.print("({repair.row}, {repair.column}) was {repair.value.to_fixed(6)}")
   }
 
+  published = yearly.split(12, tolerance: 0.002, decimals: 4).value
+  Console.print("To four decimals: {published.chances}")
+
   rates = yearly.to_rates(tolerance: 0.002).value
   print_matrix("Rates per year:", rates.matrix)
   print_matrix("Their chances in a week:", rates.to_table(1.0 / 52.0).value.chances)
