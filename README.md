@@ -117,7 +117,7 @@ In a symmetric block, an eigenvalue that's negative only by as much as rounding 
 The line is drawn on the block's correlations, which are its entries divided by the square roots of their two diagonal entries, so units make no difference. Their lowest eigenvalue must be above -1.4e-14 (64 times a float's epsilon) times the largest sum of magnitudes in one of their rows. For the kernel exp(-(i - j)² / 50) on 50 points, that's -1.8e-13. Every diagonal entry must be positive.
 
 ## What's proved
-These hold for every call that doesn't panic or run forever.
+These hold for every call that doesn't panic or run forever. Apart from the exact answers, they only say what's true of an answer if you get one. They don't say that you'll get one, or that it's close to the true one.
 
 **Blocks**
 - If only zeros link two parts of a matrix, only zeros link them in the answer of `apply`.
@@ -126,9 +126,9 @@ These hold for every call that doesn't panic or run forever.
 
 **Tables and rates**
 - If your table or rates have no path from one state to another, that entry is exactly zero in the answer of `split`, `to_rates` or `to_table`.
-- The rates of `to_rates` are finite, none off the diagonal is negative, and each one on it is minus the sum of the others, as floats add them up.
-- With `decimals`, each chance of a split is the float nearest to a figure with at most that many, and each row's figures add up to exactly 1. No number outside 1 to 12 gets an answer.
-- If a split succeeds both with and without `decimals`, each figure is less than one unit of the last decimal from its full chance, and the step and the repairs are the same.
+- In the rates of `to_rates`, none off the diagonal is negative, and each one on it is minus the sum of the others, as floats add them up.
+- With `decimals`, each chance of a split is the float nearest to a figure with at most that many decimals. Each row's figures add up to exactly 1 as decimals, though their floats can miss it by rounding. `decimals` outside 1 to 12 never gets an answer.
+- If a split succeeds both with and without `decimals`, at the same tolerance, the two have the same step and repairs. Each figure is less than one unit of the last decimal from the unrounded chance.
 
 **Exact answers**
 - The exponential of a zero matrix is exactly the identity.
@@ -137,15 +137,16 @@ These hold for every call that doesn't panic or run forever.
 
 **Checked on every call**
 
-For these, the proof is that no answer gets past the check. It doesn't say that an answer is ever found.
-- `apply`, `to_stepped` and `to_continuous` never return an entry that's infinite or NaN.
-- Every block of a root, a logarithm or a fractional power has a residual within the tolerance. It's the residual of the round trip above, made from your matrix and the answer as you get it.
-- Every block of an exponential, a rounded whole power, a stepped system or a table from rates has an estimated error within the limit. It's the estimate for the answer as you get it. That the estimate is any good is only tested.
+Each call tests its own answer for these, and fails if one doesn't hold. What's proved is that no answer gets past the test.
+- `apply`, `to_stepped`, `to_continuous` and `to_rates` never return an entry that's infinite or NaN.
+- Every block of a root, a logarithm or a fractional power has a residual within the tolerance. It's the residual of the round trip listed under Calls, made from your matrix and the answer as you get it.
+- An exponential, a rounded whole power, a stepped system or a table from rates has an estimated error within 1e-6, or within your tolerance if that's larger. It's the estimate for the answer as you get it. That the estimate is any good, and misses no block, is only tested.
 - Given the same tolerance, `to_stepped` succeeds on the answer of `to_continuous`. In each block, the a that it gives is within that block's residual of yours, and so within the tolerance. So is each input's column of b, by itself.
 - The chances of `split` and `to_table` are from 0 to 1, and each row adds up to within 1e-12 of 1.
-- The blocks of `split` and `to_rates` cover every state, and each has a residual within the one that you're told, which is within the tolerance. It's made from your table as you gave it and the answer as you get it. Given the same step and tolerance, `to_table` succeeds on the answer of `to_rates`.
+- The residual of `split` or `to_rates` is within the tolerance. Their blocks cover every state, and no block has a larger residual than that. Each is made from your table as you gave it and the answer as you get it.
+- Given the same step and tolerance, `to_table` succeeds on the answer of `to_rates`.
 
-These proofs stop at the arithmetic of the round trip. It's proved that the comparison with A, or with a system, overlooks no entry and no NaN. The products and the exponential that lead up to it are only tested, and so is the comparison with A^n. A fractional power's round trip takes A^(n-t) from the same code as the answer, so it can't show that the exponent is the one you asked for. That's only tested too.
+A round trip undoes the answer, and compares the result with what you gave. It's proved that the comparison overlooks no entry and no NaN. The undoing, by products or an exponential, is only tested. For a fractional power, so are the comparison with the next whole power, and that the exponent is the one you asked for.
 
 ## What's only tested
 - Accuracy, and that an answer is found where one exists, apart from the exact answers above. The tests compare with closed forms, Taylor series and 80-digit references.
@@ -163,7 +164,7 @@ These proofs stop at the arithmetic of the round trip. It's proved that the comp
 - That no input causes a panic. The tests try entries from the smallest float to the largest.
 
 ## Limits
-- A small residual says that the answer is right for a matrix very near yours. If yours is ill-conditioned, the exact answer may still differ by more. "Near" goes by the block's largest entry, and a logarithm or a negative power depends most on the smallest eigenvalues. So where a block's entries span dozens of orders of magnitude, a root or a power can pass its round trip and still be far off. In trials on such matrices, fewer than 1 in 10,000 did.
+- A small residual says that the answer is right for a matrix very near yours. If yours is ill-conditioned, the exact answer may still differ by more. "Near" goes by the block's largest entry, and a logarithm or a negative power depends most on the smallest eigenvalues. So where a block's entries span dozens of orders of magnitude, a root, a logarithm or a power can pass its round trip and still be far off, and so can a split or rates. In trials on such matrices, fewer than 1 in 10,000 did. In another, on yearly tables with states that are left within days, about 1 in 1,000 did.
 - An exponential's error is usually about 1e-16 times the matrix's norm, and a positive power's about 1e-16 times its exponent. So fast two-way rates, fast rotations and high powers of transitions tend to be refused from about 1e10. It can be far sooner if the eigenvectors are nearly parallel. Roots and logarithms of those matrices tend to fail their round trips.
 - A covariance's smallest eigenvalues are lost in the rounding of its entries, which leaves its square root uncertain by about 1e-8 of the largest entry, and a higher root by more.
 - The principal root of a transition matrix can have negative entries. `apply` returns them as they are, and `split` repairs them. It repairs each row by itself, so some other valid table may have a smaller residual. The same goes for rounding to `decimals`.
