@@ -1,7 +1,7 @@
 // A state that's left within days has a yearly chance of staying such as 1e-87. A round trip can't
 // see so small an entry, so these tests compare answers with the rates that a table was made from.
 import random
-import ./helpers { is_close }
+import ./helpers { is_close, random_matrix }
 import ./matfun { Continuous, Matrix, Rates, Table, apply }
 
 // Each state goes to the next at its rate, and the last is never left.
@@ -67,4 +67,63 @@ test "a stepped system with a fast state is converted back" {
   b = Matrix([[0], [0], [1]])
   back = Continuous { a, b }.to_stepped(1.0).system.to_continuous().system
   expect is_close(back.a, a, 1e-12) and is_close(back.b, b, 1e-12)
+}
+
+// Up to seven stages that are never returned to, with slow groups that go both ways before and
+// after them, in any order. The stages get faster and then slower. So no slow state lies between
+// two fast ones, and the table's floats settle its rates.
+fn drawn_rates(seed: u32) -> Matrix {
+  var rng = random.new(seed)
+  (rising, falling) = (stage_speeds(edit rng, 4), stage_speeds(edit rng, 3).reversed())
+  stages = (rising + falling).map(speed => Group { size: 1, speed })
+  groups = slow_groups(edit rng) + stages + slow_groups(edit rng)
+  places = List.filled_by(groups.size, k => List.filled(groups[k].size, k)).flatten()
+  moves = List.filled_by(places.size, i => {
+    weights = List.filled_by(places.size, j => {
+      ahead = places[j] - places[i]
+      is_linked = i != j and (0 <= ahead <= 1 or (ahead > 1 and rng.chance(0.3)))
+      if is_linked { 0.1 + rng.float() } else { 0.0 }
+    })
+
+    weights.map(x => if x == 0.0 { 0.0 } else { groups[places[i]].speed * x / weights.sum() })
+  })
+
+  shuffled(with_diagonal(Matrix(moves)), seed)
+}
+
+// States that all lead to each other, and the rate at which each is left.
+data Group { size: Size, speed: F64 }
+
+fn stage_speeds(edit rng: random.Rng, most: Int) -> List<F64> {
+  List.filled_by(rng.between(1, most), _ => (365.0 * rng.float().powi(2)).ceil()).sorted()
+}
+
+fn slow_groups(edit rng: random.Rng) -> List<Group> {
+  List.filled_by(rng.between(0, 2), _ => Group {
+    size: rng.between(2, 3),
+    speed: 0.1 + rng.float(),
+  })
+}
+
+test "a table with fast states has the logarithm, roots and powers of its rates" (seed: u32) {
+  rates = drawn_rates(seed)
+  yearly = table_of(rates)
+  expect is_close(apply(yearly.chances, :log).value, rates, 1e-9)
+  expect is_close(yearly.to_rates().value.matrix, rates, 1e-9)
+  for parts in [2, 12, 365] {
+    part = table_of(rates, 1.0 / F64(parts))
+    expect is_close(yearly.split(parts).value.chances, part.chances, 1e-9)
+  }
+
+  for exponent in [-0.5, 0.25, 1.7] {
+    expected = apply(rates.scaled(exponent), :exp).value
+    expect is_close(apply(yearly.chances, :power(exponent)).value, expected, 1e-9)
+  }
+}
+
+test "a system with fast states comes back from being stepped" (seed: u32) {
+  rates = drawn_rates(seed)
+  (a, b) = (rates.plus(Matrix.identity(rates.width), -0.5), random_matrix(seed, rates.width, 2))
+  back = Continuous { a, b }.to_stepped(1.0).system.to_continuous().system
+  expect is_close(back.a, a, 1e-9) and is_close(back.b, b, 1e-8)
 }
