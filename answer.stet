@@ -37,7 +37,8 @@ pub type Method =
   | repeated_squaring
   // A whole power of an integer matrix, with no rounding.
   | exact_integers
-  // An iteration for the square root, and then any corrections by Newton's method.
+  // An iteration for the square root, and then any corrections by Newton's method. These are the
+  // most that any group of indexes took. If all the links are one-way, none are needed.
   | denman_beavers(iterations: Int, corrections: Int)
   // Square roots were taken until a Padé approximant of the logarithm was accurate.
   | inverse_scaling_and_squaring(square_roots: Int)

@@ -119,6 +119,11 @@ pub fn triangular_order(square: Matrix) -> List<Int> {
   List.filled_by(square.width, i => Int(found.order[square.width - 1 - i]))
 }
 
+// The groups of indexes that all lead to each other. No group has a link to an earlier one.
+pub fn groups(square: Matrix) -> List<List<Int>> {
+  strong_components(square).to_lists().reversed().map(group => group.sorted())
+}
+
 // Keeps only the entries that are on a cycle of the links. If those are the matrix's own, its
 // eigenvalues depend on no others.
 pub fn cycles_only(square: Matrix, links: Matrix) -> Matrix {

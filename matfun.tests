@@ -290,15 +290,22 @@ test "a root so high that it rounds to the identity fails its round trip" {
 
 expect apply(Matrix([[4, 1], [2, 3]]), :power(0.3), 1e-20) fails :failed_round_trip(_)
 
-// The powers 0.9 and 0.1 multiply to this matrix, but its power 2.9 comes out 36% wrong.
-test "a power above 1 is checked itself, and not just its fraction" {
+// Powers 0.9 and 0.1 can multiply to this matrix, and still make its power 2.9 come out 36% wrong.
+// The expected values were worked out by mpmath.
+test "a power above 1 is right itself, and not just its fraction" {
   square = Matrix([
     [9.619143873288317e29, 0, 0],
     [5.433291387184229e55, 1.7418366517516852e-19, 0],
     [-4.2356819013189705e-23, 0.009236879804296314, 1.966029194996155e39],
   ])
 
-  expect apply(square, :power(2.9)) fails :failed_round_trip(_)
+  expected = Matrix([
+    [8.935021862580955e86, 0, 0],
+    [5.046870903456836e112, 3.971197914555497e-55, 0],
+    [1.160965344160064e89, 4.200937511403347e72, 8.941510519528382e113],
+  ])
+
+  expect is_close(apply(square, :power(2.9)).value, expected, 1e-12)
 }
 
 test "a fractional power may be near either end of a float's range" {

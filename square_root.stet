@@ -1,10 +1,13 @@
-// The principal square root, by the Denman-Beavers iteration (Higham, Functions of Matrices, 6.3),
-// and then Newton's method where that leaves something to correct.
+// The principal square root. Each group of indexes that all lead to each other gets its own, by the
+// Denman-Beavers iteration (Higham, Functions of Matrices, 6.3), and then Newton's method where
+// that leaves something to correct. The one-way links between groups follow by substitution.
 import ./blocks
 import ./lu
-import ./matrix { Matrix }
+import ./matrix { Matrix, add_multiple }
 import ./problem { Problem }
+import ./sylvester { Sylvester }
 
+// The counts are the most that any group took.
 pub data SquareRoot { value: Matrix, iterations: Int, corrections: Int }
 
 // The iteration doubles its correct digits, so after a change this small it has them all.
@@ -23,8 +26,57 @@ const usual_iterations = 10
 // A root that's in doubt by more than this share of its largest entry was chosen by rounding.
 const largest_doubt = 1e-5
 
+// Iterating on all the groups at once would invert the whole matrix. With an eigenvalue such as
+// 1e-87, the inverse has entries of 1e87, whose rounding would swamp the links.
 pub fn square_root(square: Matrix) -> SquareRoot fails Problem {
   require square.is_square()
+
+  groups = blocks.groups(square)
+  if groups.size == 1 { return group_root(square) }
+  limit = iteration_limit(blocks.cycles_only(square, links: square))
+
+  // The whole determinant is positive, so any negative eigenvalues fail as an even number does.
+  found = groups.map(group => {
+    group_root(square.select(group)) catch :negative_eigenvalue { fail Problem.no_convergence }
+  })
+
+  SquareRoot {
+    value: linked(square, groups, found.map(each => each.value), limit),
+    iterations: found.map(each => each.iterations).max() else 0,
+    corrections: found.map(each => each.corrections).max() else 0,
+  }
+}
+
+// Joins the groups' roots into the matrix's (Björck and Hammarling, 1983). A link from one group to
+// another has to supply what's left of the square, after the detours through those between them.
+fn linked(square: Matrix, groups: [List<Int>], roots: [Matrix], limit: Int) -> Matrix
+    fails Problem {
+  equations = Sylvester.of(roots, limit) else fail :no_convergence
+  var rows = Matrix.zero(square.width, square.width).rows
+  for from, sources in reverse groups {
+    var rest = square.select_rows(sources).rows
+    for to in from..groups.size {
+      targets = groups[to]
+      left = Matrix.filled_by(sources.size, targets.size, (i, j) => rest[i][targets[j]])
+      entries = if to == from { roots[from] } else { equations.solve(from, to, left) }
+      for i, source in sources {
+        for j, target in targets {
+          rows[source][target] = entries.at(i, j)
+          if to != from { add_multiple(edit rest[i], -entries.at(i, j), rows[target]) }
+        }
+      }
+    }
+  }
+
+  root = Matrix.of_width(square.width, rows)
+  if not root.is_finite() { fail :overflow }
+  root
+}
+
+fn group_root(square: Matrix) -> SquareRoot fails Problem {
+  if square.width == 1 and square.at(0, 0) > 0.0 {
+    return SquareRoot { value: Matrix([[square.at(0, 0).sqrt()]]), iterations: 0, corrections: 0 }
+  }
 
   limit = iteration_limit(square)
   (estimate, iterations) = denman_beavers(square, limit)
@@ -39,21 +91,17 @@ pub fn square_root(square: Matrix) -> SquareRoot fails Problem {
     corrections += 1
   }
 
-  if iterations > usual_iterations and is_arbitrary(square, root, gap, limit) {
-    fail :no_convergence
-  }
+  if iterations > usual_iterations and is_arbitrary(root, gap, limit) { fail :no_convergence }
 
   SquareRoot { value: root, iterations, corrections }
 }
 
 // Rounding can split a repeated negative eigenvalue into a complex pair. The iteration then wanders
 // to one of endlessly many roots, none of them principal, and all of which pass the round trip.
-// Newton's method gives that away, by still wanting a large step. Only the entries on cycles are
-// looked at, since the eigenvalues depend on no others.
-fn is_arbitrary(square: Matrix, root: Matrix, gap: Matrix, limit: Int) -> Bool {
-  cycles = blocks.cycles_only(root, links: square)
-  step = newton_step(cycles, blocks.cycles_only(gap, links: square), limit) else return true
-  not (step.largest_entry() <= largest_doubt * cycles.largest_entry())
+// Newton's method gives that away, by still wanting a large step.
+fn is_arbitrary(root: Matrix, gap: Matrix, limit: Int) -> Bool {
+  step = newton_step(root, gap, limit) else return true
+  not (step.largest_entry() <= largest_doubt * root.largest_entry())
 }
 
 fn is_more_than_rounding(gap: Matrix, root: Matrix) -> Bool {
@@ -87,26 +135,12 @@ fn denman_beavers(square: Matrix, limit: Int) -> (Matrix, Int) fails Problem {
   fail :no_convergence
 }
 
-// Solves root * step + step * root = gap, by Roberts' iteration. That takes [root, gap; 0, -root]
-// to its sign, which is [1, 2 * step; 0, -1].
+// Solves root * step + step * root = gap.
 fn newton_step(root: Matrix, gap: Matrix, limit: Int) -> Matrix? {
-  identity = Matrix.identity(root.width)
-  var diagonal = copy root, corner = copy gap, last_distance = F64.infinity()
-  for _ in 0..limit {
-    factors = try (lu.factor(diagonal) catch :overflow { none })
-    inverse = factors.inverse()
-    scale = (-factors.log_determinant() / F64(root.width)).exp()
-    corner = corner.scaled(0.5 * scale).plus(inverse.times(corner).times(inverse), 0.5 / scale)
-    diagonal = diagonal.scaled(0.5 * scale).plus(inverse, 0.5 / scale)
-    distance = diagonal.relative_error(identity)
-    if has_settled(distance, last_distance) { return corner.scaled(0.5) }
-    last_distance = distance
-  }
-
-  none
+  Sylvester.of([root], limit)?.estimate(0, 0, gap)
 }
 
-fn has_settled(change: F64, last_change: F64) -> Bool {
+pub fn has_settled(change: F64, last_change: F64) -> Bool {
   change <= settled or (change <= nearly_settled and change > last_change / 2.0)
 }
 
