@@ -1,5 +1,6 @@
 // Long one-way tables are answered or refused within seconds. A test's clock is simulated, so this
 // is a script.
+import random
 import ../matfun { Matrix, Problem, Table }
 
 const tolerance = 0.001
@@ -33,6 +34,14 @@ fn main() {
   slow = stages(500, _ => 0.99)
   residual = promptly("splitting slow stages", () => slow.split(12, tolerance).residual)
   if residual?.round_to(6) != 0.000046 { panic("slow stages should have been split") }
+
+  // Whichever stages are seldom stayed in, they give the logarithm entries too large to lead back.
+  var rng = random.new(1)
+  for count in [3, 10, 100, 490] {
+    (first, stay) = (rng.below(499 - count), 10.0.pow(-250.0 / F64(count)))
+    given = stages(500, i => if first <= i < first + count { stay * rng.float() } else { 0.99 })
+    check_refused("{count} short stages from {first} on", given)
+  }
 
   check_refused("500 stages", stages(500, _ => 0.3))
   check_refused("300 stages", stages(300, _ => 0.1))
