@@ -6,6 +6,7 @@ import ./covariance { Spectrum, counts_as_singular, is_covariance }
 import ./exact_blocks { is_exact_power, is_small_power }
 import ./exponential { Attempt, exponential }
 import ./logarithm { logarithm }
+import ./matfun { default_tolerance }
 import ./matrix { Matrix }
 import ./powers { exact_power, natural_power, rounded_power }
 import ./problem { Problem }
@@ -34,7 +35,10 @@ pub fn evaluate(block: Matrix, task: Task, tolerance: F64) -> Outcome fails Prob
   }
 
   claim if succeeds { has_passed(result.residual, task, tolerance) }
-  claim if succeeds { is_residual(result.residual, task, block, result.value) }
+  claim if succeeds {
+    is_residual(result.residual, task, block, result.value, tolerance)
+  }
+
   claim if succeeds { is_unruined(task, block, result.value, tolerance) }
   claim if is_exp_of_single_zero(block, task) { succeeds and result.value.at(0, 0) == 1.0 }
   claim if task is :exact_power(n) and block.is_finite() {
@@ -75,7 +79,13 @@ pub spec fn has_passed(residual: F64?, task: Task, tolerance: F64) -> Bool {
 }
 
 // Whether this is how far from the block you land, if you undo the task on `value`.
-pub spec fn is_residual(residual: F64?, task: Task, block: Matrix, value: Matrix) -> Bool {
+pub spec fn is_residual(
+  residual: F64?,
+  task: Task,
+  block: Matrix,
+  value: Matrix,
+  tolerance: F64,
+) -> Bool {
   opaque
 
   match task {
@@ -83,7 +93,7 @@ pub spec fn is_residual(residual: F64?, task: Task, block: Matrix, value: Matrix
     :root(order) => residual == root_residual(block, value, order)
     :fractional_power(whole, fraction) => {
       any route in Route.all {
-        find_power(block, whole, fraction, route) returns found
+        find_power(block, whole, fraction, tolerance, route) returns found
           and residual == found.residual(block, value)
       }
     }
@@ -146,7 +156,7 @@ fn checked_log(block: Matrix, tolerance: F64) -> Outcome fails Problem {
   claim if succeeds { result.residual is some(residual) and residual <= tolerance }
   claim if succeeds { result.residual == log_residual(block, result.value) }
 
-  outcome = in_triangular_order(block, log)
+  outcome = in_triangular_order(block, ordered => log(ordered, tolerance))
   Outcome { ..outcome, residual: round_trip.accept(log_residual(block, outcome.value), tolerance) }
 }
 
@@ -157,10 +167,10 @@ fn log_residual(block: Matrix, value: Matrix) -> F64 fails Problem {
   exponential(value.select(order)).value.relative_error(block.select(order))
 }
 
-fn log(block: Matrix) -> Outcome fails Problem {
+fn log(block: Matrix, tolerance: F64) -> Outcome fails Problem {
   if counts_as_singular(block) { fail :singular }
   if block.width == 1 { return scalar(not_negative(block).ln()) }
-  found = logarithm(block)
+  found = logarithm(block, tolerance)
   Outcome { value: found.value, method: :inverse_scaling_and_squaring(found.square_roots) }
 }
 
@@ -168,7 +178,7 @@ fn checked_root(block: Matrix, order: u64, tolerance: F64, route: Route) -> Outc
   claim if succeeds { result.residual is some(residual) and residual <= tolerance }
   claim if succeeds { result.residual == root_residual(block, result.value, order) }
 
-  outcome = in_triangular_order(block, ordered => root(ordered, order, route))
+  outcome = in_triangular_order(block, ordered => root(ordered, order, tolerance, route))
   residual = round_trip.accept(root_residual(block, outcome.value, order), tolerance)
   Outcome { ..outcome, residual }
 }
@@ -181,10 +191,10 @@ fn root_residual(block: Matrix, value: Matrix, order: u64) -> F64 {
   natural_power(value, order - 1).times(value.scaled(shrink)).relative_error(block.scaled(shrink))
 }
 
-fn root(block: Matrix, order: u64, route: Route) -> Outcome fails Problem {
+fn root(block: Matrix, order: u64, tolerance: F64, route: Route) -> Outcome fails Problem {
   if order == 1 { return Outcome { value: block, method: :repeated_squaring } }
   if order == 2 and route is :iteration { return sqrt(block) }
-  (powers, method) = fractional_powers(block, [1.0 / F64(order)], route)
+  (powers, method) = fractional_powers(block, [1.0 / F64(order)], tolerance, route)
   Outcome { value: powers[0], method }
 }
 
@@ -192,7 +202,7 @@ fn checked_power(block: Matrix, whole: Int, fraction: F64, tolerance: F64, route
     fails Problem {
   claim if succeeds { result.residual is some(residual) and residual <= tolerance }
 
-  found = find_power(block, whole, fraction, route)
+  found = find_power(block, whole, fraction, tolerance, route)
   if not found.value.is_finite() { fail :overflow }
   residual = round_trip.accept(found.residual(block, found.value), tolerance)
   Outcome { value: found.value, method: found.method, residual, error: found.whole_error }
@@ -213,8 +223,13 @@ type Power {
   fraction_residual: F64,
 }
 
-fn find_power(block: Matrix, whole: Int, fraction: F64, route: Route = :iteration) -> Power
-    fails Problem {
+fn find_power(
+  block: Matrix,
+  whole: Int,
+  fraction: F64,
+  tolerance: F64 = default_tolerance,
+  route: Route = :iteration,
+) -> Power fails Problem {
   claim if succeeds {
     result.value.is_square() and result.value.width == block.width
   }
@@ -226,7 +241,7 @@ fn find_power(block: Matrix, whole: Int, fraction: F64, route: Route = :iteratio
 
   var exponents: List<F64> = [fraction.abs(), 1.0 - fraction.abs()]
   if is_negative { exponents.push(fraction) }
-  (powers, method) = fractional_powers(ordered, exponents, route)
+  (powers, method) = fractional_powers(ordered, exponents, tolerance, route)
   (part, rest) = if is_negative { (2, 0) } else { (0, 1) }
   of_whole = rounded_power(ordered, whole)
   Power {
@@ -256,8 +271,12 @@ fn sqrt(block: Matrix) -> Outcome fails Problem {
 }
 
 // The block to each of these powers, which share one logarithm or one set of eigenvectors.
-fn fractional_powers(block: Matrix, exponents: [F64], route: Route) -> (List<Matrix>, Method)
-    fails Problem {
+fn fractional_powers(
+  block: Matrix,
+  exponents: [F64],
+  tolerance: F64,
+  route: Route,
+) -> (List<Matrix>, Method) fails Problem {
   if block.width == 1 {
     base = not_negative(block)
     return (exponents.map(exponent => scalar(base.pow(exponent)).value), :scalar)
@@ -269,7 +288,7 @@ fn fractional_powers(block: Matrix, exponents: [F64], route: Route) -> (List<Mat
   }
 
   reduced = rank.reduce(block)
-  found = logarithm(reduced.core)
+  found = logarithm(reduced.core, tolerance)
   powers = exponents.map(exponent => exponential(found.value.scaled(exponent)).value)
   (powers.map(power => reduced.expand(power)), :exp_of_log(found.square_roots))
 }

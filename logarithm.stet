@@ -3,6 +3,7 @@ import ./lu
 import ./matrix { Matrix }
 import ./near_identity { NearIdentity }
 import ./problem { Problem }
+import ./round_trip
 import ./square_root { square_root }
 
 pub data Logarithm { value: Matrix, square_roots: Int }
@@ -26,7 +27,16 @@ const pade_norm = 0.32
 // Each root halves the logarithm, so one that needs more than this is too large for a float.
 const max_square_roots = 1100
 
-pub fn logarithm(square: Matrix) -> Logarithm fails Problem {
+// A root with a larger norm than this can be hundreds of roots from the identity, and its logarithm
+// often can't pass a round trip. So it's squared back at a few points, to see if it's worth going
+// on.
+const suspect_norm = 1e4
+
+// That's only a forecast of the round trip, so a miss this small is left for the real one to judge.
+const doubtful_miss = 1e-6
+
+// The caller still has to make the round trip, whose tolerance this is.
+pub fn logarithm(square: Matrix, tolerance: F64 = doubtful_miss) -> Logarithm fails Problem {
   require square.is_square()
 
   var root = NearIdentity.of(square)
@@ -41,10 +51,21 @@ pub fn logarithm(square: Matrix) -> Logarithm fails Problem {
       return Logarithm { value, square_roots }
     }
 
+    if square_roots is 1 | 4 | 16 and difference.norm() > suspect_norm {
+      _ = round_trip.accept(forecast(square, root, square_roots), max(tolerance, doubtful_miss))
+    }
+
     root = root.with_square_root(square_root(root.matrix).value)
   }
 
   fail :overflow
+}
+
+// How far from the matrix you land, if you undo the square roots that have been taken so far.
+fn forecast(square: Matrix, take root: NearIdentity, square_roots: Int) -> F64 fails Problem {
+  for _ in 0..square_roots { root = root.squared() }
+  if not root.matrix.is_finite() { fail :overflow }
+  root.matrix.relative_error(square)
 }
 
 fn pade(difference: Matrix) -> Matrix fails Problem {

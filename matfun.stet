@@ -85,6 +85,7 @@ pub fn apply(square: Matrix, function: Function, tolerance: F64 = default_tolera
         asked,
         square.select(block.indexes),
         result.value.select(block.indexes),
+        tolerance,
       )
     }
   }
@@ -133,7 +134,13 @@ pub fn apply(square: Matrix, function: Function, tolerance: F64 = default_tolera
 
     // Placing a block disturbs none that came before it, so their residuals stay true.
     invariant every block in found {
-      is_residual(block.residual, task, square.select(block.indexes), value.select(block.indexes))
+      is_residual(
+        block.residual,
+        task,
+        square.select(block.indexes),
+        value.select(block.indexes),
+        tolerance,
+      )
     }
 
     invariant if task is :exact_power(n) {

@@ -537,3 +537,11 @@ test "a block's residual can be worked out again from the answer that's returned
     expect block.residual == returned.minus(part).largest_entry() / part.largest_entry()
   }
 }
+
+test "a logarithm or a root that can't lead back is still given, if the tolerance allows" {
+  stages =
+    Matrix.filled_by(50, 50, (i, j) => if j == i { 0.3 } else if j == i + 1 { 0.7 } else { 0.0 })
+  (function, link) = each((Function.log, 0.7 / 0.3), (Function.root(4), 0.7 / 4.0 / 0.3.pow(0.75)))
+  expect apply(stages, function) fails :failed_round_trip(_)
+  expect apply(stages, function, 1e9).value.at(0, 1).is_near(link, 1e-12)
+}
