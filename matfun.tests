@@ -545,3 +545,29 @@ test "a logarithm or a root that can't lead back is still given, if the toleranc
   expect apply(stages, function) fails :failed_round_trip(_)
   expect apply(stages, function, 1e9).value.at(0, 1).is_near(link, 1e-12)
 }
+
+test "zero eigenvalues that lack an eigenvector rule out every root and fractional power" {
+  square = each(
+    Matrix([[-4, 2, -4], [40, -16, 40], [24, -10, 24]]),
+    Matrix([[20, -3, -17], [16, -3, -13], [16, -3, -13]]),
+    Matrix([[30, 31, 30], [16, 16, 16], [-38, -39, -38]]),
+    Matrix([[-6, 0.2, 12], [0, 0, 0], [-3.6, 0.1, 7.2]]),
+    Matrix([[0, 1, 7], [0, 0, 6], [0, 0, 3]]),
+    Matrix([[0, 0.35, 0.65, 0], [0, 0, 0.6, 0.4], [0, 0, 0, 1], [0, 0, 0, 1]]),
+    Matrix([[0, 0.1, 0.9, 0], [0, 0.9, 0.1, 0], [0, 0, 0, 1], [0, 0, 0, 1]]),
+  )
+
+  for exponent in [1.0 / 12.0, 0.4, 0.75, 2.5] {
+    expect apply(square, :power(exponent)) fails :singular
+  }
+
+  for order in [2, 4, 12] { expect apply(square, :root(order)) fails :singular }
+}
+
+test "one zero eigenvalue doesn't, and nor do tiny ones that lack an eigenvector" {
+  expect apply(Matrix([[4, 2], [0, 0]]), :sqrt).value == Matrix([[2, 1], [0, 0]])
+  tiny = apply(Matrix([[1e-20, 1], [0, 1e-20]]), :sqrt).value
+  expect is_each_close(tiny, Matrix([[1e-10, 5e9], [0, 1e-10]]), 1e-15)
+  mixed = apply(Matrix([[0, 1], [0, 1e-20]]), :sqrt).value
+  expect is_each_close(mixed, Matrix([[0, 1e10], [0, 1e-10]]), 1e-15)
+}
