@@ -1,5 +1,6 @@
 import random
-import ./helpers { is_close, plain_product, random_matrix }
+import ./helpers { is_close, plain_product, random_matrix, random_units }
+import ./matfun { Function, apply }
 
 test "the rank of a product of thin matrices is found despite rounding" (seed: u32, count: u8) {
   rank = 1 + count % 7
@@ -62,4 +63,40 @@ test "one weak link to the ground makes a network invertible" (seed: u32) {
   size = each(3, 6, 40)
   ground = Matrix.filled_by(size, size, (i, j) => if i == 0 and j == 0 { 0.001 } else { 0.0 })
   expect not is_singular(network(seed, size, true).plus(ground))
+}
+
+// A matrix with at least two zero eigenvalues, to this power. If `link` isn't zero, they lack an
+// eigenvector. Adding multiples of rows to others, and undoing that in the columns, hides this form
+// and keeps the eigenvalues. With few such steps, some of the links are still one-way.
+fn with_two_zeros(seed: u32, link: F64, has_units: Bool, exponent: F64 = 1.0) -> Matrix {
+  var rng = random.new(seed)
+  size = rng.between(3, 7)
+  var rows = Matrix.zero(size, size).rows
+  rows[0][1] = link
+  for i in 2..size { rows[i][i] = F64(rng.between(0, 9)).pow(exponent) }
+  for _ in 0..rng.between(2, 3 * size) {
+    (i, j, multiple) = (rng.below(size), rng.below(size), F64(rng.between(-3, 3)))
+    if i == j { continue }
+    for k in 0..size { rows[i][k] += multiple * rows[j][k] }
+    for k in 0..size { rows[k][j] -= multiple * rows[k][i] }
+  }
+
+  units = if has_units { random_units(seed, size) } else { List.filled(size, 1.0) }
+  Matrix.filled_by(size, size, (i, j) => rows[i][j] * units[i] / units[j])
+}
+
+test "no matrix whose zero eigenvalues lack an eigenvector gets a root, in any units" (
+  seed: u32,
+  has_units: Bool,
+) {
+  square = with_two_zeros(seed, each(1.0, 700.0, 1.0.ldexp(-12)), has_units)
+  for function in [Function.sqrt, :root(12), :power(0.1), :power(0.75), :power(2.5)] {
+    expect apply(square, function) fails :singular
+  }
+}
+
+test "one whose zero eigenvalues have their eigenvectors does" (seed: u32) {
+  exponent = each(0.1, 0.5, 2.5)
+  found = apply(with_two_zeros(seed, 0.0, has_units: false), :power(exponent), 1e-6).value
+  expect is_close(found, with_two_zeros(seed, 0.0, has_units: false, exponent), 1e-6)
 }
