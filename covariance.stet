@@ -87,7 +87,7 @@ pub fn Spectrum.of(covariance: Matrix) -> Spectrum fails Problem {
 pub fn Spectrum.power(self, exponent: F64) -> Matrix {
   weights = @values.map(value => value.pow(exponent / 2.0) * @unit.pow(exponent / 2.0))
   half = Matrix.filled_by(@values.size, @vectors.width, (k, j) => weights[k] * @vectors.at(k, j))
-  Matrix.filled_by(half.width, half.height(), (i, k) => half.at(k, i)).times(half)
+  half.transposed().times(half)
 }
 
 // A symmetric matrix, as it's seen along each of the vectors.

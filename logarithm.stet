@@ -62,10 +62,11 @@ pub fn logarithm(square: Matrix, tolerance: F64 = doubtful_miss) -> Logarithm fa
 }
 
 // How far from the matrix you land, if you undo the square roots that have been taken so far.
-fn forecast(square: Matrix, take root: NearIdentity, square_roots: Int) -> F64 fails Problem {
-  for _ in 0..square_roots { root = root.squared() }
-  if not root.matrix.is_finite() { fail :overflow }
-  root.matrix.relative_error(square)
+fn forecast(square: Matrix, root: NearIdentity, square_roots: Int) -> F64 fails Problem {
+  var power = copy root
+  for _ in 0..square_roots { power = power.squared() }
+  if not power.matrix.is_finite() { fail :overflow }
+  power.matrix.relative_error(square)
 }
 
 fn pade(difference: Matrix) -> Matrix fails Problem {

@@ -70,6 +70,19 @@ pub fn Matrix.scaled(self, factor: F64) -> Matrix {
   Matrix.filled_by(@height(), @width, (i, j) => factor * @at(i, j))
 }
 
+internal fn Matrix.magnitudes(self) -> Matrix {
+  Matrix.filled_by(@height(), @width, (i, j) => @at(i, j).abs())
+}
+
+// What each entry of the product would come to, if none of its terms cancelled.
+internal fn Matrix.term_sums(self, other: Matrix) -> Matrix {
+  @magnitudes().times(other.magnitudes())
+}
+
+internal fn Matrix.transposed(self) -> Matrix {
+  Matrix.filled_by(@width, @height(), (i, j) => @at(j, i))
+}
+
 // Moves each entry by up to this share of itself. The same seed always moves them in the same way.
 internal fn Matrix.shake(edit self, share: F64, seed: Int) {
   for i, edit row in @rows {

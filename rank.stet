@@ -8,10 +8,17 @@ import ./problem { Problem }
 // Comparing it with its own terms, and not with the whole matrix, spares one that's merely small.
 pub const noise = 64.0 * F64.epsilon()
 
+// A pivot is firm if it's this many times its noise. A smooth kernel has some that aren't.
+const firmness = 1e3
+
+// Those put the eigenvectors of zero wholly in doubt. That's no sign that one is missing, so then
+// no more doubt than this is counted.
+const largest_doubt = 1e-3
+
 // Whether the matrix is singular, or so nearly that rounding its entries could make it so. Entries
 // that aren't on a cycle have no effect on that, and eliminating them could only add cancellation.
 pub fn is_singular(square: Matrix) -> Bool fails Problem {
-  split(blocks.cycles_only(square, links: square)).left.width < square.width
+  Elimination.of(blocks.cycles_only(square, links: square)).pivots.size < square.width
 }
 
 // If A = left * right, and the core is right * left, then A^t = left * core^(t - 1) * right for any
@@ -20,9 +27,16 @@ pub type Reduced { pub readonly core: Matrix, outer: Split? }
 
 type Split { left: Matrix, right: Matrix }
 
+// Fails if the zero eigenvalues lack a full set of eigenvectors, since there's then no such power.
 pub fn reduce(square: Matrix) -> Reduced fails Problem {
-  if not is_singular(square) { return Reduced { core: square, outer: none } }
-  outer = split(square)
+  groups = Elimination.of(blocks.cycles_only(square, links: square))
+  if groups.pivots.size == square.width { return Reduced { core: square, outer: none } }
+  if groups.lacks_eigenvector() { fail :singular }
+
+  // The links between groups change no eigenvalue, so any rank that they add costs an eigenvector.
+  found = Elimination.of(square)
+  if found.pivots.count(pivot => pivot.is_firm) > groups.pivots.size { fail :singular }
+  outer = found.split()
   Reduced { core: outer.right.times(outer.left), outer }
 }
 
@@ -34,25 +48,86 @@ pub fn Reduced.expand(self, core_power: Matrix) -> Matrix fails Problem {
 }
 
 // Gaussian elimination that takes the largest entry as each pivot, until only noise is left. The
-// number of steps is the rank.
-fn split(square: Matrix) -> Split fails Problem {
-  var rest = Remainder(square)
-  var columns = List<List<F64>>(), rows = List<List<F64>>()
-  while rows.size < square.width and find_largest(rest.entries) is some((i, j)) {
+// number of pivots is the rank.
+type Elimination { pivots: List<Pivot>, rest: Remainder }
+
+// Its row's entries at the time, and how much of them was taken from each row.
+type Pivot {
+  row: Int,
+  column: Int,
+  is_firm: Bool,
+  entries: List<F64>,
+  row_weights: List<F64>,
+  column_weights: List<F64>,
+  multipliers: List<F64>,
+}
+
+// `doubts` is any noise that the entries have already, beyond their own rounding.
+fn Elimination.of(square: Matrix, doubts: Matrix? = none) -> Elimination fails Problem {
+  var rest = Remainder(square, doubts), pivots = List<Pivot>()
+  while pivots.size < square.width and find_largest(rest.entries) is some((i, j)) {
     if not rest.entries[i][j].is_finite() { fail :overflow }
-    inherited = rest.inherited_floors(i)
-    if rest.entries[i][j].abs() <= rest.floor(inherited, j) {
+    inherited = rest.inherited_floors(rest.row_weights[i])
+    floor = rest.floor(inherited, j)
+    if rest.entries[i][j].abs() <= floor {
       rest.clear_noise(i, inherited)
       continue
     }
 
-    rows.push(rest.entries[i])
-    columns.push(rest.eliminate(i, j))
+    pivots.push(rest.eliminate(i, j, floor))
   }
 
-  left = Matrix.filled_by(square.width, columns.size, (i, j) => columns[j][i])
-  Split { left, right: Matrix.of_width(square.width, rows) }
+  Elimination { pivots, rest }
 }
+
+fn Elimination.split(self) -> Split {
+  Split {
+    left: @stacked(pivot => pivot.multipliers).transposed(),
+    right: @stacked(pivot => pivot.entries),
+  }
+}
+
+// A matrix with a row for each pivot.
+fn Elimination.stacked(self, row: fn(Pivot) -> List<F64>) -> Matrix {
+  Matrix.of_width(@rest.entries.size, @pivots.map(pivot => row(pivot)))
+}
+
+// The weights that cancel the other rows and columns are the left and right eigenvectors of zero.
+// They're a full set just if their product has an inverse.
+fn Elimination.lacks_eigenvector(self) -> Bool fails Problem {
+  (rows, columns) = (@others(pivot => pivot.row), @others(pivot => pivot.column))
+  left = Matrix(@rest.row_weights).select_rows(rows)
+  right = Matrix(@rest.column_weights).select_rows(columns).transposed()
+
+  // The product has noise from adding up those weights.
+  row_weights = @stacked(pivot => pivot.row_weights)
+  column_weights = @stacked(pivot => pivot.column_weights).transposed()
+  taken = @split().left.select_rows(rows)
+  ratios = @stacked(pivot => pivot.divide(pivot.entries)).transposed().select_rows(columns)
+  terms = taken
+    .term_sums(row_weights)
+    .term_sums(right)
+    .plus(left.term_sums(column_weights).term_sums(ratios.transposed()))
+
+  // It also has the matrix's own, through the inverse of the pivots' rows and columns.
+  inverse = column_weights.times(@stacked(pivot => pivot.divide(pivot.row_weights)))
+  var doubts = @rest.noise_between(left, inverse.times(right))
+    .plus(@rest.noise_between(left.times(inverse), right))
+    .plus(terms, noise)
+  if not (doubts.is_finite() and @pivots.all(pivot => pivot.is_firm)) {
+    doubts = Matrix(doubts.rows.map(row => row.map(x => x.min_ignoring_nan(largest_doubt))))
+  }
+
+  Elimination.of(left.times(right), doubts).pivots.size < rows.size
+}
+
+// The rows, or the columns, that have no pivot.
+fn Elimination.others(self, index: fn(Pivot) -> Int) -> List<Int> {
+  used = @pivots.map(pivot => index(pivot))
+  List.filled_by(@rest.entries.size, i => i).filter(i => not used.has(i))
+}
+
+fn Pivot.divide(self, values: [F64]) -> List<F64> { values.map(x => x / @entries[@column]) }
 
 // What elimination has left of a matrix. Each entry is a weighted sum of the matrix's rows and
 // columns, and inherits their noise by the same weights. Passing a bound on from step to step
@@ -65,17 +140,19 @@ type Remainder {
   column_weights: List<List<F64>>,
 }
 
-fn Remainder.new(square: Matrix) -> Remainder {
+fn Remainder.new(square: Matrix, doubts: Matrix?) -> Remainder {
+  var floors = square.magnitudes().scaled(noise)
+  if doubts is some(more) { floors = floors.plus(more) }
   Remainder {
     entries: square.rows,
-    own_floors: square.rows.map(row => row.map(x => noise * x.abs())),
+    own_floors: floors.rows,
     row_weights: Matrix.identity(square.width).rows,
     column_weights: Matrix.identity(square.width).rows,
   }
 }
 
-// Clears the pivot's row and column, and returns how much of that row was taken from each row.
-fn Remainder.eliminate(edit self, i: Int, j: Int) -> List<F64> {
+// Clears the pivot's row and column.
+fn Remainder.eliminate(edit self, i: Int, j: Int, floor: F64) -> Pivot {
   (pivot_row, pivot) = (copy @entries[i], @entries[i][j])
   (row_weights, column_weights) = (copy @row_weights[i], copy @column_weights[j])
   floors = pivot_row.map(x => noise * x.abs())
@@ -88,13 +165,14 @@ fn Remainder.eliminate(edit self, i: Int, j: Int) -> List<F64> {
     add_multiple(edit @column_weights[k], -pivot_row[k] / pivot, column_weights)
   }
 
-  multipliers
+  is_firm = pivot.abs() >= firmness * floor
+  Pivot { row: i, column: j, is_firm, entries: pivot_row, row_weights, column_weights, multipliers }
 }
 
-// The most noise that this row has from any one entry of each column.
-fn Remainder.inherited_floors(self, i: Int) -> List<F64> {
+// The most noise that a weighted sum of rows has from any one entry of each column.
+fn Remainder.inherited_floors(self, weights: [F64]) -> List<F64> {
   var largest = List.filled(@entries.size, 0.0)
-  for k, weight in @row_weights[i] {
+  for k, weight in weights {
     if weight == 0.0 { continue }
     for j, floor in @own_floors[k] { largest[j] = max(largest[j], weight.abs() * floor) }
   }
@@ -104,8 +182,22 @@ fn Remainder.inherited_floors(self, i: Int) -> List<F64> {
 
 // The size below which entry j of that row is noise.
 fn Remainder.floor(self, inherited: [F64], j: Int) -> F64 {
+  largest_term(inherited, @column_weights[j])
+}
+
+// The same for each entry of left * the matrix * right.
+fn Remainder.noise_between(self, left: Matrix, right: Matrix) -> Matrix {
+  (inherited, columns) = (left.rows.map(row => @inherited_floors(row)), right.transposed())
+  Matrix.filled_by(
+    left.height(),
+    right.width,
+    (i, j) => largest_term(inherited[i], columns.rows[j]),
+  )
+}
+
+fn largest_term(floors: [F64], weights: [F64]) -> F64 {
   var largest = 0.0
-  for k, weight in @column_weights[j] { largest = max(largest, weight.abs() * inherited[k]) }
+  for k, weight in weights { largest = max(largest, weight.abs() * floors[k]) }
   largest
 }
 

@@ -100,3 +100,20 @@ test "one whose zero eigenvalues have their eigenvectors does" (seed: u32) {
   found = apply(with_two_zeros(seed, 0.0, has_units: false), :power(exponent), 1e-6).value
   expect is_close(found, with_two_zeros(seed, 0.0, has_units: false, exponent), 1e-6)
 }
+
+test "a missing eigenvector is noticed where the others' product is only their own rounding" {
+  square = Matrix([
+    [0, 0, -3.556701030927835, 5],
+    [1.8350515463917525, 2, 3.2633648634286323, -4.587628865979381],
+    [-1.853969603571049, -2.020618556701031, 4, 0],
+    [-1.318803120066004, -1.4373472207460942, 2.845360824742268, 0],
+  ])
+
+  expect reduce(square) fails :singular
+}
+
+test "none is missing from a smooth table, whose eigenvalues fade into noise" (seed: u32) {
+  points = random_matrix(seed, 1, 12).rows[0]
+  weights = points.map(x => points.map(y => (-(x - y) * (x - y) / 10.0).exp()))
+  expect reduce(Matrix(weights.map(row => row.map(x => x / row.sum())))).core.width < 12
+}

@@ -19,7 +19,7 @@ pub fn product_error(a: Matrix, b: Matrix, c: Matrix, d: Matrix) -> F64 {
   excess = a.largest_entry().frexp().1 + b.largest_entry().frexp().1 - 1000
   shrink = 1.0.ldexp(-max(excess, 0))
   (small_a, expected) = (a.scaled(shrink), c.scaled(shrink).times(d))
-  (returned, terms) = (small_a.times(b), magnitudes(small_a).times(magnitudes(b)))
+  (returned, terms) = (small_a.times(b), small_a.term_sums(b))
 
   // Or they may be too small. An entry of a that has underflowed is no reason to fail.
   least = max(expected.largest_entry(), F64.smallest_normal() * max(b.largest_entry(), 1.0))
@@ -28,8 +28,4 @@ pub fn product_error(a: Matrix, b: Matrix, c: Matrix, d: Matrix) -> F64 {
   })
 
   shares.largest_entry()
-}
-
-fn magnitudes(matrix: Matrix) -> Matrix {
-  Matrix.filled_by(matrix.height(), matrix.width, (i, j) => matrix.at(i, j).abs())
 }
