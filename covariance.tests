@@ -123,3 +123,23 @@ test "eigenvalues that are only noise stay at zero, even in a high root" {
   projection = plain_product(direction, Matrix([[0.1, 0.7, 0.7, 0.1]]))
   expect is_close(Spectrum.of(projection).power(0.01), projection, 1e-14)
 }
+
+test "a covariance has its root, in whichever order its entries were multiplied" {
+  (plain, is_scaled_first) = (kernel(100, 50.0), each(true, false))
+  square = Matrix.filled_by(100, 100, (i, j) => {
+    (row, column) = (1.0 + F64(i) / 10.0, 1.0 + F64(j) / 10.0)
+    if is_scaled_first { row * column * plain.at(i, j) } else { row * plain.at(i, j) * column }
+  })
+
+  found = apply(square, :sqrt)
+  root = found.value
+  expect [root.at(0, 0), root.at(0, 1), root.at(99, 99)].map(x => x.round_to(6))
+    == [0.593144, 0.513126, 7.086953]
+  expect found.residual == root.times(root).relative_error(square)
+  expect apply(square, :log) fails :singular
+}
+
+test "being nearly symmetric doesn't excuse a negative eigenvalue" {
+  square = each(Matrix([[1, 1.000001], [1, 1]]), Matrix([[1, 2], [2.0000000000000004, 1]]))
+  expect apply(square, :sqrt) fails :negative_eigenvalue
+}
