@@ -143,3 +143,28 @@ test "being nearly symmetric doesn't excuse a negative eigenvalue" {
   square = each(Matrix([[1, 1.000001], [1, 1]]), Matrix([[1, 2], [2.0000000000000004, 1]]))
   expect apply(square, :sqrt) fails :negative_eigenvalue
 }
+
+test "rounding each entry by itself changes none of a covariance's answers, in any units" (
+  seed: u32,
+  shape: Shape,
+  has_units: Bool,
+) {
+  exact = drawn_kernel(seed, shape, has_units)
+  errors = random_matrix(seed, exact.width, exact.width).scaled(4.0 * F64.epsilon())
+  square =
+    Matrix.filled_by(exact.width, exact.width, (i, j) => exact.at(i, j) * (1.0 + errors.at(i, j)))
+  for function in [Function.sqrt, :power(1.25)] {
+    expect is_close(apply(square, function).value, apply(exact, function).value, 1e-6)
+  }
+
+  expect is_close(raised(apply(square, :root(5)).value, 5), square, 1e-9)
+}
+
+test "the line for symmetry is drawn at the noise of a correlation, in any units" (seed: u32) {
+  units = random_units(seed, 2)
+  (gap, is_inside) = each((1.3e-14, true), (1.5e-14, false))
+  link = each(0.0, 0.5)
+  plain = Matrix([[1, link + gap], [link, 1]])
+  square = Matrix.filled_by(2, 2, (i, j) => units[i] * plain.at(i, j) * units[j])
+  expect is_covariance(square) == is_inside
+}
