@@ -25,16 +25,24 @@ pub fn counts_as_singular(square: Matrix) -> Bool fails Problem {
       and is_covariance(square))
 }
 
-// Whether the matrix is symmetric, with a positive diagonal.
+// Whether the diagonal is positive, and the correlations are symmetric to within noise.
 fn has_variances(square: Matrix) -> Bool {
   for i, row in square.rows {
     if not (row[i] > 0.0) { return false }
     for j in 0..i {
-      if row[j] != square.at(j, i) { return false }
+      scale = row[i].sqrt() * square.at(j, j).sqrt()
+      if (row[j] - square.at(j, i)).abs() > noise * scale { return false }
     }
   }
 
   true
+}
+
+// Halfway between an entry and its mirror image. It's the same for both, and exact if they're
+// equal.
+fn symmetric_entry(square: Matrix, i: Int, j: Int) -> F64 {
+  (above, below) = (square.at(min(i, j), max(i, j)), square.at(max(i, j), min(i, j)))
+  above + (below - above) / 2.0
 }
 
 fn correlations(square: Matrix) -> Matrix {
@@ -42,7 +50,7 @@ fn correlations(square: Matrix) -> Matrix {
   Matrix.filled_by(
     square.width,
     square.width,
-    (i, j) => square.at(i, j) / deviations[i] / deviations[j],
+    (i, j) => symmetric_entry(square, i, j) / deviations[i] / deviations[j],
   )
 }
 
@@ -69,7 +77,7 @@ pub type Spectrum { values: List<F64>, unit: F64, vectors: Matrix, pub readonly 
 pub fn Spectrum.of(covariance: Matrix) -> Spectrum fails Problem {
   size = covariance.width
   unit = covariance.largest_entry()
-  var axes = Axes(Matrix.filled_by(size, size, (i, j) => covariance.at(i, j) / unit))
+  var axes = Axes(Matrix.filled_by(size, size, (i, j) => symmetric_entry(covariance, i, j) / unit))
   for sweeps in 0..=max_sweeps {
     if axes.sweep() { continue }
 
