@@ -127,3 +127,19 @@ test "a system with fast states comes back from being stepped" (seed: u32) {
   back = Continuous { a, b }.to_stepped(1.0).system.to_continuous().system
   expect is_close(back.a, a, 1e-9) and is_close(back.b, b, 1e-8)
 }
+
+test "a slow state between fast ones doesn't cost a table the powers that its floats settle" {
+  (speeds, exponent) = each(
+    ([200.0, 1.0, 120.0][..], 0.95),
+    ([200.0, 1.0, 120.0][..], 2.5),
+    ([365.0, 1.0, 365.0, 1.0, 365.0, 1.0, 365.0, 1.0, 365.0][..], 1.5),
+  )
+
+  found = apply(table_of(chain(speeds)).chances, :power(exponent)).value
+  expect is_close(found, table_of(chain(speeds), exponent).chances, 1e-9)
+}
+
+test "nor its roots, if they're long enough for the fast states to empty" {
+  rates = chain([192, 117, 365, 365, 0.12])
+  expect is_close(table_of(rates).split(3).value.chances, table_of(rates, 1.0 / 3.0).chances, 1e-7)
+}
