@@ -143,3 +143,22 @@ test "nor its roots, if they're long enough for the fast states to empty" {
   rates = chain([192, 117, 365, 365, 0.12])
   expect is_close(table_of(rates).split(3).value.chances, table_of(rates, 1.0 / 3.0).chances, 1e-7)
 }
+
+test "stages of any speeds have their powers from 0.95 up" (seed: u32) {
+  var rng = random.new(seed), speeds = stage_speeds(edit rng, 9)
+  rng.shuffle(edit speeds)
+  (rates, exponent) = (shuffled(chain(speeds), seed), each(0.95, 1.1, 2.5))
+  found = apply(table_of(rates).chances, :power(exponent)).value
+  expect is_close(found, table_of(rates, exponent).chances, 1e-7)
+}
+
+// The link is far too small for a round trip to see, but it's a huge entry of each root.
+test "a tiny link between fast states is never lost from an answer" (seed: u32) {
+  var rng = random.new(seed)
+  (stay, exponent) = (10.0.pow(-60.0 - 90.0 * rng.float()), each(0.2, 1.0 / 3.0, 0.5, 0.7))
+  entry = 10.0.pow(14.0 * rng.float())
+  link = entry / exponent * stay.pow(1.0 - exponent)
+  square = Matrix([[0.3, 0.1, 0.2, 0.4], [0, stay, link, 0.7], [0, 0, stay, 0.9], [0, 0, 0, 1]])
+  found = apply(square, :power(exponent)).value catch :failed_round_trip(_) { return }
+  expect (found.at(1, 2) / entry).is_near(1.0, 1e-9)
+}
