@@ -5,6 +5,7 @@ import ./blocks
 import ./covariance { Spectrum, counts_as_singular, is_covariance }
 import ./exact_blocks { is_exact_power, is_small_power }
 import ./exponential { Attempt, exponential }
+import ./fast_states
 import ./logarithm { logarithm }
 import ./matfun { default_tolerance }
 import ./matrix { Matrix }
@@ -23,9 +24,13 @@ pub data Outcome {
   error: F64 = 0.0,
 }
 
-// How a root or a fractional power is found. The second is slower, and only for a covariance that
-// the first has failed on.
-type Route = iteration | eigenvectors
+// How a root or a fractional power is found. The others are only for when the first has failed.
+type Route =
+  | iteration
+  // This is slower, and only for a covariance.
+  | eigenvectors
+  // The iteration again, with the block's fastest states slowed.
+  | slowed
 
 pub fn evaluate(block: Matrix, task: Task, tolerance: F64) -> Outcome fails Problem {
   require block.is_square()
@@ -52,11 +57,11 @@ pub fn evaluate(block: Matrix, task: Task, tolerance: F64) -> Outcome fails Prob
   outcome = match task {
     :exp => exp(block)
     :log => checked_log(block, tolerance)
-    :root(order) => by_either_route(block, route => checked_root(block, order, tolerance, route))
+    :root(order) => by_any_route(block, route => checked_root(block, order, tolerance, route))
     :fractional_power(whole, fraction) if fraction < 0.0 =>
       checked_power(block, whole, fraction, tolerance, :iteration)
     :fractional_power(whole, fraction) =>
-      by_either_route(block, route => { checked_power(block, whole, fraction, tolerance, route) })
+      by_any_route(block, route => { checked_power(block, whole, fraction, tolerance, route) })
     :exact_power(n) => Outcome { value: exact_power(block, n), method: :exact_integers }
     :rounded_power(n) => whole_power(block, n)
   }
@@ -116,12 +121,19 @@ spec fn Outcome.vouches_for(self, value: Matrix, tolerance: F64) -> Bool {
   identical(@value, value) and accuracy.is_allowed(@error, tolerance)
 }
 
-inline fn by_either_route(block: Matrix, method: fn(Route) -> Outcome fails Problem) -> Outcome
+inline fn by_any_route(block: Matrix, method: fn(Route) -> Outcome fails Problem) -> Outcome
     fails Problem {
   method(:iteration) catch problem {
-    if not is_covariance(block) { fail problem }
-    method(:eigenvectors)
+    if is_covariance(block) { return method(:eigenvectors) }
+    if problem is not :failed_round_trip(_) | :overflow { fail problem }
+    method(:slowed) catch _ { fail problem }
   }
+}
+
+// The matrix that this route takes a power of, for that power of the block.
+fn Route.base(self, block: Matrix, exponent: F64) -> Matrix fails Problem {
+  if self is not :slowed { return block }
+  fast_states.slowed(block, exponent) else fail :no_convergence
 }
 
 // Runs a method with the block in triangular order, and puts its answer back in the block's own.
@@ -193,8 +205,9 @@ fn root_residual(block: Matrix, value: Matrix, order: u64) -> F64 {
 
 fn root(block: Matrix, order: u64, tolerance: F64, route: Route) -> Outcome fails Problem {
   if order == 1 { return Outcome { value: block, method: :repeated_squaring } }
-  if order == 2 and route is :iteration { return sqrt(block) }
-  (powers, method) = fractional_powers(block, [1.0 / F64(order)], tolerance, route)
+  base = route.base(block, 1.0 / F64(order))
+  if order == 2 and route is not :eigenvectors { return sqrt(base) }
+  (powers, method) = fractional_powers(base, [1.0 / F64(order)], tolerance, route)
   Outcome { value: powers[0], method }
 }
 
@@ -241,7 +254,8 @@ fn find_power(
 
   var exponents: List<F64> = [fraction.abs(), 1.0 - fraction.abs()]
   if is_negative { exponents.push(fraction) }
-  (powers, method) = fractional_powers(ordered, exponents, tolerance, route)
+  base = route.base(ordered, F64(whole) + fraction)
+  (powers, method) = fractional_powers(base, exponents, tolerance, route)
   (part, rest) = if is_negative { (2, 0) } else { (0, 1) }
   of_whole = rounded_power(ordered, whole)
   Power {

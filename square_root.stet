@@ -26,9 +26,15 @@ const usual_iterations = 10
 // A root that's in doubt by more than this share of its largest entry was chosen by rounding.
 const largest_doubt = 1e-5
 
-// Iterating on all the groups at once would invert the whole matrix. With an eigenvalue such as
-// 1e-87, the inverse has entries of 1e87, whose rounding would swamp the links.
 pub fn square_root(square: Matrix) -> SquareRoot fails Problem {
+  found = unchecked_root(square)
+  if not found.value.is_finite() { fail :overflow }
+  found
+}
+
+// Iterating on all the groups at once would invert the whole matrix. With an eigenvalue such as
+// 1e-87, the inverse has entries of 1e87, whose rounding would swamp the links. Those may overflow.
+pub fn unchecked_root(square: Matrix) -> SquareRoot fails Problem {
   require square.is_square()
 
   groups = blocks.groups(square)
@@ -68,9 +74,7 @@ fn linked(square: Matrix, groups: [List<Int>], roots: [Matrix], limit: Int) -> M
     }
   }
 
-  root = Matrix.of_width(square.width, rows)
-  if not root.is_finite() { fail :overflow }
-  root
+  Matrix.of_width(square.width, rows)
 }
 
 fn group_root(square: Matrix) -> SquareRoot fails Problem {
