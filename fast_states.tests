@@ -162,3 +162,11 @@ test "a tiny link between fast states is never lost from an answer" (seed: u32) 
   found = apply(square, :power(exponent)).value catch :failed_round_trip(_) { return }
   expect (found.at(1, 2) / entry).is_near(1.0, 1e-9)
 }
+
+test "rounding isn't repaired at the cost of a table's rates or its split" {
+  rates = chain([26, 0.18, 1.31, 1.33, 81.28])
+  (found, daily) = (table_of(rates).to_rates(), table_of(rates).split(365))
+  expect is_close(found.value.matrix, rates, 1e-6)
+  expect is_close(daily.value.chances, table_of(rates, 1.0 / 365.0).chances, 1e-6)
+  expect found.repairs.is_empty() and daily.repairs.is_empty()
+}
