@@ -170,3 +170,35 @@ test "rounding isn't repaired at the cost of a table's rates or its split" {
   expect is_close(daily.value.chances, table_of(rates, 1.0 / 365.0).chances, 1e-6)
   expect found.repairs.is_empty() and daily.repairs.is_empty()
 }
+
+test "stages that last weeks give their rates back, with slow ones between them" (seed: u32) {
+  var rng = random.new(seed)
+  count = each(3, 5, 7)
+  speeds = List.filled_by(count, k => if k % 2 == 0 {
+    17.0 + 6.0 * rng.float()
+  } else {
+    0.1 + rng.float()
+  })
+
+  // Some of those who leave a stage may go straight to the end.
+  early = each(0.0, 0.2)
+  moves = Matrix.filled_by(count + 1, count + 1, (i, j) => {
+    if j == i + 1 {
+      (1.0 - early) * speeds[i]
+    } else if i < j and j == count {
+      early * speeds[i]
+    } else {
+      0.0
+    }
+  })
+
+  rates = shuffled(with_diagonal(moves), seed)
+  expect is_close(table_of(rates).to_rates().value.matrix, rates, 1e-6)
+}
+
+test "a small negative rate that isn't rounding is still repaired" {
+  rates = Matrix([[-1, 1.0 + 1e-8, -1e-8], [0, -30, 30], [0, 0, 0]])
+  found = Table { chances: apply(rates, :exp).value, step: 1.0 }.to_rates(1e-6)
+  expect found.repairs.map(repair => (repair.row, repair.column, repair.value.round_to(12)))
+    == [(0, 2, -1e-8)]
+}
