@@ -1,10 +1,13 @@
 // A state that's left quickly and never returned to has a tiny diagonal entry. If a slower state
 // lies between two of them, rounding leaves the logarithm's link from one to the other in doubt, by
 // about 1e-16 over those entries. That noise mustn't cost the caller an answer that isn't in doubt.
+import ./answer { Answer, Function }
 import ./blocks
+import ./matfun { apply }
 import ./matrix { Matrix }
 import ./problem { Problem }
 import ./rank { noise }
+import ./repair { negative_entries, off_diagonal }
 import ./square_root { unchecked_root }
 
 // A state has as good as emptied, once a power leaves only this share of it.
@@ -15,6 +18,21 @@ const passing_through = 1e3
 
 // This moves an entry that's noise by so much more than rounding did that it can't be missed.
 const telling_nudge = 1e-11
+
+// Unless two states have less chance of staying than this, the noise is too small to be repaired.
+const seldom_stays = 1e-3
+
+// A table from fast rates can be off by about this share of each entry.
+const rounding_nudge = 1e-13
+
+// An answer that rounding moves by more than this share of its largest entry isn't settled.
+const largest_lift = 1e-6
+
+// Each nudge costs a whole root or logarithm. With no more entries than this, they take seconds.
+const nudged_entries = 1_000_000
+
+// If this many nudges fail to raise an entry, it's taken to be truly negative.
+const max_misses = 8
 
 // The states that are never returned to, and whose diagonal entries are less than `limit`.
 fn find(square: Matrix, limit: F64) -> List<Int> {
@@ -71,4 +89,56 @@ fn is_only_noise(changes: [F64], doubts: [F64], allowed: F64) -> Bool {
   }
 
   true
+}
+
+// The value of a table's root or logarithm, without the negative entries that are only noise. Those
+// go with noise in other entries, so repairing them by themselves would spoil the round trip.
+pub fn without_negative_noise(found: Answer, chances: Matrix, function: Function) -> Matrix {
+  var value = copy found.value
+  for block in found.blocks {
+    given = chances.select(block.indexes)
+    if find(given, seldom_stays).size < 2 { continue }
+    value.place(block.indexes, lifted(value.select(block.indexes), given, function))
+  }
+
+  value
+}
+
+// A way that rounding could move an answer, and the entry that it was used to raise.
+data Lift { row: Int, column: Int, direction: Matrix }
+
+// Nudging the table shows a way that its rounding could have moved the answer. Going along that
+// raises the lowest entry to zero, and gives the answer for a table that's the same but for noise.
+fn lifted(first: Matrix, chances: Matrix, function: Function) -> Matrix {
+  limit = largest_lift * first.largest_entry()
+  var value = copy first, lifts = List<Lift>(), misses = 0
+  for seed in 0..nudged_entries / (chances.width * chances.width) {
+    negatives = negative_entries(off_diagonal(value))
+    lowest = negatives.min_by(entry => entry.value) else break
+    if lowest.value < -limit { break }
+
+    var nudged = copy chances
+    nudged.shake(rounding_nudge, seed)
+    var direction = (apply(nudged, function, largest_lift) catch _ { break }).value.minus(first)
+
+    // The entries that have been raised already have to stay at zero.
+    for lift in lifts {
+      share = direction.at(lift.row, lift.column) / lift.direction.at(lift.row, lift.column)
+      direction = direction.plus(lift.direction, -share)
+    }
+
+    distance = -lowest.value / direction.at(lowest.row, lowest.column)
+    next = value.plus(direction, distance)
+    if distance.abs() <= 1.0 and next.minus(first).largest_entry() <= limit {
+      value = next
+      lifts.push(Lift { row: lowest.row, column: lowest.column, direction })
+    } else {
+      // The nudge may have been unlucky, or one of those entries may belong above zero.
+      lifts.clear()
+      misses += 1
+      if misses == max_misses { break }
+    }
+  }
+
+  value
 }

@@ -3,6 +3,7 @@
 import ./accuracy
 import ./answer { Block, cover }
 import ./blocks { is_independent, is_inseparable }
+import ./fast_states { without_negative_noise }
 import ./figures { Decimals, are_near, has_decimals, nearest_figures }
 import ./matfun { apply, default_tolerance }
 import ./matrix { Matrix }
@@ -69,8 +70,9 @@ pub fn Table.split(
   if step == 0.0 { fail :bad_step }
   places = decimals.map(count => Decimals.of(count) else fail Problem.bad_decimals)
 
-  root = apply(published.chances(@chances), :root(parts), before_repair(tolerance, parts))
-  unrepaired = without_new_moves(root.value, @chances)
+  given = published.chances(@chances)
+  root = apply(given, :root(parts), before_repair(tolerance, parts))
+  unrepaired = without_new_moves(without_negative_noise(root, given, :root(parts)), @chances)
   var chances = nearest_chances(unrepaired)
   if places is some(count) { chances = nearest_figures(chances, count) }
   misses = root.blocks.map(block => @split_miss(chances, parts, block.indexes))
@@ -109,8 +111,9 @@ pub fn Table.to_rates(self, tolerance: F64 = default_tolerance) -> Repaired<Rate
   }
 
   check_arguments(@chances, @step, tolerance)
-  log = apply(published.chances(@chances), :log, before_repair(tolerance, parts: 1))
-  unrepaired = without_new_moves(log.value, @chances)
+  given = published.chances(@chances)
+  log = apply(given, :log, before_repair(tolerance, parts: 1))
+  unrepaired = without_new_moves(without_negative_noise(log, given, :log), @chances)
   value = Rates { matrix: nearest_rates(unrepaired, @step) }
   again = value.to_table(@step, tolerance).value
   misses = log.blocks.map(block => @miss(again, block.indexes))
