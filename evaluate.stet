@@ -24,13 +24,18 @@ pub data Outcome {
   error: F64 = 0.0,
 }
 
-// How a root or a fractional power is found. The others are only for when the first has failed.
+// How a root, a logarithm or a fractional power is found. The first is always tried first.
 type Route =
   | iteration
   // This is slower, and only for a covariance.
   | eigenvectors
   // The iteration again, with the block's fastest states slowed.
   | slowed
+  // The iteration on the whole block at once. That's seldom as accurate, but it's rounded in
+  // another way, and so may pass a round trip that the first has narrowly failed.
+  | one_group
+
+const narrow_miss = 1e-6
 
 pub fn evaluate(block: Matrix, task: Task, tolerance: F64) -> Outcome fails Problem {
   require block.is_square()
@@ -56,12 +61,18 @@ pub fn evaluate(block: Matrix, task: Task, tolerance: F64) -> Outcome fails Prob
 
   outcome = match task {
     :exp => exp(block)
-    :log => checked_log(block, tolerance)
-    :root(order) => by_any_route(block, route => checked_root(block, order, tolerance, route))
-    :fractional_power(whole, fraction) if fraction < 0.0 =>
-      checked_power(block, whole, fraction, tolerance, :iteration)
-    :fractional_power(whole, fraction) =>
-      by_any_route(block, route => { checked_power(block, whole, fraction, tolerance, route) })
+    :log =>
+      by_any_route(block, is_positive_power: false, route => checked_log(block, tolerance, route))
+    :root(order) => by_any_route(
+      block,
+      is_positive_power: true,
+      route => checked_root(block, order, tolerance, route),
+    )
+    :fractional_power(whole, fraction) => by_any_route(
+      block,
+      is_positive_power: fraction > 0.0,
+      route => { checked_power(block, whole, fraction, tolerance, route) },
+    )
     :exact_power(n) => Outcome { value: exact_power(block, n), method: :exact_integers }
     :rounded_power(n) => whole_power(block, n)
   }
@@ -121,12 +132,20 @@ spec fn Outcome.vouches_for(self, value: Matrix, tolerance: F64) -> Bool {
   identical(@value, value) and accuracy.is_allowed(@error, tolerance)
 }
 
-inline fn by_any_route(block: Matrix, method: fn(Route) -> Outcome fails Problem) -> Outcome
-    fails Problem {
+inline fn by_any_route(
+  block: Matrix,
+  is_positive_power: Bool,
+  method: fn(Route) -> Outcome fails Problem,
+) -> Outcome fails Problem {
   method(:iteration) catch problem {
-    if is_covariance(block) { return method(:eigenvectors) }
-    if problem is not :failed_round_trip(_) | :overflow { fail problem }
-    method(:slowed) catch _ { fail problem }
+    if is_positive_power and is_covariance(block) { return method(:eigenvectors) }
+    if is_positive_power and problem is :failed_round_trip(_) | :overflow {
+      { return method(:slowed) } catch _ {}
+    }
+
+    if not (problem is :failed_round_trip(miss) and miss <= narrow_miss) { fail problem }
+    if blocks.groups(block).size == 1 { fail problem }
+    method(:one_group) catch _ { fail problem }
   }
 }
 
@@ -164,11 +183,11 @@ fn whole_power(block: Matrix, exponent: Int) -> Outcome fails Problem {
   })
 }
 
-fn checked_log(block: Matrix, tolerance: F64) -> Outcome fails Problem {
+fn checked_log(block: Matrix, tolerance: F64, route: Route) -> Outcome fails Problem {
   claim if succeeds { result.residual is some(residual) and residual <= tolerance }
   claim if succeeds { result.residual == log_residual(block, result.value) }
 
-  outcome = in_triangular_order(block, ordered => log(ordered, tolerance))
+  outcome = in_triangular_order(block, ordered => log(ordered, tolerance, route))
   Outcome { ..outcome, residual: round_trip.accept(log_residual(block, outcome.value), tolerance) }
 }
 
@@ -179,10 +198,10 @@ fn log_residual(block: Matrix, value: Matrix) -> F64 fails Problem {
   exponential(value.select(order)).value.relative_error(block.select(order))
 }
 
-fn log(block: Matrix, tolerance: F64) -> Outcome fails Problem {
+fn log(block: Matrix, tolerance: F64, route: Route) -> Outcome fails Problem {
   if counts_as_singular(block) { fail :singular }
   if block.width == 1 { return scalar(not_negative(block).ln()) }
-  found = logarithm(block, tolerance)
+  found = logarithm(block, tolerance, as_one_group: route is :one_group)
   Outcome { value: found.value, method: :inverse_scaling_and_squaring(found.square_roots) }
 }
 
@@ -206,7 +225,7 @@ fn root_residual(block: Matrix, value: Matrix, order: u64) -> F64 {
 fn root(block: Matrix, order: u64, tolerance: F64, route: Route) -> Outcome fails Problem {
   if order == 1 { return Outcome { value: block, method: :repeated_squaring } }
   base = route.base(block, 1.0 / F64(order))
-  if order == 2 and route is not :eigenvectors { return sqrt(base) }
+  if order == 2 and route is not :eigenvectors { return sqrt(base, route) }
   (powers, method) = fractional_powers(base, [1.0 / F64(order)], tolerance, route)
   Outcome { value: powers[0], method }
 }
@@ -276,10 +295,10 @@ fn Power.residual(self, block: Matrix, value: Matrix) -> F64 {
   max(@fraction_residual, round_trip.product_error(value, @rest, @whole, last_factor))
 }
 
-fn sqrt(block: Matrix) -> Outcome fails Problem {
+fn sqrt(block: Matrix, route: Route) -> Outcome fails Problem {
   if block.width == 1 { return scalar(not_negative(block).sqrt()) }
   reduced = rank.reduce(block)
-  found = square_root(reduced.core)
+  found = square_root(reduced.core, as_one_group: route is :one_group)
   method = Method.denman_beavers(found.iterations, found.corrections)
   Outcome { value: reduced.expand(found.value), method }
 }
@@ -302,7 +321,7 @@ fn fractional_powers(
   }
 
   reduced = rank.reduce(block)
-  found = logarithm(reduced.core, tolerance)
+  found = logarithm(reduced.core, tolerance, as_one_group: route is :one_group)
   powers = exponents.map(exponent => exponential(found.value.scaled(exponent)).value)
   (powers.map(power => reduced.expand(power)), :exp_of_log(found.square_roots))
 }

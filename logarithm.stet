@@ -36,7 +36,11 @@ const suspect_norm = 1e4
 const doubtful_miss = 1e-6
 
 // The caller still has to make the round trip, whose tolerance this is.
-pub fn logarithm(square: Matrix, tolerance: F64 = doubtful_miss) -> Logarithm fails Problem {
+pub fn logarithm(
+  square: Matrix,
+  tolerance: F64 = doubtful_miss,
+  as_one_group: Bool = false,
+) -> Logarithm fails Problem {
   require square.is_square()
 
   var root = NearIdentity.of(square)
@@ -55,7 +59,7 @@ pub fn logarithm(square: Matrix, tolerance: F64 = doubtful_miss) -> Logarithm fa
       _ = round_trip.accept(forecast(square, root, square_roots), max(tolerance, doubtful_miss))
     }
 
-    root = root.with_square_root(square_root(root.matrix).value)
+    root = root.with_square_root(square_root(root.matrix, as_one_group).value)
   }
 
   fail :overflow

@@ -571,3 +571,15 @@ test "one zero eigenvalue doesn't, and nor do tiny ones that lack an eigenvector
   mixed = apply(Matrix([[0, 1], [0, 1e-20]]), :sqrt).value
   expect is_each_close(mixed, Matrix([[0, 1e10], [0, 1e-10]]), 1e-15)
 }
+
+// Group by group, this misses the tolerance by a little.
+test "an answer isn't lost for the way that its roots happen to be rounded" {
+  square = Matrix([
+    [0.7664146546032152, 4.7290006656748185e-21, 69529940.54652354, 0],
+    [0, -0.9999998790890315, -4.716325758372095e24, 9553231.656441903],
+    [0, 5.127337147443015e-32, -0.9999998790890314, -6.449091772338868e-22],
+    [0, 0, 0, 0.0008994892548869361],
+  ])
+
+  expect apply(square, each(Function.log, :sqrt, :root(12), :power(0.3), :power(-0.5))) succeeds
+}

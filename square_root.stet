@@ -26,8 +26,8 @@ const usual_iterations = 10
 // A root that's in doubt by more than this share of its largest entry was chosen by rounding.
 const largest_doubt = 1e-5
 
-pub fn square_root(square: Matrix) -> SquareRoot fails Problem {
-  found = unchecked_root(square)
+pub fn square_root(square: Matrix, as_one_group: Bool = false) -> SquareRoot fails Problem {
+  found = if as_one_group { group_root(square) } else { unchecked_root(square) }
   if not found.value.is_finite() { fail :overflow }
   found
 }
@@ -95,17 +95,21 @@ fn group_root(square: Matrix) -> SquareRoot fails Problem {
     corrections += 1
   }
 
-  if iterations > usual_iterations and is_arbitrary(root, gap, limit) { fail :no_convergence }
+  if iterations > usual_iterations and is_arbitrary(square, root, gap, limit) {
+    fail :no_convergence
+  }
 
   SquareRoot { value: root, iterations, corrections }
 }
 
 // Rounding can split a repeated negative eigenvalue into a complex pair. The iteration then wanders
 // to one of endlessly many roots, none of them principal, and all of which pass the round trip.
-// Newton's method gives that away, by still wanting a large step.
-fn is_arbitrary(root: Matrix, gap: Matrix, limit: Int) -> Bool {
-  step = newton_step(root, gap, limit) else return true
-  not (step.largest_entry() <= largest_doubt * root.largest_entry())
+// Newton's method gives that away, by still wanting a large step. Only the entries on cycles are
+// looked at, since the eigenvalues depend on no others.
+fn is_arbitrary(square: Matrix, root: Matrix, gap: Matrix, limit: Int) -> Bool {
+  cycles = blocks.cycles_only(root, links: square)
+  step = newton_step(cycles, blocks.cycles_only(gap, links: square), limit) else return true
+  not (step.largest_entry() <= largest_doubt * cycles.largest_entry())
 }
 
 fn is_more_than_rounding(gap: Matrix, root: Matrix) -> Bool {
