@@ -1,7 +1,7 @@
 # Notes
 
 ## Open questions about the spec
-- **Does the tolerance cover a split's decimals too?** The ticket doesn't say. Taken as yes, by rules 4 and 10: the residual is that of the figures that are returned, and only they are held to the tolerance, once a root is found. So a split that passes without decimals can fail with them, and the failure has the tolerance that's needed.
+- **Does rule 12 cover a table that's also singular?** The ticket's fast states have rates of up to 365, beside slow ones, and no such table is singular. Taken as no, and README.md gives it as a limit.
 
 ## Rules that must always hold
 1. Parts of my matrix that have nothing to do with each other stay that way: every entry that links them is exactly zero.
@@ -14,6 +14,9 @@
 8. What `to_continuous` gives me can be stepped again, with the same tolerance.
 9. Every table or set of rates that `split`, `to_rates` or `to_table` gives me is valid, and has no move that was impossible in mine.
 10. A split or rates, as I get them, lead back to the table that I gave, within the residual that I'm told.
+11. I never get a root or a fractional power that doesn't exist.
+12. A fast state doesn't cost me an answer that my table holds.
+13. Every right answer that I get today, I still get after a change, to within rounding.
 
 ## Other rules that a user would notice
 - Only the exponents 0, 1, 2… are exact. A negative one is rounded, even where the answer is all integers: the inverse of [[10946, 6765], [6765, 4181]] begins with 4181.000000004.
@@ -25,7 +28,7 @@
 - An overflow that only rounding caused fails with `:ruined_by_rounding`, and its estimated error is infinite.
 - If the true answer cancels to almost nothing, it's still judged by its own largest entry. So an undamped swing that's stepped by a whole cycle is refused, since its b is then only noise.
 - `to_continuous` fails with `:ruined_by_rounding` if `to_stepped` would on its answer.
-- Only a block that's exactly symmetric can be a covariance, whose slightly negative eigenvalues count as zero. It then fails with `:singular` for a logarithm or a negative power.
+- A covariance whose slightly negative eigenvalues count as zero fails with `:singular` for a logarithm or a negative power.
 - Any nonzero entry links two indexes into a block, however small it is and whichever way it points.
 - If state j can't be reached from state i, entry (i, j) of the answer is zero too, so an absorbing state is never left. In `apply`'s root or fractional power of a singular block, that only holds to within rounding.
 - A block counts as singular if elimination cancels it to within rounding, which happens from a condition number of about 1e14. A block with small entries, or a triangular one with no zero on its diagonal, doesn't count.
@@ -33,6 +36,9 @@
 - Apart from a covariance's noise, a negative determinant fails with `:negative_eigenvalue`. An even number of negative eigenvalues in one block fails with `:no_convergence` or `:failed_round_trip`. Rarely, a repeated one is missed, and the answer is then a real root or logarithm that isn't principal.
 - An exact power overflows if it, or a lower power on the way to it, doesn't fit an Int. Terms that cancel never cause an overflow, however large they are. Through `apply`, it also overflows if a float can't hold an entry exactly. The powers 0 and 1 never overflow.
 - An entry of an answer that's too small for a float becomes zero, and isn't a failure, unless a round trip needs it. `to_continuous` fails if any one input to a block is lost that way, however large the other inputs and blocks are.
+- A square root reports the most iterations and corrections that any group of its indexes took. Both are 0 if all its links are one-way.
+- If a huge logarithm's square roots already miss by more than the tolerance and 1e-6, the failure has their residual. The whole round trip may need a wider tolerance still. That goes for the roots, powers, splits and rates that are made from it too.
+- If a root, a logarithm or a fractional power is tried in a second way and fails again, the first failure is reported. A covariance reports that of its eigenvectors.
 - A root of order p has a residual of about p times 1e-16 at best, so an order above 100,000 or so needs a wider tolerance. The first root is the matrix itself.
 - A matrix with no rows is square, and so is its answer.
 - `to_continuous` gives the system that turns by less than half a cycle in each step, since a faster one looks the same at the steps.

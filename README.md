@@ -41,7 +41,7 @@ Each of them fails with a `Problem`, such as `:singular`, `:negative_eigenvalue`
 |-|-|-|
 | `:exp` | Padé approximant, with scaling and squaring | None |
 | `:log` | Square roots, and then a Padé approximant | exp(X) against A |
-| `:sqrt`, `:root(2)`, `:power(0.5)` | Denman-Beavers iteration, corrected by Newton's method | X² against A |
+| `:sqrt`, `:root(2)`, `:power(0.5)` | Denman-Beavers iteration, corrected by Newton's method, on each group of indexes that all lead to each other. One-way links follow by substitution | X² against A |
 | `:root(p)` | exp(log(A) / p) | X^p against A |
 | `:power(t)`, t an integer | Repeated squaring, which is exact if t ≥ 0 and every entry is an integer | None |
 | `:power(t)`, any other t | A whole power times exp(f log(A)), where f is t's fraction | X A^(n-t) against A^n, where n is t rounded up. Also A^f A^(1-f) against A, without f's sign |
@@ -111,10 +111,24 @@ The estimate can be fooled in these ways:
 - Every run has a float's range. If the entries of a block, or of a power on the way, span more than about 300 orders of magnitude, all of the runs can lose the same term to underflow. A good answer can be refused there too.
 - Even 32 digits can be lost, with rates above about 1e30, or terms that cancel by as much. That gives a wrong answer only if the runs go wrong in the same way. But from about 1e23, an answer may be refused that went wrong on the way and was right in the end, as when a fast rotation fades to zero.
 
+## Fast states
+A stage that lasts days has a yearly chance of staying such as 1e-87. If it's never returned to, its table still has a logarithm, roots, powers, splits and rates, and a stepped system can be converted back. That goes for rates of up to 365 a step, in any order, and beside slow states that go both ways. Where the table's floats settle the answer, it's right to within 1e-6 of its block's largest entry.
+
+They don't always settle it. If a slower state lies between two fast ones, and both are faster than it by more than about 25 a step, the table's last digits decide the rate from one fast state to the other. Stages in a row with rates of 200, 1 and 120 are an example. **You then get a refusal, or an answer that passes its round trip and may be far from the rates that you began with.** Longer steps are less in doubt, so that table's powers 0.95 and 1.5 are right.
+
+Just short of that line, rounding can make an entry of a root or a logarithm slightly negative. `split` and `to_rates` first look for a table that's the same but for rounding and has no such entry, so it isn't a repair. They can miss one if several stages are near the line, mostly in a split into hundreds of parts. The noise is then repaired, and the failure tells you the tolerance that's needed, which can be up to about 1e-5.
+
+## Singular blocks
+A singular block has roots and fractional powers only if its zero eigenvalues have a full set of eigenvectors. Otherwise they all fail with `:singular`, apart from the first root, which is the block itself.
+
+The line is the one for being singular. An eigenvector counts as missing if rounding could make it so, which is a change in an entry of 1.4e-14 (64 times a float's epsilon) of the terms that elimination adds up there. So being small doesn't count, and [[1e-20, 1], [0, 1e-20]] has its roots. Rounding blurs the line itself if the block is within 1,000 times that change of having a lower rank still, and such a block can fall on either side.
+
 ## Covariances
 In a symmetric block, an eigenvalue that's negative only by as much as rounding could cause counts as zero. The block has roots and positive powers, but no logarithm and no negative power. If the methods above fail on it, Jacobi's method finds its `:eigenvectors`, and the answer has the same round trip.
 
 The line is drawn on the block's correlations, which are its entries divided by the square roots of their two diagonal entries, so units make no difference. Their lowest eigenvalue must be above -1.4e-14 (64 times a float's epsilon) times the largest sum of magnitudes in one of their rows. For the kernel exp(-(i - j)² / 50) on 50 points, that's -1.8e-13. Every diagonal entry must be positive.
+
+A block counts as symmetric if each correlation is within 1.4e-14 of its mirror image. The eigenvectors are then those of the mean of the two, and the round trip is against your matrix as you gave it.
 
 ## What's proved
 These hold for every call that doesn't panic or run forever. Apart from the exact answers, they only say what's true of an answer if you get one. They don't say that you'll get one, or that it's close to the true one.
@@ -153,7 +167,9 @@ A round trip undoes the answer, and compares the result with what you gave. It's
 - That a ruined answer is refused, and that a good one isn't. The tests draw matrices and systems whose answers are known in closed form. The check on a fractional power's whole part is only tested too.
 - That a covariance gets its roots, and that an indefinite matrix doesn't.
 - That a root or a logarithm is the principal one, since any other would pass the round trip too.
-- That a singular matrix is recognized, and refused a logarithm and an inverse.
+- That a singular matrix is recognized, and refused a logarithm and an inverse, and that one which lacks an eigenvector is refused its roots and fractional powers.
+- That a table or a system with fast states gets the answers that it holds. The tests draw rates, and compare with those.
+- That a long one-way table is refused within seconds.
 - That a stepped system agrees with the continuous one at every step. The tests compare with step-by-step integration and a closed form.
 - That a repaired row is the nearest valid one, which repairs are listed, which rows are refused as bad, and a table's step.
 - That a split's figures are the nearest ones that add up, how a tie goes, that `decimals` leaves the blocks' order and methods alone, and which problem comes first.
@@ -164,10 +180,18 @@ A round trip undoes the answer, and compares the result with what you gave. It's
 - That no input causes a panic. The tests try entries from the smallest float to the largest.
 
 ## Limits
-- A small residual says that the answer is right for a matrix very near yours. If yours is ill-conditioned, the exact answer may still differ by more. "Near" goes by the block's largest entry, and a logarithm or a negative power depends most on the smallest eigenvalues. So where a block's entries span dozens of orders of magnitude, a root, a logarithm or a power can pass its round trip and still be far off, and so can a split or rates. In trials on such matrices, fewer than 1 in 10,000 did. In another, on yearly tables with states that are left within days, about 1 in 1,000 did.
+- A small residual says that the answer is right for a matrix very near yours. If yours is ill-conditioned, the exact answer may still differ by more. "Near" goes by the block's largest entry, and a logarithm or a negative power depends most on the smallest eigenvalues. So where a block's entries span dozens of orders of magnitude, a root, a logarithm or a power can pass its round trip and still be far off, and so can a split or rates. In trials on such matrices, fewer than 1 in 10,000 did. Fast states, above, says when a table can.
 - An exponential's error is usually about 1e-16 times the matrix's norm, and a positive power's about 1e-16 times its exponent. So fast two-way rates, fast rotations and high powers of transitions tend to be refused from about 1e10. It can be far sooner if the eigenvectors are nearly parallel. Roots and logarithms of those matrices tend to fail their round trips.
 - A covariance's smallest eigenvalues are lost in the rounding of its entries, which leaves its square root uncertain by about 1e-8 of the largest entry, and a higher root by more.
 - The principal root of a transition matrix can have negative entries. `apply` returns them as they are, and `split` repairs them. It repairs each row by itself, so some other valid table may have a smaller residual. The same goes for rounding to `decimals`.
+- Decimals can round a rare move to zero, and that isn't listed as a repair.
+- A fast cycle comes back as other rates. `to_rates` and `to_continuous` give the ones that turn by less than half a cycle in a step.
+- A table that has fully mixed is split as if it mixed at once.
+- A step that's large in a system's units can spoil the b that's converted back, though its residual is tiny.
+- A negative fractional power has only its round trip, even where the inverse is ruined. One below -1 also has the check on its whole part.
+- Whole powers of whole numbers are exact or overflow. You can't ask for a rounded one, so the square of [[1e10]] overflows.
+- A singular block can lose a fast state's tiny eigenvalue beside its zero ones, as when a table also has a state that's never stayed in. Its roots and powers may then be refused, or have that state left at the wrong speed.
 - Time grows with the cube of a block's size. On one core, a dense block of 500 rows takes about 0.3 s for an exponential, 2 to 4 s for a logarithm, and up to 7 s for a root that needs eigenvectors. A matrix of 4,000 rows in blocks of four takes under 0.2 s for a logarithm.
+- A one-way table of 500 stages, whose root or logarithm is too large to lead back, is refused in under a second.
 - On a dense block, `split`, `to_rates` and `to_table` take up to a quarter longer than the plain root, logarithm and exponential. A split's round trip has 32 digits, so a billion parts take about three times as long as twelve. With 4,000 rows in blocks of four, each takes under a second.
 - Those times include the estimate of the error. If it needs 32 digits, which is from a norm or an exponent of about 1e7, or with nearly parallel eigenvectors, the call takes up to about ten times as long.

@@ -1,4 +1,5 @@
 # Reviews
+Bugs 1 to 5 below are fixed, and so is the covariance that lost its root. The owner has settled the other questions, and README.md gives each as a limit.
 
 ## 2027-01-07, at 6611dc2
 **Tried,** through a caller that isn't committed, against exact fractions and references of 60 digits or more:
