@@ -202,3 +202,14 @@ test "a small negative rate that isn't rounding is still repaired" {
   expect found.repairs.map(repair => (repair.row, repair.column, repair.value.round_to(12)))
     == [(0, 2, -1e-8)]
 }
+
+// Adds a state that's never entered, and whose members go where those of its twin do.
+fn with_twin(chances: Matrix, twin: Int) -> Matrix {
+  Matrix((chances.rows + [chances.rows[twin]]).map(row => row + [0.0]))
+}
+
+test "a singular table's fast state isn't taken to be left at once" {
+  rates = chain([2.56, 136.01, 1.14])
+  found = apply(with_twin(table_of(rates).chances, 1), :root(365)).value
+  expect is_close(found, with_twin(table_of(rates, 1.0 / 365.0).chances, 1), 1e-9)
+}
