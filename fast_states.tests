@@ -213,3 +213,11 @@ test "a singular table's fast state isn't taken to be left at once" {
   found = apply(with_twin(table_of(rates).chances, 1), :root(365)).value
   expect is_close(found, with_twin(table_of(rates, 1.0 / 365.0).chances, 1), 1e-9)
 }
+
+test "a twin for one of its stages costs a table none of its powers" (seed: u32) {
+  var rng = random.new(seed)
+  rates = shuffled(chain(stage_speeds(edit rng, 4) + stage_speeds(edit rng, 3).reversed()), seed)
+  (twin, exponent) = (rng.below(rates.width), each(1.0 / 365.0, 1.0 / 12.0, 0.5, 1.5))
+  found = apply(with_twin(table_of(rates).chances, twin), :power(exponent)).value
+  expect is_close(found, with_twin(table_of(rates, exponent).chances, twin), 1e-9)
+}
