@@ -1,7 +1,7 @@
 # Notes
 
 ## Open questions about the spec
-- **Does rule 12 cover a table that's also singular?** The ticket's fast states have rates of up to 365, beside slow ones, and no such table is singular. Taken as no, and README.md gives it as a limit.
+- **Which gives way, if a table settles its rates or its split to 1e-6, but no valid ones are found within the tolerance?** Taken as rule 12, since rule 10 has to hold. The call is refused with the tolerance that it needs. README.md says when, under Fast states.
 
 ## Rules that must always hold
 1. Parts of my matrix that have nothing to do with each other stay that way: every entry that links them is exactly zero.

@@ -114,7 +114,7 @@ The estimate can be fooled in these ways:
 ## Fast states
 A stage that lasts days has a yearly chance of staying such as 1e-87. If it's never returned to, its table still has a logarithm, roots, powers, splits and rates, and a stepped system can be converted back. That goes for rates of up to 365 a step, in any order, and beside slow states that go both ways. Where the table's floats settle the answer, it's right to within 1e-6 of its block's largest entry.
 
-They don't always settle it. If a slower state lies between two fast ones, and both are faster than it by more than about 25 a step, the table's last digits decide the rate from one fast state to the other. Stages in a row with rates of 200, 1 and 120 are an example. **You then get a refusal, or an answer that passes its round trip and may be far from the rates that you began with.** Longer steps are less in doubt, so that table's powers 0.95 and 1.5 are right.
+They don't always settle it. If a slower state lies between two fast ones, and both are faster than it by more than about 25 a step, the table's last digits decide the rate from one fast state to the other. Stages in a row with rates of 200, 1 and 120 are an example. A state that's never stayed in counts as a fast one here. **You then get a refusal, or an answer that passes its round trip and may be far from the rates that you began with.** Longer steps are less in doubt, so that table's powers 0.95 and 1.5 are right.
 
 Just short of that line, rounding can make an entry of a root or a logarithm slightly negative. `split` and `to_rates` first look for a table that's the same but for rounding and has no such entry, so it isn't a repair. They can miss one if several stages are near the line, mostly in a split into hundreds of parts. The noise is then repaired, and the failure tells you the tolerance that's needed, which can be up to about 1e-5.
 
@@ -190,7 +190,6 @@ A round trip undoes the answer, and compares the result with what you gave. It's
 - A step that's large in a system's units can spoil the b that's converted back, though its residual is tiny.
 - A negative fractional power has only its round trip, even where the inverse is ruined. One below -1 also has the check on its whole part.
 - Whole powers of whole numbers are exact or overflow. You can't ask for a rounded one, so the square of [[1e10]] overflows.
-- A singular block can lose a fast state's tiny eigenvalue beside its zero ones, as when a table also has a state that's never stayed in. Its roots and powers may then be refused, or have that state left at the wrong speed.
 - Time grows with the cube of a block's size. On one core, a dense block of 500 rows takes about 0.3 s for an exponential, 2 to 4 s for a logarithm, and up to 7 s for a root that needs eigenvectors. A matrix of 4,000 rows in blocks of four takes under 0.2 s for a logarithm.
 - A one-way table of 500 stages, whose root or logarithm is too large to lead back, is refused in under a second.
 - On a dense block, `split`, `to_rates` and `to_table` take up to a quarter longer than the plain root, logarithm and exponential. A split's round trip has 32 digits, so a billion parts take about three times as long as twelve. With 4,000 rows in blocks of four, each takes under a second.

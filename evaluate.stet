@@ -143,10 +143,19 @@ inline fn by_any_route(
       { return method(:slowed) } catch _ {}
     }
 
-    if not (problem is :failed_round_trip(miss) and miss <= narrow_miss) { fail problem }
-    if blocks.groups(block).size == 1 { fail problem }
+    if not may_pass_as_one_group(block, problem) { fail problem }
     method(:one_group) catch _ { fail problem }
   }
+}
+
+// A singular block's fast states can't be slowed. As one group they count as emptied instead.
+fn may_pass_as_one_group(block: Matrix, problem: Problem) -> Bool fails Problem {
+  if problem is not :failed_round_trip(_) | :overflow or blocks.groups(block).size == 1 {
+    return false
+  }
+
+  if problem is :failed_round_trip(miss) and miss <= narrow_miss { return true }
+  fast_states.has_fast_state(block) and rank.is_singular(block)
 }
 
 // The matrix that this route takes a power of, for that power of the block.
@@ -297,7 +306,7 @@ fn Power.residual(self, block: Matrix, value: Matrix) -> F64 {
 
 fn sqrt(block: Matrix, route: Route) -> Outcome fails Problem {
   if block.width == 1 { return scalar(not_negative(block).sqrt()) }
-  reduced = rank.reduce(block)
+  reduced = rank.reduce(block, as_one_group: route is :one_group)
   found = square_root(reduced.core, as_one_group: route is :one_group)
   method = Method.denman_beavers(found.iterations, found.corrections)
   Outcome { value: reduced.expand(found.value), method }
@@ -320,7 +329,7 @@ fn fractional_powers(
     return (exponents.map(exponent => spectrum.power(exponent)), :eigenvectors(spectrum.sweeps))
   }
 
-  reduced = rank.reduce(block)
+  reduced = rank.reduce(block, as_one_group: route is :one_group)
   found = logarithm(reduced.core, tolerance, as_one_group: route is :one_group)
   powers = exponents.map(exponent => exponential(found.value.scaled(exponent)).value)
   (powers.map(power => reduced.expand(power)), :exp_of_log(found.square_roots))

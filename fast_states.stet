@@ -19,7 +19,7 @@ const passing_through = 1e3
 // This moves an entry that's noise by so much more than rounding did that it can't be missed.
 const telling_nudge = 1e-11
 
-// Unless two states have less chance of staying than this, the noise is too small to be repaired.
+// A state with more chance of staying than this magnifies rounding too little to count as fast.
 const seldom_stays = 1e-3
 
 // A table from fast rates can be off by about this share of each entry.
@@ -34,12 +34,21 @@ const nudged_entries = 1_000_000
 // If this many nudges fail to raise an entry, it's taken to be truly negative.
 const max_misses = 8
 
-// The states that are never returned to, and whose diagonal entries are less than `limit`.
+// The states that are never returned to, and whose diagonal entries are positive but less than
+// `limit`.
 fn find(square: Matrix, limit: F64) -> List<Int> {
   blocks.groups(square)
     .filter(group => group.size == 1)
     .flatten()
-    .filter(i => square.at(i, i) < limit)
+    .filter(i => 0.0 < square.at(i, i) < limit)
+}
+
+fn largest_stay(square: Matrix) -> F64 {
+  List.filled_by(square.width, i => square.at(i, i)).max() else 0.0
+}
+
+pub fn has_fast_state(square: Matrix) -> Bool {
+  not find(square, seldom_stays * largest_stay(square)).is_empty()
 }
 
 // A matrix that has the same positive power as this one, to within 1e-7, and far less noise in its
@@ -47,7 +56,7 @@ fn find(square: Matrix, limit: F64) -> List<Int> {
 // states, or if slowing them would change the power.
 pub fn slowed(square: Matrix, exponent: F64) -> Matrix? fails Problem {
   share = min(emptied.pow(1.0 / exponent), noise)
-  least = share * (List.filled_by(square.width, i => square.at(i, i)).max() else 0.0)
+  least = share * largest_stay(square)
   fast = find(square, least)
   if fast.is_empty() { return none }
   changed = Matrix.filled_by(square.width, square.width, (i, j) => {

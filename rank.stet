@@ -1,5 +1,6 @@
 // Recognizes singular matrices, and reduces them to a smaller core that the iterations can work on.
 import ./blocks
+import ./fast_states { has_fast_state }
 import ./lu
 import ./matrix { Matrix, add_multiple }
 import ./problem { Problem }
@@ -15,6 +16,9 @@ const firmness = 1e3
 // no more doubt than this is counted.
 const largest_doubt = 1e-3
 
+// Multiples of rows and of columns that are both this large cost an answer four digits.
+const largest_multiple = 100.0
+
 // Whether the matrix is singular, or so nearly that rounding its entries could make it so. Entries
 // that aren't on a cycle have no effect on that, and eliminating them could only add cancellation.
 pub fn is_singular(square: Matrix) -> Bool fails Problem {
@@ -25,10 +29,11 @@ pub fn is_singular(square: Matrix) -> Bool fails Problem {
 // t above 0. The core has A's nonzero eigenvalues. An invertible matrix is its own core.
 pub type Reduced { pub readonly core: Matrix, outer: Split? }
 
-type Split { left: Matrix, right: Matrix }
+// `quotient` is core^-1 * right, where that could be found without inverting the core.
+type Split { left: Matrix, right: Matrix, quotient: Matrix? = none }
 
 // Fails if the zero eigenvalues lack a full set of eigenvectors, since there's then no such power.
-pub fn reduce(square: Matrix) -> Reduced fails Problem {
+pub fn reduce(square: Matrix, as_one_group: Bool = false) -> Reduced fails Problem {
   groups = Elimination.of(blocks.cycles_only(square, links: square))
   if groups.pivots.size == square.width { return Reduced { core: square, outer: none } }
   if groups.lacks_eigenvector() { fail :singular }
@@ -36,15 +41,49 @@ pub fn reduce(square: Matrix) -> Reduced fails Problem {
   // The links between groups change no eigenvalue, so any rank that they add costs an eigenvector.
   found = Elimination.of(square)
   if found.pivots.count(pivot => pivot.is_firm) > groups.pivots.size { fail :singular }
-  outer = found.split()
+  by_groups = if has_fast_state(square) and not as_one_group {
+    split_at(groups.pivots, square)
+  } else {
+    none
+  }
+
+  outer = by_groups else found.split()
   Reduced { core: outer.right.times(outer.left), outer }
 }
 
 // Turns a positive power of the core into the same power of the matrix.
 pub fn Reduced.expand(self, core_power: Matrix) -> Matrix fails Problem {
   outer = @outer else return core_power
+  if outer.quotient is some(quotient) { return outer.left.times(core_power).times(quotient) }
   factors = lu.factor(@core) else fail :singular
   outer.left.times(factors.solve(core_power)).times(outer.right)
+}
+
+// The largest entries make the best pivots, but they mix the groups, which loses a fast state's
+// tiny eigenvalue. The groups' own pivots keep it. The matrix has to be in triangular order.
+// Returns none if its other rows and columns are such large multiples of theirs that they'd cancel.
+fn split_at(pivots: [Pivot], square: Matrix) -> Split? fails Problem {
+  ordered = pivots.map(pivot => (pivot.row, pivot.column)).sorted()
+  (rows, columns) = (ordered.map(place => place.0), ordered.map(place => place.1))
+  of_columns = try multiples(square, rows, columns)
+
+  // Reversing the transpose keeps it in triangular order.
+  of_rows = try multiples(square.transposed(), columns.reversed(), rows.reversed())
+  left = Matrix(of_rows.rows.reversed()).transposed()
+  quotient = (try lu.factor(of_columns.times(left))).solve(of_columns)
+  Split { left, right: square.select_rows(rows), quotient }
+}
+
+// How much of each of these columns there is in each of the matrix's, going by these rows.
+fn multiples(square: Matrix, rows: [Int], columns: [Int]) -> Matrix? fails Problem {
+  var found = (try lu.factor(square.pick(rows, columns))).solve(square.select_rows(rows)).rows
+  for i, edit row in found {
+    for k, column in columns {
+      row[column] = if i == k { 1.0 } else { 0.0 }
+    }
+  }
+
+  if found.all(row => row.all(x => x.abs() <= largest_multiple)) { Matrix(found) } else { none }
 }
 
 // Gaussian elimination that takes the largest entry as each pivot, until only noise is left. The
