@@ -121,7 +121,7 @@ Just short of that line, rounding can make an entry of a root or a logarithm sli
 ## Singular blocks
 A singular block has roots and fractional powers only if its zero eigenvalues have a full set of eigenvectors. Otherwise they all fail with `:singular`, apart from the first root, which is the block itself.
 
-The line is the one for being singular. An eigenvector counts as missing if rounding could make it so, which is a change in an entry of 1.4e-14 (64 times a float's epsilon) of the terms that elimination adds up there. So being small doesn't count, and [[1e-20, 1], [0, 1e-20]] has its roots. Rounding blurs the line itself if the block is within 1,000 times that change of having a lower rank still, and such a block can fall on either side.
+The line is the one for being singular. An eigenvector counts as missing if rounding could make it so, which is a change in an entry of 1.4e-14 (64 times a float's epsilon) of the terms that elimination adds up there. So being small doesn't count, and [[1e-20, 1], [0, 1e-20]] has its roots. Rounding blurs the line itself if the block is within 1,000 times that change of having a lower rank still, and such a block can fall on either side. A fast state can rarely hide a missing eigenvector too, and it's then the round trip that fails.
 
 ## Covariances
 In a symmetric block, an eigenvalue that's negative only by as much as rounding could cause counts as zero. The block has roots and positive powers, but no logarithm and no negative power. If the methods above fail on it, Jacobi's method finds its `:eigenvectors`, and the answer has the same round trip.
