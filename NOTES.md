@@ -1,33 +1,23 @@
 # Notes
 
-## Open questions about the spec
-- **Which gives way, if a table settles its rates or its split to 1e-6, but no valid ones are found within the tolerance?** Taken as rule 12, since rule 10 has to hold. The call is refused with the tolerance that it needs. README.md says when, under Fast states.
-
 ## Rules that must always hold
 1. Parts of my matrix that have nothing to do with each other stay that way: every entry that links them is exactly zero.
 2. The exponential of a zero matrix is exactly the identity.
 3. A whole power of my integer matrix is right to the last digit, or I'm told that it overflowed.
-4. I never get a root or a logarithm that doesn't lead back to my matrix, and I'm told how close it came.
+4. A root, a logarithm, a split or rates, as I get them, lead back to the matrix or table that I gave, within the residual that I'm told.
 5. I never get an infinity or a NaN as an answer.
 6. A system that I convert to stepped time agrees with the continuous one at every step.
 7. An exponential, a rounded power, a stepped system or a table from rates that rounding has ruined is refused, and never handed to me as if it were right.
 8. What `to_continuous` gives me can be stepped again, with the same tolerance.
 9. Every table or set of rates that `split`, `to_rates` or `to_table` gives me is valid, and has no move that was impossible in mine.
-10. A split or rates, as I get them, lead back to the table that I gave, within the residual that I'm told.
-11. I never get a root or a fractional power that doesn't exist.
-12. A fast state doesn't cost me an answer that my table holds.
-13. Every right answer that I get today, I still get after a change, to within rounding.
+10. I never get a root or a fractional power that doesn't exist.
+11. A fast state doesn't cost me an answer that my table holds. But rule 4 comes first: if no valid split or rates are found within my tolerance, I'm refused, and told the tolerance that's needed.
 
 ## Other rules that a user would notice
-- Only the exponents 0, 1, 2… are exact. A negative one is rounded, even where the answer is all integers: the inverse of [[10946, 6765], [6765, 4181]] begins with 4181.000000004.
 - Roots and logarithms are real and principal. So a matrix with a negative eigenvalue is refused, even where it has another real root, as -8 has the cube root -2.
-- The default tolerance is 1e-10. A round trip goes by its block's largest entry, and not by each entry.
-- A fractional power's round trip multiplies it up to the next whole power. Terms that have to cancel there are allowed for.
-- A fractional power fails with `:ruined_by_rounding` if its whole part would, as A^10 is for A^10.5.
-- Inputs are held constant through a step.
 - An overflow that only rounding caused fails with `:ruined_by_rounding`, and its estimated error is infinite.
 - If the true answer cancels to almost nothing, it's still judged by its own largest entry. So an undamped swing that's stepped by a whole cycle is refused, since its b is then only noise.
-- `to_continuous` fails with `:ruined_by_rounding` if `to_stepped` would on its answer.
+- `to_continuous` and `to_rates` fail with `:ruined_by_rounding` if `to_stepped` or `to_table` would on their answers.
 - A covariance whose slightly negative eigenvalues count as zero fails with `:singular` for a logarithm or a negative power.
 - Any nonzero entry links two indexes into a block, however small it is and whichever way it points.
 - If state j can't be reached from state i, entry (i, j) of the answer is zero too, so an absorbing state is never left. In `apply`'s root or fractional power of a singular block, that only holds to within rounding.
@@ -41,7 +31,6 @@
 - If a root, a logarithm or a fractional power is tried in a second way and fails again, the first failure is reported. A covariance reports that of its eigenvectors.
 - A root of order p has a residual of about p times 1e-16 at best, so an order above 100,000 or so needs a wider tolerance. The first root is the matrix itself.
 - A matrix with no rows is square, and so is its answer.
-- `to_continuous` gives the system that turns by less than half a cycle in each step, since a faster one looks the same at the steps.
 - A row that's exactly 1% off, such as 0.33, 0.33, 0.33, is accepted, though its floats may add up to a hair more than 1% off.
 - `:bad_decimals` comes after any bad shape, number, step, tolerance or order, and `:bad_row` comes after all of those.
 - Before its repair, a root or a logarithm is held to the caller's tolerance, but no less than the default, or than 1e-13 for each part. One that misses by more fails as it does in `apply`, with its own residual.
@@ -49,7 +38,7 @@
 - If the repairs of several blocks miss the tolerance, the failure has the largest of their residuals.
 - Rounding noise in an entry that has no path is dropped, and isn't listed as a repair.
 - A table from rates is judged after its rows are made to add up to 1. So it may be given where the plain exponential is refused.
-- `to_rates` fails with `:ruined_by_rounding` if `to_table` would on its answer. If rounding has left nothing of a row, `split` and `to_table` fail that way whatever the tolerance, with an infinite error.
+- If rounding has left nothing of a row, `split` and `to_table` fail with `:ruined_by_rounding` and an infinite error, whatever the tolerance.
 - If two of a row's chances have an equal claim to be rounded up, the earlier column is.
 - A state that's seldom left may never be left in a split's figures, if the tolerance allows that.
 - If a row's chances miss 1 by a whole unit of the last decimal, and no figures within a unit of them add up, the split fails with `:ruined_by_rounding` and an infinite error. That would take 12 decimals and a block of some 9,000 states, with every rounding going the same way.
