@@ -1,6 +1,6 @@
 // A covariance has roots, even if rounding has made some of its eigenvalues negative.
 import random
-import ./helpers { is_close, plain_product, random_matrix, random_units }
+import ./helpers { is_close, plain_power, plain_product, random_matrix, random_units }
 import ./matfun { Function, apply }
 
 fn kernel(size: Size, width: F64) -> Matrix {
@@ -62,13 +62,7 @@ test "any covariance has roots and positive powers, which lead back to it" (
   (function, order, power) =
     each((Function.sqrt, 2, 1), (Function.root(5), 5, 1), (Function.power(1.25), 4, 5))
   found = apply(square, function).value
-  expect is_close(raised(found, order), raised(square, power), 1e-9)
-}
-
-fn raised(square: Matrix, exponent: Int) -> Matrix {
-  var power = copy square
-  for _ in 1..exponent { power = plain_product(power, square) }
-  power
+  expect is_close(plain_power(found, order), plain_power(square, power), 1e-9)
 }
 
 // Its negative eigenvalues may be tiny beside its largest, but not beside the entries they come
@@ -157,7 +151,7 @@ test "rounding each entry by itself changes none of a covariance's answers, in a
     expect is_close(apply(square, function).value, apply(exact, function).value, 1e-6)
   }
 
-  expect is_close(raised(apply(square, :root(5)).value, 5), square, 1e-9)
+  expect is_close(plain_power(apply(square, :root(5)).value, 5), square, 1e-9)
 }
 
 test "the line for symmetry is drawn at the noise of a correlation, in any units" (seed: u32) {

@@ -1,19 +1,13 @@
 // A state that's left within days has a yearly chance of staying such as 1e-87. A round trip can't
 // see so small an entry, so these tests compare answers with the rates that a table was made from.
 import random
-import ./helpers { is_close, random_matrix }
+import ./helpers { is_close, random_matrix, rounded, with_diagonal }
 import ./matfun { Continuous, Matrix, Rates, Table, apply }
 
 // Each state goes to the next at its rate, and the last is never left.
 fn chain(speeds: [F64]) -> Matrix {
   size = speeds.size + 1
   with_diagonal(Matrix.filled_by(size, size, (i, j) => if j == i + 1 { speeds[i] } else { 0.0 }))
-}
-
-fn with_diagonal(moves: Matrix) -> Matrix {
-  Matrix.filled_by(moves.width, moves.width, (i, j) => {
-    if i == j { -moves.rows[i].sum() } else { moves.at(i, j) }
-  })
 }
 
 fn table_of(rates: Matrix, step: F64 = 1.0) -> Table {
@@ -26,8 +20,6 @@ fn shuffled(square: Matrix, seed: u32) -> Matrix {
   square.select(order)
 }
 
-fn first_row(square: Matrix) -> List<F64> { square.rows[0].map(x => x.round_to(7)) }
-
 test "fast stages in a row give their rates back" {
   rates = chain(each([120.0, 200.0, 52.0], [80.0, 150.0, 75.0]))
   expect is_close(apply(table_of(rates).chances, :log).value, rates, 1e-12)
@@ -38,8 +30,10 @@ test "fast stages in a row give their rates back" {
 
 test "they're split into days and months" {
   yearly = table_of(chain([120, 200, 52]))
-  expect first_row(yearly.split(365).value.chances) == [0.7198106, 0.2125111, 0.0643489, 0.0033293]
-  expect first_row(yearly.split(12).value.chances) == [0.0000454, 0.0000680, 0.0310965, 0.9687901]
+  expect rounded(yearly.split(365).value.chances, 7)[0]
+    == [0.7198106, 0.2125111, 0.0643489, 0.0033293]
+  expect rounded(yearly.split(12).value.chances, 7)[0]
+    == [0.0000454, 0.0000680, 0.0310965, 0.9687901]
 }
 
 test "a fast stage after slow ones has rates and a split, in any order" (seed: u32) {
@@ -52,14 +46,14 @@ test "a fast stage after slow ones has rates and a split, in any order" (seed: u
     ),
   )
 
-  expect first_row(table_of(rates).split(12).value.chances) == monthly
+  expect rounded(table_of(rates).split(12).value.chances, 7)[0] == monthly
   reordered = shuffled(rates, seed)
   expect is_close(table_of(reordered).to_rates().value.matrix, reordered, 1e-12)
 }
 
 test "a tiny chance of staying doesn't cost a table its square root" {
   square = Matrix([[0.5, 0.1, 0.2, 0.2], [0, 1e-32, 0.5, 0.5], [0, 0, 0.5, 0.5], [0, 0, 0, 1]])
-  expect first_row(apply(square, :sqrt).value) == [0.7071068, 0.1414214, 0.0707107, 0.0807612]
+  expect rounded(apply(square, :sqrt).value, 7)[0] == [0.7071068, 0.1414214, 0.0707107, 0.0807612]
 }
 
 test "a stepped system with a fast state is converted back" {

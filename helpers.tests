@@ -18,12 +18,29 @@ pub fn rotation(angle: F64) -> Matrix {
   Matrix([[angle.cos(), -angle.sin()], [angle.sin(), angle.cos()]])
 }
 
+// Fills in an empty diagonal, so that each row adds up to zero.
+pub fn with_diagonal(moves: Matrix) -> Matrix {
+  Matrix.filled_by(moves.width, moves.width, (i, j) => {
+    if i == j { -moves.rows[i].sum() } else { moves.at(i, j) }
+  })
+}
+
 pub fn plain_product(a: Matrix, b: Matrix) -> Matrix {
   Matrix.filled_by(a.height(), b.width, (i, j) => {
     var total = 0.0
     for k in 0..a.width { total += a.at(i, k) * b.at(k, j) }
     total
   })
+}
+
+pub fn plain_power(square: Matrix, exponent: Int) -> Matrix {
+  var power = Matrix.identity(square.width)
+  for _ in 0..exponent { power = plain_product(power, square) }
+  power
+}
+
+pub fn rounded(square: Matrix, digits: Int = 6) -> List<List<F64>> {
+  square.rows.map(row => row.map(x => x.round_to(digits)))
 }
 
 // Whether every entry is right to within the tolerance, as a share of the largest expected one.
@@ -46,6 +63,12 @@ fn differs_by_at_most(actual: Matrix, expected: Matrix, allowed: fn(F64) -> F64)
   }
 
   true
+}
+
+// Returns none if the call succeeds.
+pub fn failure_of<Value>(call: fn() -> Value fails Problem) -> Problem? {
+  _ = call() catch problem { return problem }
+  none
 }
 
 pub fn is_ruin(problem: Problem, limit: F64) -> Bool {

@@ -1,5 +1,5 @@
 import random
-import ./helpers { is_close, plain_product, random_matrix, random_units }
+import ./helpers { is_close, plain_product, random_matrix, random_units, with_diagonal }
 import ./matfun { Function, apply }
 
 test "the rank of a product of thin matrices is found despite rounding" (seed: u32, count: u8) {
@@ -42,7 +42,7 @@ fn network(seed: u32, size: Size, is_two_way: Bool) -> Matrix {
     }
   }
 
-  Matrix.filled_by(size, size, (i, j) => if i == j { -rows[i].sum() } else { rows[i][j] })
+  with_diagonal(Matrix(rows))
 }
 
 test "an exactly singular matrix is recognized, however its entries differ in size" (seed: u32) {

@@ -1,5 +1,6 @@
 import ./helpers {
-  Extreme, is_accurate_or_refused, is_close, is_each_close, plain_product, random_matrix,
+  Extreme, failure_of, is_accurate_or_refused, is_close, is_each_close, plain_product,
+  random_matrix,
 }
 
 test "a pushed mass moves by half the step squared, though its matrix is singular" {
@@ -118,7 +119,7 @@ test "with no dynamics, any step keeps the state exactly" {
 test "extreme systems convert or fail, and never panic" (entries: [Extreme; 6], size: Extreme) {
   a = Matrix.filled_by(2, 2, (i, j) => entries[2 * i + j].value)
   (b, step) = (Matrix.filled_by(2, 1, (i, _) => entries[4 + i].value), size.value.abs())
-  _ = failure_of(() => { _ = Continuous { a, b }.to_stepped(step) })
+  _ = failure_of(() => Continuous { a, b }.to_stepped(step))
   found = Stepped { a, b, step }.to_continuous() catch _ { return }
   again = found.system.to_stepped(step).system
   expect is_close(again.a, a, default_tolerance) and is_close(again.b, b, default_tolerance)
@@ -179,13 +180,8 @@ test "bad systems are refused in both directions" {
     (one, one, F64.nan(), Problem.bad_step),
   )
 
-  expect failure_of(() => { _ = Continuous { a, b }.to_stepped(step) }) == problem
-  expect failure_of(() => { _ = Stepped { a, b, step }.to_continuous() }) == problem
-}
-
-fn failure_of(call: fn() fails Problem) -> Problem? {
-  call() catch problem { return problem }
-  none
+  expect failure_of(() => Continuous { a, b }.to_stepped(step)) == problem
+  expect failure_of(() => Stepped { a, b, step }.to_continuous()) == problem
 }
 
 test "a system too large for floats is an overflow" {

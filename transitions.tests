@@ -1,6 +1,6 @@
 import ./helpers {
-  Extreme, are_nearest_figures, is_accurate_or_refused, is_close, is_publishable, plain_nearest_row,
-  plain_product, random_matrix,
+  Extreme, are_nearest_figures, failure_of, is_accurate_or_refused, is_close, is_publishable,
+  plain_nearest_row, plain_power, plain_product, random_matrix, rounded, with_diagonal,
 }
 
 fn yearly(take rows: List<List<F64>>) -> Table { Table { chances: Matrix(rows), step: 1.0 } }
@@ -32,20 +32,11 @@ const rating_repairs: List<(Int, Int)> = [
 
 fn places(repairs: [Repair]) -> List<(Int, Int)> { repairs.map(entry => (entry.row, entry.column)) }
 
-fn rounded(square: Matrix, digits: Int = 6) -> List<List<F64>> {
-  square.rows.map(row => row.map(x => x.round_to(digits)))
-}
-
 fn rounds_to(residual: F64?, expected: F64) -> Bool { residual?.round_to(6) == expected }
 
-// The residual that a call is refused with.
-fn refusal<Value>(call: fn() -> Value fails Problem) -> F64? {
-  _ = call() catch :failed_round_trip(residual) { return residual }
-  none
-}
-
 test "a rating table is made monthly, if the tolerance allows its repairs" {
-  expect rounds_to(refusal(() => ratings().split(12)), 0.000316)
+  expect failure_of(() => ratings().split(12)) is some(:failed_round_trip(needed))
+    and rounds_to(needed, 0.000316)
   found = ratings().split(12, 0.001)
   expect rounds_to(found.residual, 0.000316) and found.value.step == 1.0 / 12.0
   expect rounded(found.value.chances, 8)[0]
@@ -80,7 +71,8 @@ test "each block of a split has its own residual" {
   expect rounds_to(found.blocks[0].residual, 0.018058)
   expect found.blocks[1].residual is some(residual) and residual <= 1e-10
   expect places(found.repairs) == [(0, 4)] and rounds_to(found.repairs[0].value, -0.009962)
-  expect refusal(() => two_blocks().split(2, 0.01)) == found.residual
+  expect failure_of(() => two_blocks().split(2, 0.01)) is some(:failed_round_trip(needed))
+    and found.residual == needed
 }
 
 test "dividing a row by its sum doesn't lose the smallest link" {
@@ -135,7 +127,8 @@ test "a refused split names the tolerance that it needs" {
 
   // The second block needs more repair than the first.
   given = yearly([[0.999, 0, 0, 0], [0, 0.8, 0.2, 0], [0, 0, 0.7, 0.3], [0, 0, 0, 1]])
-  needed = refusal(() => given.split(parts, tolerance)) else panic("it needs repair")
+  some(:failed_round_trip(needed)) =
+    failure_of(() => given.split(parts, tolerance)) else panic("it needs repair")
   expect given.split(parts, needed).residual == needed
 }
 
@@ -212,12 +205,6 @@ fn are_residuals(found: [Block], again: Matrix, given: Matrix) -> Bool {
 
     block.residual is some(residual) and (residual - miss / largest).abs() <= 1e-14
   })
-}
-
-fn plain_power(square: Matrix, exponent: Int) -> Matrix {
-  var power = Matrix.identity(square.width)
-  for _ in 0..exponent { power = plain_product(power, square) }
-  power
 }
 
 fn places_below(square: Matrix, limit: F64) -> List<(Int, Int)> {
@@ -301,7 +288,8 @@ test "a rating table's figures add up, though each one rounded by itself wouldn'
 test "figures that don't lead back are refused, with the tolerance that they need" {
   // To one decimal, nobody moves in a month, and so nobody does in a year.
   given = yearly([[0.9, 0.1], [0.2, 0.8]])
-  needed = refusal(() => given.split(12, each(0.0, 0.2), decimals: 1)) else panic("it's far off")
+  some(:failed_round_trip(needed)) =
+    failure_of(() => given.split(12, each(0.0, 0.2), decimals: 1)) else panic("it's far off")
   expect rounds_to(needed, 0.222222)
   found = given.split(12, needed, decimals: 1)
   expect found.value.chances == Matrix.identity(2) and found.residual == needed
@@ -382,9 +370,7 @@ test "rates fail as a continuous system does" {
 }
 
 test "a table from rates is their exponential, with its blocks and methods" (moves: Moves) {
-  (weights, step) = (moves.weights(), each(1e-9, 0.3, 50.0))
-  given =
-    Matrix.filled_by(5, 5, (i, j) => if i == j { -weights.rows[i].sum() } else { weights.at(i, j) })
+  (given, step) = (with_diagonal(moves.weights()), each(1e-9, 0.3, 50.0))
   (found, plain) = (Rates { matrix: given }.to_table(step), apply(given.scaled(step), :exp))
   expect is_valid_table(found.value.chances, given)
   expect is_close(found.value.chances, plain.value, 1e-12) and found.blocks == plain.blocks
@@ -415,7 +401,8 @@ test "a wider tolerance accepts a table that rounding has put off" {
 test "a rating table becomes rates, if the tolerance allows its repairs" {
   found = ratings().to_rates(0.001)
   expect rounds_to(found.residual, 0.000343)
-  expect refusal(() => ratings().to_rates(each(0.0, 1e-10))) == found.residual
+  expect failure_of(() => ratings().to_rates(each(0.0, 1e-10))) is some(:failed_round_trip(needed))
+    and found.residual == needed
   expect rounded(found.value.matrix)[0]
     == [-0.116021, 0.107376, 0.004118, 0.001244, 0.003283, 0, 0, 0]
   expect "{found.value.matrix.rows[7]}" == "[0, 0, 0, 0, 0, 0, 0, 0]"
@@ -491,8 +478,7 @@ test "so do their figures" (entries: [Extreme; 16], decimals: Decimals) {
 test "so do extreme rates" (entries: [Extreme; 9], step: Extreme) {
   moves =
     Matrix.filled_by(3, 3, (i, j) => if i == j { 0.0 } else { entries[3 * i + j].value.abs() })
-  given =
-    Matrix.filled_by(3, 3, (i, j) => if i == j { -moves.rows[i].sum() } else { moves.at(i, j) })
+  given = with_diagonal(moves)
   found = Rates { matrix: given }.to_table(step.value.abs(), F64.max_value()) catch _ { return }
   expect is_valid_table(found.value.chances, given)
 }
