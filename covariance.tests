@@ -162,3 +162,67 @@ test "the line for symmetry is drawn at the noise of a correlation, in any units
   square = Matrix.filled_by(2, 2, (i, j) => units[i] * plain.at(i, j) * units[j])
   expect is_covariance(square) == is_inside
 }
+
+test "a covariance of too few samples has a square root" (seed: u32, count: u8) {
+  samples = random_matrix(seed, 6, 1 + count % 5)
+  covariance =
+    plain_product(samples, Matrix.filled_by(samples.width, 6, (i, j) => samples.at(j, i)))
+  root = apply(covariance, :sqrt).value
+  expect is_close(plain_product(root, root), covariance, 1e-12)
+}
+
+// The expected values were worked out to 80 digits by mpmath. The eigenvalues span 40 orders of
+// magnitude.
+test "a covariance in mixed units is whitened without cancellation" {
+  covariance = Matrix([[2, 1e20, 1e10], [1e20, 3e40, 1e30], [1e10, 1e30, 4e20]])
+  expected = Matrix([
+    [0.8043996665398437, -2.1938172724130423e-21, -1.4625448481593097e-11],
+    [-2.1938172724130423e-21, 5.773502691954284e-21, -1.7407765593246408e-21],
+    [-1.4625448481593097e-11, -1.7407765593246408e-21, 5.222329678697527e-11],
+  ])
+  expect is_close(apply(covariance, :power(-0.5)).value, expected, 1e-13)
+}
+
+// The expected values in the next two tests are also from mpmath.
+test "so is one whose smallest variance is 62 orders of magnitude below its largest" {
+  covariance = Matrix([
+    [4.367350081778262e-25, 7.978489625336011, -1.0053999477957907e-30],
+    [7.978489625336011, 1.2050227430700997e27, -9.355849279011168e-5],
+    [-1.0053999477957907e-30, -9.355849279011168e-5, 1.5243723419537076e-35],
+  ])
+
+  found = apply(covariance, :power(-0.5)).value
+  expect (found.at(2, 2) / 3.629338166900165e17).is_near(1.0, 1e-12)
+}
+
+test "a covariance in mixed units isn't taken to have a negative eigenvalue" {
+  covariance = Matrix([
+    [9.5056726097694e19, 0.032172202434046684, -8.089425313902242e20],
+    [0.032172202434046684, 2.1839957091444903e-22, -10.30124168094592],
+    [-8.089425313902242e20, -10.30124168094592, 8.90010137459868e23],
+  ])
+
+  found = apply(covariance, :power(0.3)).value
+  expect (found.at(1, 1) / 2.4629638316865584e-7).is_near(1.0, 1e-12)
+}
+
+fn trace_of_log(square: Matrix) -> F64 {
+  log = apply(square, :log).value
+  List.filled_by(log.width, i => log.at(i, i)).sum()
+}
+
+// A round trip can't see a small eigenvalue. But the inverse is ruled by the smallest, and the
+// logarithm's trace is that of the determinant, in which they all count.
+test "a covariance's logarithm and whitening are right in any units" (seed: u32) {
+  size = each(3, 5)
+  (samples, units) = (random_matrix(seed, size, size), random_units(seed +% 1, size))
+  plain = plain_product(samples, Matrix.filled_by(size, size, (i, j) => samples.at(j, i)))
+    .plus(Matrix.identity(size), 0.1)
+  covariance = Matrix.filled_by(size, size, (i, j) => plain.at(i, j) * (units[i] * units[j]))
+  expected_trace = trace_of_log(plain) + 2.0 * units.sum(unit => unit.ln())
+  expect (trace_of_log(covariance) - expected_trace).abs() < 1e-10
+
+  (whitening, inverse) = (apply(covariance, :power(-0.5)).value, apply(plain, :power(-1)).value)
+  expected = Matrix.filled_by(size, size, (i, j) => inverse.at(i, j) / (units[i] * units[j]))
+  expect is_close(plain_product(whitening, whitening), expected, 1e-10)
+}

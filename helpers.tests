@@ -1,5 +1,6 @@
 // What the tests share. The arithmetic here is plain, and uses none of the package's.
 import random
+import ./matfun { default_tolerance }
 import ./matrix { Matrix }
 import ./problem { Problem }
 
@@ -63,6 +64,14 @@ fn differs_by_at_most(actual: Matrix, expected: Matrix, allowed: fn(F64) -> F64)
   }
 
   true
+}
+
+// Large matrices are scaled down exactly, or the plain product could overflow partway through a
+// sum.
+pub fn squares_to(root: Matrix, square: Matrix) -> Bool {
+  scale = if square.largest_entry() > 1e300 { 1.0.ldexp(-16) } else { 1.0 }
+  product = plain_product(root.scaled(scale), root.scaled(scale))
+  is_close(product, square.scaled(scale * scale), default_tolerance)
 }
 
 // Returns none if the call succeeds.

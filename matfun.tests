@@ -1,6 +1,6 @@
 import random
 import ./helpers {
-  Extreme, is_close, is_each_close, plain_product, random_matrix, random_units, rotation,
+  Extreme, is_close, is_each_close, plain_product, random_matrix, rotation, squares_to,
 }
 import ./powers { rounded_power }
 
@@ -329,87 +329,7 @@ test "an ill-conditioned matrix has negative fractional powers" {
   expect apply(hilbert, :power(each(-0.5, -0.9, -2.5))) succeeds
 }
 
-test "a transition that forgets where it started is its own root" {
-  forgetful = Matrix([[0.1, 0.2, 0.7], [0.1, 0.2, 0.7], [0.1, 0.2, 0.7]])
-  function = each(Function.sqrt, :root(12), :power(2.7))
-  expect is_close(apply(forgetful, function).value, forgetful, 1e-15)
-}
-
-// Its iteration is slow enough for the root to be doubted, but it has no negative eigenvalue.
-test "a network of one-way links has a root" {
-  network = Matrix([
-    [2564, 0, -2564, 0, 0, 0, 0, 0],
-    [0, 34720, 0, 0, 0, -11770, -22950, 0],
-    [-35872, 0, 35931, 0, 0, 0, 0, -59],
-    [0, 0, 0, 31, -31, 0, 0, 0],
-    [0, 0, 0, -557, 15045, 0, -14488, 0],
-    [0, 0, 0, 0, 0, 366, 0, -366],
-    [0, -4, 0, 0, -14398, 0, 14402, 0],
-    [0, 0, -168245, 0, 0, 0, 0, 168245],
-  ])
-
-  expect squares_to(apply(network, :sqrt).value, network)
-}
-
-test "a covariance of too few samples has a square root" (seed: u32, count: u8) {
-  samples = random_matrix(seed, 6, 1 + count % 5)
-  covariance =
-    plain_product(samples, Matrix.filled_by(samples.width, 6, (i, j) => samples.at(j, i)))
-  root = apply(covariance, :sqrt).value
-  expect is_close(plain_product(root, root), covariance, 1e-12)
-}
-
-test "rounding doesn't give a singular matrix a logarithm or an inverse" {
-  square = Matrix([[0.1, 0.2, 0.3], [0.4, 0.5, 0.6], [0.7, 0.8, 0.9]])
-  expect apply(square, each(Function.log, :power(-1), :power(-0.5))) fails :singular
-}
-
-// Every row adds up to exactly zero.
-test "a network with one strong link and one weak one is singular, and has roots" {
-  strong = each(598.0, 787.0, 898.0, 104307.0)
-  network = Matrix([[strong + 1.0, -strong, -1], [-strong, strong, 0], [-1, 0, 1]])
-  expect apply(network, each(Function.power(-1), :log)) fails :singular
-  root = apply(network, :root(3)).value
-  expect root.rows.all(row => row.sum().abs() < 1e-10)
-}
-
-expect apply(Matrix([[0, 1], [0, 0]]), each(Function.sqrt, :root(3))) fails :singular
-
-// The expected values were worked out to 80 digits by mpmath. The eigenvalues span 40 orders of
-// magnitude.
-test "a covariance in mixed units is whitened without cancellation" {
-  covariance = Matrix([[2, 1e20, 1e10], [1e20, 3e40, 1e30], [1e10, 1e30, 4e20]])
-  expected = Matrix([
-    [0.8043996665398437, -2.1938172724130423e-21, -1.4625448481593097e-11],
-    [-2.1938172724130423e-21, 5.773502691954284e-21, -1.7407765593246408e-21],
-    [-1.4625448481593097e-11, -1.7407765593246408e-21, 5.222329678697527e-11],
-  ])
-  expect is_close(apply(covariance, :power(-0.5)).value, expected, 1e-13)
-}
-
-// The expected values in the next three tests are also from mpmath.
-test "so is one whose smallest variance is 62 orders of magnitude below its largest" {
-  covariance = Matrix([
-    [4.367350081778262e-25, 7.978489625336011, -1.0053999477957907e-30],
-    [7.978489625336011, 1.2050227430700997e27, -9.355849279011168e-5],
-    [-1.0053999477957907e-30, -9.355849279011168e-5, 1.5243723419537076e-35],
-  ])
-
-  found = apply(covariance, :power(-0.5)).value
-  expect (found.at(2, 2) / 3.629338166900165e17).is_near(1.0, 1e-12)
-}
-
-test "a covariance in mixed units isn't taken to have a negative eigenvalue" {
-  covariance = Matrix([
-    [9.5056726097694e19, 0.032172202434046684, -8.089425313902242e20],
-    [0.032172202434046684, 2.1839957091444903e-22, -10.30124168094592],
-    [-8.089425313902242e20, -10.30124168094592, 8.90010137459868e23],
-  ])
-
-  found = apply(covariance, :power(0.3)).value
-  expect (found.at(1, 1) / 2.4629638316865584e-7).is_near(1.0, 1e-12)
-}
-
+// The expected value was worked out by mpmath.
 test "a matrix whose entries differ widely in size has an accurate inverse" {
   square = Matrix([
     [3.78e-10, 9.43e-12, 0, -1.1e-10],
@@ -419,27 +339,6 @@ test "a matrix whose entries differ widely in size has an accurate inverse" {
   ])
 
   expect (apply(square, :power(-1)).value.at(0, 3) / 162871545707.96875).is_near(1.0, 1e-12)
-}
-
-fn trace_of_log(square: Matrix) -> F64 {
-  log = apply(square, :log).value
-  List.filled_by(log.width, i => log.at(i, i)).sum()
-}
-
-// A round trip can't see a small eigenvalue. But the inverse is ruled by the smallest, and the
-// logarithm's trace is that of the determinant, in which they all count.
-test "a covariance's logarithm and whitening are right in any units" (seed: u32) {
-  size = each(3, 5)
-  (samples, units) = (random_matrix(seed, size, size), random_units(seed +% 1, size))
-  plain = plain_product(samples, Matrix.filled_by(size, size, (i, j) => samples.at(j, i)))
-    .plus(Matrix.identity(size), 0.1)
-  covariance = Matrix.filled_by(size, size, (i, j) => plain.at(i, j) * (units[i] * units[j]))
-  expected_trace = trace_of_log(plain) + 2.0 * units.sum(unit => unit.ln())
-  expect (trace_of_log(covariance) - expected_trace).abs() < 1e-10
-
-  (whitening, inverse) = (apply(covariance, :power(-0.5)).value, apply(plain, :power(-1)).value)
-  expected = Matrix.filled_by(size, size, (i, j) => inverse.at(i, j) / (units[i] * units[j]))
-  expect is_close(plain_product(whitening, whitening), expected, 1e-10)
 }
 
 test "extreme entries give a checked answer or a failure, and never a panic" (
@@ -466,19 +365,6 @@ test "so do their fractional powers, which generated functions seldom ask for" (
   expect found.value.is_finite()
     and found.residual is some(residual)
     and residual <= default_tolerance
-}
-
-// Large matrices are scaled down exactly, or the plain product could overflow partway through a
-// sum.
-fn squares_to(root: Matrix, square: Matrix) -> Bool {
-  scale = if square.largest_entry() > 1e300 { 1.0.ldexp(-16) } else { 1.0 }
-  product = plain_product(root.scaled(scale), root.scaled(scale))
-  is_close(product, square.scaled(scale * scale), default_tolerance)
-}
-
-test "a singular matrix that holds the largest float has a square root" {
-  square = Matrix([[1e17, F64.max_value(), 1e17], [0, 1e17, 0], [1e17, 1, 1e17]])
-  expect squares_to(apply(square, :sqrt).value, square)
 }
 
 // Most of these have no root, so this tries the check on whatever the iterations make of them.
@@ -544,32 +430,6 @@ test "a logarithm or a root that can't lead back is still given, if the toleranc
   (function, link) = each((Function.log, 0.7 / 0.3), (Function.root(4), 0.7 / 4.0 / 0.3.pow(0.75)))
   expect apply(stages, function) fails :failed_round_trip(_)
   expect apply(stages, function, 1e9).value.at(0, 1).is_near(link, 1e-12)
-}
-
-test "zero eigenvalues that lack an eigenvector rule out every root and fractional power" {
-  square = each(
-    Matrix([[-4, 2, -4], [40, -16, 40], [24, -10, 24]]),
-    Matrix([[20, -3, -17], [16, -3, -13], [16, -3, -13]]),
-    Matrix([[30, 31, 30], [16, 16, 16], [-38, -39, -38]]),
-    Matrix([[-6, 0.2, 12], [0, 0, 0], [-3.6, 0.1, 7.2]]),
-    Matrix([[0, 1, 7], [0, 0, 6], [0, 0, 3]]),
-    Matrix([[0, 0.35, 0.65, 0], [0, 0, 0.6, 0.4], [0, 0, 0, 1], [0, 0, 0, 1]]),
-    Matrix([[0, 0.1, 0.9, 0], [0, 0.9, 0.1, 0], [0, 0, 0, 1], [0, 0, 0, 1]]),
-  )
-
-  for exponent in [1.0 / 12.0, 0.4, 0.75, 2.5] {
-    expect apply(square, :power(exponent)) fails :singular
-  }
-
-  for order in [2, 4, 12] { expect apply(square, :root(order)) fails :singular }
-}
-
-test "one zero eigenvalue doesn't, and nor do tiny ones that lack an eigenvector" {
-  expect apply(Matrix([[4, 2], [0, 0]]), :sqrt).value == Matrix([[2, 1], [0, 0]])
-  tiny = apply(Matrix([[1e-20, 1], [0, 1e-20]]), :sqrt).value
-  expect is_each_close(tiny, Matrix([[1e-10, 5e9], [0, 1e-10]]), 1e-15)
-  mixed = apply(Matrix([[0, 1], [0, 1e-20]]), :sqrt).value
-  expect is_each_close(mixed, Matrix([[0, 1e10], [0, 1e-10]]), 1e-15)
 }
 
 // Group by group, this misses the tolerance by a little.

@@ -1,6 +1,10 @@
+// Singular matrices are recognized, and get just the roots and powers that they have.
 import random
-import ./helpers { is_close, plain_product, random_matrix, random_units, with_diagonal }
-import ./matfun { Function, apply }
+import ./helpers {
+  is_close, is_each_close, plain_product, random_matrix, random_units, squares_to, with_diagonal,
+}
+import ./matfun { Function, Matrix, apply }
+import ./rank { is_singular, reduce }
 
 test "the rank of a product of thin matrices is found despite rounding" (seed: u32, count: u8) {
   rank = 1 + count % 7
@@ -116,4 +120,73 @@ test "none is missing from a smooth table, whose eigenvalues fade into noise" (s
   points = random_matrix(seed, 1, 12).rows[0]
   weights = points.map(x => points.map(y => (-(x - y) * (x - y) / 10.0).exp()))
   expect reduce(Matrix(weights.map(row => row.map(x => x / row.sum())))).core.width < 12
+}
+
+test "a transition that forgets where it started is its own root" {
+  forgetful = Matrix([[0.1, 0.2, 0.7], [0.1, 0.2, 0.7], [0.1, 0.2, 0.7]])
+  function = each(Function.sqrt, :root(12), :power(2.7))
+  expect is_close(apply(forgetful, function).value, forgetful, 1e-15)
+}
+
+// Its iteration is slow enough for the root to be doubted, but it has no negative eigenvalue.
+test "a network of one-way links has a root" {
+  network = Matrix([
+    [2564, 0, -2564, 0, 0, 0, 0, 0],
+    [0, 34720, 0, 0, 0, -11770, -22950, 0],
+    [-35872, 0, 35931, 0, 0, 0, 0, -59],
+    [0, 0, 0, 31, -31, 0, 0, 0],
+    [0, 0, 0, -557, 15045, 0, -14488, 0],
+    [0, 0, 0, 0, 0, 366, 0, -366],
+    [0, -4, 0, 0, -14398, 0, 14402, 0],
+    [0, 0, -168245, 0, 0, 0, 0, 168245],
+  ])
+
+  expect squares_to(apply(network, :sqrt).value, network)
+}
+
+test "rounding doesn't give a singular matrix a logarithm or an inverse" {
+  square = Matrix([[0.1, 0.2, 0.3], [0.4, 0.5, 0.6], [0.7, 0.8, 0.9]])
+  expect apply(square, each(Function.log, :power(-1), :power(-0.5))) fails :singular
+}
+
+// Every row adds up to exactly zero.
+test "a network with one strong link and one weak one is singular, and has roots" {
+  strong = each(598.0, 787.0, 898.0, 104307.0)
+  network = Matrix([[strong + 1.0, -strong, -1], [-strong, strong, 0], [-1, 0, 1]])
+  expect apply(network, each(Function.power(-1), :log)) fails :singular
+  root = apply(network, :root(3)).value
+  expect root.rows.all(row => row.sum().abs() < 1e-10)
+}
+
+test "a singular matrix that holds the largest float has a square root" {
+  square = Matrix([[1e17, F64.max_value(), 1e17], [0, 1e17, 0], [1e17, 1, 1e17]])
+  expect squares_to(apply(square, :sqrt).value, square)
+}
+
+expect apply(Matrix([[0, 1], [0, 0]]), each(Function.sqrt, :root(3))) fails :singular
+
+test "zero eigenvalues that lack an eigenvector rule out every root and fractional power" {
+  square = each(
+    Matrix([[-4, 2, -4], [40, -16, 40], [24, -10, 24]]),
+    Matrix([[20, -3, -17], [16, -3, -13], [16, -3, -13]]),
+    Matrix([[30, 31, 30], [16, 16, 16], [-38, -39, -38]]),
+    Matrix([[-6, 0.2, 12], [0, 0, 0], [-3.6, 0.1, 7.2]]),
+    Matrix([[0, 1, 7], [0, 0, 6], [0, 0, 3]]),
+    Matrix([[0, 0.35, 0.65, 0], [0, 0, 0.6, 0.4], [0, 0, 0, 1], [0, 0, 0, 1]]),
+    Matrix([[0, 0.1, 0.9, 0], [0, 0.9, 0.1, 0], [0, 0, 0, 1], [0, 0, 0, 1]]),
+  )
+
+  for exponent in [1.0 / 12.0, 0.4, 0.75, 2.5] {
+    expect apply(square, :power(exponent)) fails :singular
+  }
+
+  for order in [2, 4, 12] { expect apply(square, :root(order)) fails :singular }
+}
+
+test "one zero eigenvalue doesn't, and nor do tiny ones that lack an eigenvector" {
+  expect apply(Matrix([[4, 2], [0, 0]]), :sqrt).value == Matrix([[2, 1], [0, 0]])
+  tiny = apply(Matrix([[1e-20, 1], [0, 1e-20]]), :sqrt).value
+  expect is_each_close(tiny, Matrix([[1e-10, 5e9], [0, 1e-10]]), 1e-15)
+  mixed = apply(Matrix([[0, 1], [0, 1e-20]]), :sqrt).value
+  expect is_each_close(mixed, Matrix([[0, 1e10], [0, 1e-10]]), 1e-15)
 }
