@@ -1,4 +1,5 @@
 import ./helpers { is_close, is_each_close, plain_product, random_matrix, rotation }
+import ./matfun { apply }
 
 test "each degree is accurate up to its limit, and squaring takes over from there" {
   (angle, degree, squarings) = each(
@@ -74,4 +75,17 @@ test "the units that the states are in make no difference" (seed: u32) {
   in_units = exponential(Matrix.filled_by(4, 4, (i, j) => a.at(i, j) * units[i] / units[j])).value
   converted = Matrix.filled_by(4, 4, (i, j) => in_units.at(i, j) * units[j] / units[i])
   expect is_close(converted, taylor_series(a), 1e-13)
+}
+
+test "the exponential of zero is exactly the identity" {
+  size = each(0..6)
+  expect apply(Matrix.zero(size, size), :exp).value == Matrix.identity(size)
+}
+
+expect apply(Matrix([[710]]), :exp) fails :overflow
+
+test "the exponentials of a matrix and its negative are inverses" (seed: u32, size: u8) {
+  a = random_matrix(seed, size % 9, size % 9)
+  product = plain_product(apply(a, :exp).value, apply(a.scaled(-1.0), :exp).value)
+  expect is_close(product, Matrix.identity(a.width), 1e-12)
 }

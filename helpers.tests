@@ -15,6 +15,17 @@ pub fn random_units(seed: u32, count: Size) -> List<F64> {
   random_matrix(seed, 1, count).rows[0].map(x => 10.0.pow(25.0 * x))
 }
 
+pub type Group = a | b | c
+
+// Only indexes in the same group are linked. The diagonal is heavy enough to keep every eigenvalue
+// in the right half of the plane.
+pub fn grouped_matrix(seed: u32, groups: [Group]) -> Matrix {
+  noise = random_matrix(seed, groups.size, groups.size)
+  Matrix.filled_by(groups.size, groups.size, (i, j) => {
+    if i == j { F64(groups.size) } else if groups[i] == groups[j] { noise.at(i, j) } else { 0.0 }
+  })
+}
+
 pub fn rotation(angle: F64) -> Matrix {
   Matrix([[angle.cos(), -angle.sin()], [angle.sin(), angle.cos()]])
 }

@@ -1,20 +1,14 @@
 import random
 import ./helpers {
-  Extreme, is_close, is_each_close, plain_product, random_matrix, rotation, squares_to,
+  Extreme, Group, grouped_matrix, is_close, is_each_close, plain_product, random_matrix, rotation,
+  squares_to,
 }
 import ./powers { rounded_power }
-
-test "the exponential of zero is exactly the identity" {
-  size = each(0..6)
-  expect apply(Matrix.zero(size, size), :exp).value == Matrix.identity(size)
-}
 
 test "a matrix must be square and finite" {
   expect apply(Matrix([[1, 2]]), :exp) fails :not_square
   expect apply(Matrix([[each(F64.nan(), F64.infinity())]]), :exp) fails :not_finite
 }
-
-expect apply(Matrix([[710]]), :exp) fails :overflow
 
 test "each block gets a method of its own" {
   found = apply(Matrix([[0, 0, -40], [0, 2, 0], [40, 0, 0]]), :exp)
@@ -25,17 +19,6 @@ test "each block gets a method of its own" {
 
   (cos, sin) = (40.0.cos(), 40.0.sin())
   expect is_close(found.value, Matrix([[cos, 0, -sin], [0, 2.0.exp(), 0], [sin, 0, cos]]), 1e-14)
-}
-
-type Group = a | b | c
-
-// Only indexes in the same group are linked. The diagonal is heavy enough to keep every eigenvalue
-// in the right half of the plane.
-fn grouped_matrix(seed: u32, groups: [Group]) -> Matrix {
-  noise = random_matrix(seed, groups.size, groups.size)
-  Matrix.filled_by(groups.size, groups.size, (i, j) => {
-    if i == j { F64(groups.size) } else if groups[i] == groups[j] { noise.at(i, j) } else { 0.0 }
-  })
 }
 
 test "independent blocks stay apart, and come out as they would alone" (seed: u32, all: [Group]) {
@@ -53,101 +36,9 @@ test "independent blocks stay apart, and come out as they would alone" (seed: u3
   }
 }
 
-test "the exponentials of a matrix and its negative are inverses" (seed: u32, size: u8) {
-  a = random_matrix(seed, size % 9, size % 9)
-  product = plain_product(apply(a, :exp).value, apply(a.scaled(-1.0), :exp).value)
-  expect is_close(product, Matrix.identity(a.width), 1e-12)
-}
-
 test "an absorbing state is never left, wherever it's listed" {
   rates = Matrix([[0, 0, 0], [9, -10, 1], [7, 3, -10]])
   expect apply(rates, :exp).value.rows[0] == [1.0, 0.0, 0.0]
-}
-
-test "an integer power needs a square matrix and an exponent of 0 or more" {
-  expect integer_power([[1, 2], [3, 4]], 2) == [[7, 10], [15, 22]]
-  expect integer_power([], 5) == []
-  expect integer_power([[1, 2], [3]], 2) fails :not_square
-  expect integer_power([[1]], -1) fails :bad_exponent
-}
-
-test "a whole power of floats that are all integers is exact, or overflows" {
-  step = Matrix([[1, 1], [1, 0]])
-  found = apply(step, :power(77))
-  expect found.value.at(0, 0) == 8944394323791464.0 and found.blocks[0].method == :exact_integers
-
-  // This has an odd entry above 2^53.
-  expect apply(step, :power(78)) fails :overflow
-  expect apply(step, :power(1000)) fails :overflow
-  expect apply(Matrix([[2]]), :power(62)).value == Matrix([[4611686018427387904.0]])
-}
-
-type Small = Int where -3 <= it <= 3
-
-test "interleaved blocks of integers have the powers that Ints do" (
-  entries: [Small; 25],
-  groups: [Group; 5],
-) {
-  rows = List.filled_by(5, i => List.filled_by(5, j => if groups[i] == groups[j] {
-    Int(entries[5 * i + j])
-  } else {
-    0
-  }))
-
-  square = Matrix(rows.map(row => row.map(n => F64(n))))
-  for exponent in 0..60 {
-    expected = integer_power(rows, exponent) catch _ { break }
-    if expected.flatten().all(n => F64(n).to_int() == n) {
-      found = apply(square, :power(F64(exponent))).value
-      expect found.rows == expected.map(row => row.map(n => F64(n)))
-    } else {
-      expect apply(square, :power(F64(exponent))) fails :overflow
-    }
-  }
-}
-
-test "the powers 0 and 1 never overflow" {
-  huge = Matrix([[1e300, 1], [0, 0]])
-  expect apply(huge, :power(0)).value == Matrix.identity(2)
-  expect apply(huge, :power(1)).value == huge
-  expect apply(huge, :power(2)) fails :overflow
-}
-
-test "one entry that isn't an integer lets every block be rounded" {
-  found = apply(Matrix([[3, 0], [0, 0.5]]), :power(100))
-  expect (found.value.at(0, 0) / 3.0.pow(100.0)).is_near(1.0, 1e-14)
-  expect found.blocks.all(block => block.method == :repeated_squaring)
-  expect apply(Matrix([[3, 0], [0, 0.5]]), :power(1000)) fails :overflow
-}
-
-test "a whole power matches repeated multiplication" (seed: u32, exponent: u8) {
-  a = grouped_matrix(seed, [:a, :a, :a, :a])
-  var expected = Matrix.identity(4)
-  for _ in 0..exponent % 40 { expected = plain_product(expected, a) }
-  expect is_close(apply(a, :power(F64(exponent % 40))).value, expected, 1e-12)
-}
-
-test "a negative power needs an inverse" {
-  expect apply(Matrix([[2, 1], [1, 1]]), :power(-2)).value == Matrix([[2, -3], [-3, 5]])
-  expect apply(Matrix([[1, 2], [2, 4]]), :power(-1)) fails :singular
-  expect apply(Matrix([[0]]), :power(-1)) fails :singular
-}
-
-test "an overflow on the way to an inverse is reported" {
-  expect apply(Matrix([[1e308, 1e308], [-1e308, 1e308]]), :power(-1)) fails :overflow
-}
-
-test "an inverse near the end of a float's range is right, or else overflows" (seed: u32) {
-  (size, shift) = (each(2, 3, 5), each(-1000, 1000, 1022, 1023))
-  plain = random_matrix(seed, size, size).scaled(1.99)
-  found = apply(plain.scaled(1.0.ldexp(shift)), :power(-1)) catch problem {
-    expect problem is :overflow and shift != 1000
-    return
-  }
-
-  inverse = found.value.scaled(1.0.ldexp(shift))
-  allowed = 1e-12 * max(inverse.largest_entry(), 1.0)
-  expect is_close(plain_product(plain, inverse), Matrix.identity(size), allowed)
 }
 
 test "an exponent must be within an Int's range" {
@@ -327,18 +218,6 @@ test "a fractional power that fades to zero isn't a failure on the way" {
 test "an ill-conditioned matrix has negative fractional powers" {
   hilbert = Matrix.filled_by(8, 8, (i, j) => 1.0 / F64(i + j + 1))
   expect apply(hilbert, :power(each(-0.5, -0.9, -2.5))) succeeds
-}
-
-// The expected value was worked out by mpmath.
-test "a matrix whose entries differ widely in size has an accurate inverse" {
-  square = Matrix([
-    [3.78e-10, 9.43e-12, 0, -1.1e-10],
-    [0, 76500, -9.07e10, 0],
-    [-9.04e-9, 4.14e8, 1.42e11, 9.5e7],
-    [0, 0, 4.21e-8, 1.83e-12],
-  ])
-
-  expect (apply(square, :power(-1)).value.at(0, 3) / 162871545707.96875).is_near(1.0, 1e-12)
 }
 
 test "extreme entries give a checked answer or a failure, and never a panic" (
