@@ -51,6 +51,13 @@ pub fn plain_power(square: Matrix, exponent: Int) -> Matrix {
   power
 }
 
+// The basis is the columns of a matrix whose inverse is known.
+pub fn in_mixed_basis(square: Matrix) -> Matrix {
+  vectors = Matrix([[1, 1, 0], [1, 2, 1], [0, 1, 2]])
+  inverse = Matrix([[3, -2, 1], [-2, 2, -1], [1, -1, 1]])
+  plain_product(plain_product(vectors, square), inverse)
+}
+
 pub fn rounded(square: Matrix, digits: Int = 6) -> List<List<F64>> {
   square.rows.map(row => row.map(x => x.round_to(digits)))
 }
