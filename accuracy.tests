@@ -106,7 +106,7 @@ test "large entries alone are no reason to refuse an exponential, and nor is fad
 }
 
 // The fast rotation is out of phase on the way, but has died out by the end.
-test "nor is an error that dies out" {
+test "an exponential isn't refused for an error that dies out" {
   found = apply(Matrix([[-100, 1e13, 0], [-1e13, -100, 1], [0, 0, 0]]), :exp)
   expect is_close(found.value, Matrix([[0, 0, 1e-13], [0, 0, 0], [0, 0, 1]]), 1e-12)
 }
@@ -295,7 +295,7 @@ test "a rounded whole power is accurate or refused, and only refused if it's har
   expect is_close(found.value, known.expected, near_limit) and found.residual is none
 }
 
-test "so is the whole part of a fractional power" (seed: u32) {
+test "the whole part of a fractional power is accurate or refused" (seed: u32) {
   var rng = random.new(seed)
   strength = 10.0.pow(15.0 * rng.float())
   (known, whole) = known_power(edit rng, :equilibrium, strength)
@@ -327,7 +327,7 @@ test "a high power isn't refused where rounding does no harm" {
   expect is_close(apply(square, :power(exponent)).value, expected, 1e-9)
 }
 
-test "nor is one that passes through the smallest floats as it fades" {
+test "a power isn't refused for passing through the smallest floats as it fades" {
   for exponent in 1000..1100 {
     expect apply(Matrix([[0.3, 0.1], [0.2, 0.4]]), :power(F64(exponent))) succeeds
   }

@@ -19,7 +19,7 @@ test "a Gaussian kernel on 50 points has roots and positive powers" {
   expect is_close(plain_product(plain_product(root, root), root), square, 1e-10)
 }
 
-test "it has no logarithm and no negative power" {
+test "a Gaussian kernel on 50 points has no logarithm and no negative power" {
   expect apply(kernel(50, 50.0), each(Function.log, :power(-0.5), :power(-1))) fails :singular
 }
 
@@ -67,7 +67,7 @@ test "any covariance has roots and positive powers, which lead back to it" (
 
 // Its negative eigenvalues may be tiny beside its largest, but not beside the entries they come
 // from.
-test "one that's indefinite by more than rounding has none, in any units" (
+test "a kernel that's indefinite by more than rounding has no root, in any units" (
   seed: u32,
   shape: Shape,
   has_units: Bool,
@@ -79,7 +79,7 @@ test "one that's indefinite by more than rounding has none, in any units" (
 }
 
 // Its correlations add up to 12.53 in a row, so the line is at 1.8e-13.
-test "the line is drawn at the noise of a row's correlations" {
+test "a covariance's eigenvalue may be negative by the noise of a row's correlations" {
   square = kernel(50, 50.0)
   expect apply(square.plus(Matrix.identity(50), -1.7e-13), :sqrt).blocks[0].method
     is :eigenvectors(_)
@@ -89,7 +89,7 @@ test "the line is drawn at the noise of a row's correlations" {
   )
 }
 
-test "a negative eigenvalue just inside that line still counts as zero" {
+test "a covariance's negative eigenvalue counts as zero, even if it's only just within noise" {
   square =
     each(kernel(50, 50.0).plus(Matrix.identity(50), -1.7e-13), Matrix([[1, 1], [1, 1.0 - 4e-14]]))
   expect apply(square, :sqrt) succeeds
@@ -184,7 +184,7 @@ test "a covariance in mixed units is whitened without cancellation" {
 }
 
 // The expected values in the next two tests are also from mpmath.
-test "so is one whose smallest variance is 62 orders of magnitude below its largest" {
+test "a covariance is whitened though its variances span 62 orders of magnitude" {
   covariance = Matrix([
     [4.367350081778262e-25, 7.978489625336011, -1.0053999477957907e-30],
     [7.978489625336011, 1.2050227430700997e27, -9.355849279011168e-5],

@@ -21,7 +21,7 @@ test "a fractional power's round trip refuses any answer but the right one" (see
   expect found.residual(block, wrong) > 1e-10
 }
 
-test "it does so when the states are in very different units" {
+test "a fractional power's round trip refuses a wrong answer in very different units" {
   block = Matrix([[4, 1e20], [2e-20, 3]])
   (whole, fraction) = each((-2, -0.5), (0, -0.5), (2, 0.5))
   found = find_power(block, whole, fraction)

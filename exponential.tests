@@ -1,7 +1,7 @@
 import ./helpers { is_close, is_each_close, plain_product, random_matrix, rotation }
 import ./matfun { apply }
 
-test "each degree is accurate up to its limit, and squaring takes over from there" {
+test "each degree of approximant is accurate up to its limit, and squaring takes over from there" {
   (angle, degree, squarings) = each(
     (0.0149, 3, 0),
     (0.2539, 5, 0),
@@ -26,7 +26,7 @@ fn taylor_series(a: Matrix) -> Matrix {
   total
 }
 
-test "it matches the Taylor series" (seed: u32, size: u8, scale: u8) {
+test "an exponential matches the Taylor series" (seed: u32, size: u8, scale: u8) {
   a = random_matrix(seed, size % 7, size % 7).scaled(F64(scale) / 128.0)
   expect is_close(exponential(a).value, taylor_series(a), 1e-12)
 }
@@ -37,7 +37,7 @@ test "a slow rate survives beside a fast one" {
   expect is_each_close(found.value, Matrix([[0, slow], [0, slow]]), 1e-14)
 }
 
-test "a huge entry off the diagonal doesn't spoil the others" {
+test "a huge entry off the diagonal doesn't spoil the rest of an exponential" {
   expected = Matrix([[1.0.exp(), 1e200 * 1.0.sinh()], [0, (-1.0).exp()]])
   expect is_each_close(exponential(Matrix([[1, 1e200], [0, -1]])).value, expected, 1e-14)
 }
@@ -49,7 +49,7 @@ test "an answer too large for a float is an overflow, and one too small is zero"
 }
 
 // The expected values were worked out to 80 digits by mpmath.
-test "hard cases match a reference" {
+test "hard exponentials match a reference" {
   cancelling =
     Matrix([[-0.7357587581447531, 0.5518190996580977], [-1.4715175990882605, 1.1036382407155725]])
   expect is_close(exponential(Matrix([[-49, 24], [-64, 31]])).value, cancelling, 1e-12)
@@ -69,7 +69,7 @@ test "hard cases match a reference" {
   expect is_each_close(exponential(Matrix([[-100, 1], [2, -101]])).value, tiny, 1e-12)
 }
 
-test "the units that the states are in make no difference" (seed: u32) {
+test "the units that the states are in make no difference to an exponential" (seed: u32) {
   a = random_matrix(seed, 4, 4)
   units = [1.0, 1e20, 1e10, 1e30]
   in_units = exponential(Matrix.filled_by(4, 4, (i, j) => a.at(i, j) * units[i] / units[j])).value

@@ -28,7 +28,7 @@ test "fast stages in a row give their rates back" {
   expect found.repairs.all(repair => repair.value >= -1e-6)
 }
 
-test "they're split into days and months" {
+test "fast stages in a row are split into days and months" {
   yearly = table_of(chain([120, 200, 52]))
   expect rounded(yearly.split(365).value.chances, 7)[0]
     == [0.7198106, 0.2125111, 0.0643489, 0.0033293]
@@ -133,7 +133,7 @@ test "a slow state between fast ones doesn't cost a table the powers that its fl
   expect is_close(found, table_of(chain(speeds), exponent).chances, 1e-9)
 }
 
-test "nor its roots, if they're long enough for the fast states to empty" {
+test "a table is split into parts that are long enough for its fast states to empty" {
   rates = chain([192, 117, 365, 365, 0.12])
   expect is_close(table_of(rates).split(3).value.chances, table_of(rates, 1.0 / 3.0).chances, 1e-7)
 }

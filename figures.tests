@@ -44,11 +44,14 @@ test "figures are the nearest ones that add up to 1" (seed: u32, decimals: Decim
   expect is_rounded_well(random_matrix(seed, 1, 7).rows[0].map(x => x.abs().powi(spread)), decimals)
 }
 
-test "so are those of extreme chances" (entries: [Extreme; 5], decimals: Decimals) {
+test "the figures of extreme chances are the nearest ones that add up to 1" (
+  entries: [Extreme; 5],
+  decimals: Decimals,
+) {
   expect is_rounded_well(entries.map(entry => entry.value.abs() / 8.0) + [0.125], decimals)
 }
 
-test "a very long row adds up too" {
+test "the figures of a very long row add up to 1" {
   weights = random_matrix(0, 1, 20_000).rows[0].map(x => x.abs())
   total = weights.sum()
   decimals: Decimals = each(1, 4, 12)

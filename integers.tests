@@ -23,7 +23,7 @@ test "terms may cancel after their sum has outgrown 128 bits" {
   expect power(List.filled(6, row), 2) == List.filled(6, List.filled(6, 0))
 }
 
-test "what's left after they cancel is exact, whichever way the sum went first" {
+test "what's left after huge terms cancel is exact, whichever way the sum went first" {
   (large, sign) = (Int.max_value(), each(1, -1))
   row = [1, 1, 1, 1, 1, -1, -1, -1, -1, -1].map(x => sign * x * large) + [7]
   expect dot(row, nonzero_positions(row), List.filled(10, large) + [-3]) == -21

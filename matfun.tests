@@ -49,7 +49,7 @@ test "a large block doesn't hide a small one's failed round trip" {
   expect apply(Matrix([[4, 0], [0, 0]]), :sqrt, 0.0).residual == 0.0
 }
 
-test "a tolerance can't turn the check off" {
+test "a tolerance can't turn the round trip off" {
   tolerance = each(-1.0, F64.nan(), F64.infinity())
   expect apply(Matrix.identity(1), :sqrt, tolerance) fails :bad_tolerance
 }
@@ -64,7 +64,8 @@ test "extreme entries give a checked answer or a failure, and never a panic" (
   if function is :sqrt { expect squares_to(found.value, square) }
 }
 
-test "so do their fractional powers, which generated functions seldom ask for" (
+// Generated functions seldom ask for a fractional power.
+test "a fractional power of extreme entries gives a checked answer or a failure" (
   entries: [Extreme; 9],
 ) {
   // A diagonal that isn't negative gives more of them a root.

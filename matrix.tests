@@ -6,7 +6,7 @@ test "rows must be the same length" {
   expect Matrix([]).is_square()
 }
 
-test "sums and products" {
+test "matrices are added, scaled and multiplied" {
   a = Matrix([[1, 2], [3, 4]])
   expect a.plus(Matrix.identity(2), 10.0) == Matrix([[11, 2], [3, 14]])
   expect a.scaled(2.0).minus(a) == a
@@ -28,7 +28,7 @@ test "a product can overwrite another matrix" (seed: u32) {
   expect product == a.times(b)
 }
 
-test "sizes of a matrix" {
+test "a matrix's largest entry and its norm go by magnitudes" {
   a = Matrix([[1, -2], [-4, 3]])
   expect a.largest_entry() == 4.0 and a.norm() == 5.0
 }

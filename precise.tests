@@ -24,7 +24,7 @@ fn nearest_float(n: i128) -> i128 {
   if exponent > 53 { digits * (i128(1) << (exponent - 53)) } else { n }
 }
 
-test "those digits carry on through later arithmetic" (seed: u32) {
+test "a product's extra digits carry on through later arithmetic" (seed: u32) {
   (a, b) = (Precise.of(random_matrix(seed, 5, 5)), Precise.of(random_matrix(seed +% 1, 5, 5)))
   one_way = a.divided(3.0).times(b.scaled(0.7)).scaled(3.0)
   other_way = a.times(b).scaled(-0.7)

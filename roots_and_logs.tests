@@ -19,7 +19,7 @@ test "a square root comes with the residual of squaring it" {
 expect apply(Matrix([[-4]]), :sqrt) fails :negative_eigenvalue
 
 // The eigenvalues are 21, -1 and -1.
-test "a repeated negative eigenvalue is refused too" {
+test "a repeated negative eigenvalue rules out a root and a logarithm" {
   square = Matrix([[8, 6, 9], [6, 3, 6], [9, 6, 8]])
   expect apply(square, each(Function.sqrt, :log, :root(12))) fails :no_convergence
 }

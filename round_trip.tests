@@ -8,7 +8,7 @@ test "the residual is the largest miss, as a share of the largest entry" {
   expect check(original, returned, 0.24) fails :failed_round_trip(_)
 }
 
-test "an infinity or a NaN fails, wherever it is" {
+test "an infinity or a NaN fails a round trip, wherever it is" {
   (bad, row, column) = (each(F64.nan(), F64.infinity()), each(0, 1), each(0, 1))
   returned = Matrix.filled_by(2, 2, (i, j) => if i == row and j == column { bad } else { 1.0 })
   expect check(Matrix([[1, 1], [1, 1]]), returned, 1e300) fails :failed_round_trip(_)

@@ -55,7 +55,7 @@ test "an exactly singular matrix is recognized, however its entries differ in si
   expect reduce(network(seed, size, true)).core.width == size - 1
 }
 
-test "so is a product of thin matrices of integers" (seed: u32, count: u8) {
+test "a product of thin matrices of integers is recognized as singular" (seed: u32, count: u8) {
   var rng = random.new(seed)
   (size, rank) = (8, 1 + count % 7)
   thin = Matrix.filled_by(size, rank, (_, _) => F64(rng.between(-1, 1)) * weight(edit rng))
@@ -99,7 +99,7 @@ test "no matrix whose zero eigenvalues lack an eigenvector gets a root, in any u
   }
 }
 
-test "one whose zero eigenvalues have their eigenvectors does" (seed: u32) {
+test "a matrix whose zero eigenvalues have their eigenvectors gets its powers" (seed: u32) {
   exponent = each(0.1, 0.5, 2.5)
   found = apply(with_two_zeros(seed, 0.0, has_units: false), :power(exponent), 1e-6).value
   expect is_close(found, with_two_zeros(seed, 0.0, has_units: false, exponent), 1e-6)
@@ -116,7 +116,9 @@ test "a missing eigenvector is noticed where the others' product is only their o
   expect reduce(square) fails :singular
 }
 
-test "none is missing from a smooth table, whose eigenvalues fade into noise" (seed: u32) {
+test "no eigenvector is missing from a smooth table, whose eigenvalues fade into noise" (
+  seed: u32,
+) {
   points = random_matrix(seed, 1, 12).rows[0]
   weights = points.map(x => points.map(y => (-(x - y) * (x - y) / 10.0).exp()))
   expect reduce(Matrix(weights.map(row => row.map(x => x / row.sum())))).core.width < 12
@@ -183,7 +185,7 @@ test "zero eigenvalues that lack an eigenvector rule out every root and fraction
   for order in [2, 4, 12] { expect apply(square, :root(order)) fails :singular }
 }
 
-test "one zero eigenvalue doesn't, and nor do tiny ones that lack an eigenvector" {
+test "a root isn't ruled out by one zero eigenvalue, or by tiny ones that lack an eigenvector" {
   expect apply(Matrix([[4, 2], [0, 0]]), :sqrt).value == Matrix([[2, 1], [0, 0]])
   tiny = apply(Matrix([[1e-20, 1], [0, 1e-20]]), :sqrt).value
   expect is_each_close(tiny, Matrix([[1e-10, 5e9], [0, 1e-10]]), 1e-15)

@@ -1,6 +1,6 @@
 import ./helpers { is_close, is_each_close, plain_product, random_matrix, rotation }
 
-test "it finds the principal root of a square" (seed: u32, count: u8) {
+test "the square root that's found is the principal one" (seed: u32, count: u8) {
   size = 1 + count % 8
   root = random_matrix(seed, size, size).plus(Matrix.identity(size), F64(size) + 0.5)
   expect is_close(square_root(plain_product(root, root)).value, root, 1e-13)
@@ -37,7 +37,7 @@ test "a nearly singular matrix has its root corrected to full accuracy" {
   expect is_close(plain_product(found.value, found.value), hilbert, 1e-14)
 }
 
-test "so does a rotation by almost half a turn" {
+test "a rotation by almost half a turn has its root corrected to full accuracy" {
   found = square_root(rotation(3.14159264))
   expect found.corrections > 0
   expect is_close(plain_product(found.value, found.value), rotation(3.14159264), 1e-14)

@@ -1,6 +1,6 @@
 import ./helpers { is_close, plain_product, random_matrix }
 
-test "it solves for any two roots, however they differ in size" (seed: u32) {
+test "Sylvester's equation is solved for any two roots, however they differ in size" (seed: u32) {
   roots = [(1, 1e-80), (3, 1.0), (1, 7.0), (2, 1e-6)].map(((size, scale)) => {
     random_matrix(seed, size, size).plus(Matrix.identity(size), 4.0).scaled(scale)
   })

@@ -252,19 +252,19 @@ test "a root that has short figures needs no wider tolerance" {
   expect "{found.value.chances}" == "[[0.9, 0.1], [0.2, 0.8]]"
 }
 
-test "the step and the repairs keep all their digits" {
+test "with decimals, a split's step and repairs keep all their digits" {
   found = yearly([[0.95, 0.05, 0], [0.1, 0.85, 0.05], [0, 0, 1]]).split(12, 0.002, decimals: 4)
   expect "{found.value.chances}" == "[[0.9955, 0.0045, 0], [0.0092, 0.9863, 0.0045], [0, 0, 1]]"
   expect found.value.step == 1.0 / 12.0
   expect places(found.repairs) == [(0, 2)] and found.repairs[0].value.round_to(11) == -0.00010964345
 }
 
-test "a split into one part is rounded too" {
+test "a split into one part is rounded to its decimals" {
   found = yearly([[0.666, 0.333], [0.25, 0.75]]).split(1, 0.01, decimals: 2)
   expect found.value.chances.rows == [[0.67, 0.33], [0.25, 0.75]]
 }
 
-test "so is a singular table's" {
+test "a singular table's split is rounded to its decimals" {
   found = yearly([[0.9, 0.1, 0], [0, 0, 1], [0, 0, 1]]).split(2, 0.1, decimals: 2)
   expect found.value.chances.rows == [[0.92, 0.08, 0], [0, 0, 1], [0, 0, 1]]
 }
@@ -466,7 +466,7 @@ test "extreme tables give a valid answer or a failure" (entries: [Extreme; 16], 
   expect are_valid_rates(found.value.matrix, given.chances)
 }
 
-test "so do their figures" (entries: [Extreme; 16], decimals: Decimals) {
+test "extreme tables give valid figures or a failure" (entries: [Extreme; 16], decimals: Decimals) {
   given = yearly(shares(Matrix.filled_by(4, 4, (i, j) => entries[4 * i + j].value.abs())).rows)
   for parts in [1, 2, 12, Int.max_value()] {
     part = given.split(parts, F64.max_value(), decimals) catch _ { continue }
@@ -475,7 +475,7 @@ test "so do their figures" (entries: [Extreme; 16], decimals: Decimals) {
   }
 }
 
-test "so do extreme rates" (entries: [Extreme; 9], step: Extreme) {
+test "extreme rates give a valid table or a failure" (entries: [Extreme; 9], step: Extreme) {
   moves =
     Matrix.filled_by(3, 3, (i, j) => if i == j { 0.0 } else { entries[3 * i + j].value.abs() })
   given = with_diagonal(moves)
