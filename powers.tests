@@ -20,6 +20,14 @@ test "a whole power of floats that are all integers is exact, or overflows" {
   expect apply(Matrix([[2]]), :power(62)).value == Matrix([[4611686018427387904.0]])
 }
 
+test "whole numbers overflow where a matrix with one fraction is rounded" {
+  expect apply(Matrix([[40, -3], [0, 600]]), :power(7)) fails :overflow
+  found = apply(Matrix([[40, -3], [0, 600.5]]), :power(7))
+  expect found.blocks.map(block => block.method) == [:repeated_squaring]
+  expect found.value.at(0, 0) == 163840000000.0
+  expect (found.value.at(1, 1) / 1e19).round_to(6) == 2.815730
+}
+
 type Small = Int where -3 <= it <= 3
 
 test "interleaved blocks of integers have the powers that Ints do" (

@@ -2,7 +2,7 @@
 import random
 import ./helpers {
   in_mixed_basis, is_close, is_each_close, plain_power, plain_product, random_matrix, rotation,
-  squares_to,
+  rounded, squares_to,
 }
 import ./matfun { Function, Matrix, apply, default_tolerance }
 
@@ -14,6 +14,12 @@ test "a square root comes with the residual of squaring it" {
   expect missed < 1e-15 and found.residual == missed
   expect found.blocks.map(block => block.residual) == [some(missed), some(0.0)]
   expect apply(square, :exp).residual is none
+}
+
+test "a square root takes no iterations if all its links are one-way" {
+  found = apply(Matrix([[4, 1, 0], [0, 9, 1], [0, 0, 16]]), :sqrt)
+  expect rounded(found.value) == [[2, 0.2, -0.004762], [0, 3, 0.142857], [0, 0, 4]]
+  expect found.blocks.map(block => block.method) == [:denman_beavers(0, 0)]
 }
 
 expect apply(Matrix([[-4]]), :sqrt) fails :negative_eigenvalue

@@ -1,6 +1,6 @@
 import ./helpers {
   Extreme, failure_of, is_accurate_or_refused, is_close, is_each_close, plain_product,
-  random_matrix,
+  random_matrix, rounded,
 }
 
 test "a pushed mass moves by half the step squared, though its matrix is singular" {
@@ -25,6 +25,18 @@ test "a shared input doesn't join independent blocks" {
   filled = Matrix([[-1e30 * (-1.0).expm1()], [-(-2.0).expm1() / 2.0]])
   expect is_each_close(found.system.b, filled, 1e-15)
   expect is_each_close(found.system.to_continuous().system.a, tanks.a, 1e-15)
+}
+
+test "a system reports scaling and squaring even for a lone state" {
+  (a, b) = (Matrix([[-1, 1, 0], [2, -2, 0], [0, 0, 0]]), Matrix([[1], [0], [1]]))
+  found = Continuous { a, b }.to_stepped(1.0)
+  expect found.blocks == [
+    Block { indexes: [0, 1], method: :scaling_and_squaring(7, 2), residual: none },
+    Block { indexes: [2], method: :scaling_and_squaring(7, 1), residual: none },
+  ]
+
+  expect rounded(found.system.a)[0] == [0.683262, 0.316738, 0]
+  expect rounded(found.system.b) == [[0.772246], [0.455508], [1]]
 }
 
 fn random_system(seed: u32, states: Size, inputs: Size) -> Continuous {
@@ -132,6 +144,13 @@ test "converting there and back gives the same system" (seed: u32, shape: (u8, u
   expect found.residual is some(residual) and residual < 1e-13
 }
 
+test "a fast swing comes back as a slower one" {
+  swing = Continuous { a: Matrix([[0, 4], [-4, 0]]), b: Matrix([[0], [1]]) }
+  back = swing.to_stepped(1.0).system.to_continuous().system
+  expect rounded(back.a) == [[0, -2.283185], [2.283185, 0]]
+  expect rounded(back.b) == [[0], [-0.570796]]
+}
+
 test "some stepped systems come from no continuous one" {
   b = Matrix([[1]])
   expect Stepped { a: Matrix([[0]]), b, step: 1.0 }.to_continuous() fails :singular
@@ -151,6 +170,13 @@ test "a large block doesn't hide a small one's lost input" {
 test "a large input doesn't hide a small one that's lost in the same block" {
   stepped = Stepped { a: Matrix([[1]]), b: Matrix([[1e-300, 1]]), step: 1e300 }
   expect stepped.to_continuous() fails :failed_round_trip(_)
+}
+
+test "a system that misses in several blocks fails with the first one's residual" {
+  (b, expected) = each((Matrix([[1e-20], [1e-300]]), 0.0000111), (Matrix([[1e-300], [1e-20]]), 1.0))
+  stepped = Stepped { a: Matrix.identity(2), b, step: 1e300 }
+  expect failure_of(() => stepped.to_continuous()) is some(:failed_round_trip(residual))
+    and residual.round_to(7) == expected
 }
 
 test "each block of states comes back, with its own residual" (seed: u32, groups: [Group; 6]) {

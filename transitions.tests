@@ -269,6 +269,13 @@ test "a singular table's split is rounded to its decimals" {
   expect found.value.chances.rows == [[0.92, 0.08, 0], [0, 0, 1], [0, 0, 1]]
 }
 
+test "decimals can round a rare move to zero, which isn't a repair" {
+  given = yearly([[0.9, 0.0995, 0.0005], [0.1, 0.8995, 0.0005], [0, 0, 1]])
+  found = given.split(12, 0.001, decimals: 4)
+  expect found.value.chances.rows == [[0.9908, 0.0092, 0], [0.0092, 0.9908, 0], [0, 0, 1]]
+  expect rounds_to(found.residual, 0.000615) and found.repairs.is_empty()
+}
+
 test "bad decimals come after a bad order, and before a bad row" {
   given = Table { chances: Matrix([[0.9, 0.1], [0.2, 0.8]]), step: 12.0 }
   bad = each(0, -1, 13, Int.min_value(), Int.max_value())
@@ -376,6 +383,13 @@ test "a table from rates is their exponential, with its blocks and methods" (mov
   expect is_close(found.value.chances, plain.value, 1e-12) and found.blocks == plain.blocks
 }
 
+test "a table from rates reports a lone state as a scalar" {
+  found = rates([[-1, 1, 0], [2, -2, 0], [0, 0, 0]]).to_table(1.0)
+  expect found.blocks.map(block => block.indexes) == [[0, 1], [2]]
+  expect found.blocks.map(block => block.method) == [:scaling_and_squaring(7, 2), :scalar]
+  expect rounded(found.value.chances)[0] == [0.683262, 0.316738, 0]
+}
+
 // Two states swap so fast that they act as one, which is left at a rate of 1/2. From a speed of
 // 1e8, that's right to within 1e-8.
 fn leaking_pair(speed: F64) -> (Rates, Matrix) {
@@ -415,6 +429,17 @@ test "rates are per unit of time, but their repairs aren't" {
   expect found.repairs.is_empty()
   expect Table { ..ratings(), step: 1e12 }.to_rates(0.001).repairs
     == ratings().to_rates(0.001).repairs
+}
+
+test "a fast cycle comes back as the rates of a slower one" {
+  found = rates([[-3, 3, 0], [0, -3, 3], [3, 0, -3]]).to_table(2.0).value.to_rates()
+  expect rounded(found.value.matrix)[0] == [-3, 1.186201, 1.813799] and found.repairs.is_empty()
+}
+
+test "a table that has fully mixed is split as if it mixed at once, and has no rates" {
+  mixed = rates([[-20, 20], [20, -20]]).to_table(1.0).value
+  expect rounded(mixed.split(12).value.chances) == [[0.5, 0.5], [0.5, 0.5]]
+  expect mixed.to_rates() fails :singular
 }
 
 test "rates fail as a logarithm does" {
