@@ -124,6 +124,10 @@ pub fn groups(square: Matrix) -> List<List<Int>> {
   strong_components(square).to_lists().reversed().map(group => group.sorted())
 }
 
+// Whether a method takes a block's groups one at a time, or treats the whole block as one. The
+// second is seldom as accurate, but it's rounded in another way.
+pub type Grouping = by_groups | one_group
+
 // Keeps only the entries that are on a cycle of the links. If those are the matrix's own, its
 // eigenvalues depend on no others.
 pub fn cycles_only(square: Matrix, links: Matrix) -> Matrix {

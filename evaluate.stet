@@ -1,18 +1,17 @@
 // Chooses a method for one independent block, and runs it.
 import ./accuracy
 import ./answer { Method }
-import ./blocks
-import ./covariance { Spectrum, counts_as_singular, is_covariance }
+import ./blocks { Grouping }
+import ./covariance { Spectrum, counts_as_singular }
 import ./exact_blocks { is_exact_power, is_small_power }
 import ./exponential { Attempt, exponential }
-import ./fast_states
 import ./logarithm { logarithm }
-import ./matfun { default_tolerance }
 import ./matrix { Matrix }
 import ./powers { exact_power, natural_power, rounded_power }
 import ./problem { Problem }
 import ./rank
 import ./round_trip
+import ./routes { Route, try_logarithm, try_power }
 import ./square_root { square_root }
 import ./task { Task }
 
@@ -23,19 +22,6 @@ pub data Outcome {
   // An estimate of the error that no round trip would show.
   error: F64 = 0.0,
 }
-
-// How a root, a logarithm or a fractional power is found. The first is always tried first.
-type Route =
-  | iteration
-  // This is slower, and only for a covariance.
-  | eigenvectors
-  // The iteration again, with the block's fastest states slowed.
-  | slowed
-  // The iteration on the whole block at once. That's seldom as accurate, but it's rounded in
-  // another way, and so may pass a round trip that the first has narrowly failed.
-  | one_group
-
-const narrow_miss = 1e-6
 
 pub fn evaluate(block: Matrix, task: Task, tolerance: F64) -> Outcome fails Problem {
   require block.is_square()
@@ -61,18 +47,12 @@ pub fn evaluate(block: Matrix, task: Task, tolerance: F64) -> Outcome fails Prob
 
   outcome = match task {
     :exp => exp(block)
-    :log =>
-      by_any_route(block, is_positive_power: false, route => checked_log(block, tolerance, route))
-    :root(order) => by_any_route(
-      block,
-      is_positive_power: true,
-      route => checked_root(block, order, tolerance, route),
-    )
-    :fractional_power(whole, fraction) => by_any_route(
-      block,
-      is_positive_power: fraction > 0.0,
-      route => { checked_power(block, whole, fraction, tolerance, route) },
-    )
+    :log => try_logarithm(block, grouping => checked_log(block, tolerance, grouping))
+    :root(order) =>
+      try_power(block, 1.0 / F64(order), route => checked_root(block, order, tolerance, route))
+    :fractional_power(whole, fraction) => try_power(block, F64(whole) + fraction, route => {
+      checked_power(block, whole, fraction, tolerance, route)
+    })
     :exact_power(n) => Outcome { value: exact_power(block, n), method: :exact_integers }
     :rounded_power(n) => whole_power(block, n)
   }
@@ -108,8 +88,9 @@ pub spec fn is_residual(
     :log => log_residual(block, value) returns missed and residual == missed
     :root(order) => residual == root_residual(block, value, order)
     :fractional_power(whole, fraction) => {
-      any route in Route.all {
-        find_power(block, whole, fraction, tolerance, route) returns found
+      any route: Route {
+        route.is_for(block, F64(whole) + fraction)
+          and find_power(block, whole, fraction, tolerance, route) returns found
           and residual == found.residual(block, value)
       }
     }
@@ -130,38 +111,6 @@ pub spec fn is_unruined(task: Task, block: Matrix, value: Matrix, tolerance: F64
 
 spec fn Outcome.vouches_for(self, value: Matrix, tolerance: F64) -> Bool {
   identical(@value, value) and accuracy.is_allowed(@error, tolerance)
-}
-
-inline fn by_any_route(
-  block: Matrix,
-  is_positive_power: Bool,
-  method: fn(Route) -> Outcome fails Problem,
-) -> Outcome fails Problem {
-  method(:iteration) catch problem {
-    if is_positive_power and is_covariance(block) { return method(:eigenvectors) }
-    if is_positive_power and problem is :failed_round_trip(_) | :overflow {
-      { return method(:slowed) } catch _ {}
-    }
-
-    if not may_pass_as_one_group(block, problem) { fail problem }
-    method(:one_group) catch _ { fail problem }
-  }
-}
-
-// A singular block's fast states can't be slowed. As one group they count as emptied instead.
-fn may_pass_as_one_group(block: Matrix, problem: Problem) -> Bool fails Problem {
-  if problem is not :failed_round_trip(_) | :overflow or blocks.groups(block).size == 1 {
-    return false
-  }
-
-  if problem is :failed_round_trip(miss) and miss <= narrow_miss { return true }
-  fast_states.has_fast_state(block) and rank.is_singular(block)
-}
-
-// The matrix that this route takes a power of, for that power of the block.
-fn Route.base(self, block: Matrix, exponent: F64) -> Matrix fails Problem {
-  if self is not :slowed { return block }
-  fast_states.slowed(block, exponent) else fail :no_convergence
 }
 
 // Runs a method with the block in triangular order, and puts its answer back in the block's own.
@@ -192,11 +141,11 @@ fn whole_power(block: Matrix, exponent: Int) -> Outcome fails Problem {
   })
 }
 
-fn checked_log(block: Matrix, tolerance: F64, route: Route) -> Outcome fails Problem {
+fn checked_log(block: Matrix, tolerance: F64, grouping: Grouping) -> Outcome fails Problem {
   claim if succeeds { result.residual is some(residual) and residual <= tolerance }
   claim if succeeds { result.residual == log_residual(block, result.value) }
 
-  outcome = in_triangular_order(block, ordered => log(ordered, tolerance, route))
+  outcome = in_triangular_order(block, ordered => log(ordered, tolerance, grouping))
   Outcome { ..outcome, residual: round_trip.accept(log_residual(block, outcome.value), tolerance) }
 }
 
@@ -207,10 +156,10 @@ fn log_residual(block: Matrix, value: Matrix) -> F64 fails Problem {
   exponential(value.select(order)).value.relative_error(block.select(order))
 }
 
-fn log(block: Matrix, tolerance: F64, route: Route) -> Outcome fails Problem {
+fn log(block: Matrix, tolerance: F64, grouping: Grouping) -> Outcome fails Problem {
   if counts_as_singular(block) { fail :singular }
   if block.width == 1 { return scalar(not_negative(block).ln()) }
-  found = logarithm(block, tolerance, as_one_group: route is :one_group)
+  found = logarithm(block, tolerance, grouping)
   Outcome { value: found.value, method: :inverse_scaling_and_squaring(found.square_roots) }
 }
 
@@ -233,9 +182,9 @@ fn root_residual(block: Matrix, value: Matrix, order: u64) -> F64 {
 
 fn root(block: Matrix, order: u64, tolerance: F64, route: Route) -> Outcome fails Problem {
   if order == 1 { return Outcome { value: block, method: :repeated_squaring } }
-  base = route.base(block, 1.0 / F64(order))
-  if order == 2 and route is not :eigenvectors { return sqrt(base, route) }
-  (powers, method) = fractional_powers(base, [1.0 / F64(order)], tolerance, route)
+  if order == 2 and route is :iteration(grouping) { return sqrt(block, grouping) }
+  if order == 2 and route is :slowed(stand_in) { return sqrt(stand_in, :by_groups) }
+  (powers, method) = fractional_powers(block, [1.0 / F64(order)], tolerance, route)
   Outcome { value: powers[0], method }
 }
 
@@ -264,13 +213,8 @@ type Power {
   fraction_residual: F64,
 }
 
-fn find_power(
-  block: Matrix,
-  whole: Int,
-  fraction: F64,
-  tolerance: F64 = default_tolerance,
-  route: Route = :iteration,
-) -> Power fails Problem {
+fn find_power(block: Matrix, whole: Int, fraction: F64, tolerance: F64, route: Route) -> Power
+    fails Problem {
   claim if succeeds {
     result.value.is_square() and result.value.width == block.width
   }
@@ -282,8 +226,7 @@ fn find_power(
 
   var exponents: List<F64> = [fraction.abs(), 1.0 - fraction.abs()]
   if is_negative { exponents.push(fraction) }
-  base = route.base(ordered, F64(whole) + fraction)
-  (powers, method) = fractional_powers(base, exponents, tolerance, route)
+  (powers, method) = fractional_powers(ordered, exponents, tolerance, route)
   (part, rest) = if is_negative { (2, 0) } else { (0, 1) }
   of_whole = rounded_power(ordered, whole)
   Power {
@@ -304,10 +247,10 @@ fn Power.residual(self, block: Matrix, value: Matrix) -> F64 {
   max(@fraction_residual, round_trip.product_error(value, @rest, @whole, last_factor))
 }
 
-fn sqrt(block: Matrix, route: Route) -> Outcome fails Problem {
+fn sqrt(block: Matrix, grouping: Grouping) -> Outcome fails Problem {
   if block.width == 1 { return scalar(not_negative(block).sqrt()) }
-  reduced = rank.reduce(block, as_one_group: route is :one_group)
-  found = square_root(reduced.core, as_one_group: route is :one_group)
+  reduced = rank.reduce(block, grouping)
+  found = square_root(reduced.core, grouping)
   method = Method.denman_beavers(found.iterations, found.corrections)
   Outcome { value: reduced.expand(found.value), method }
 }
@@ -324,13 +267,24 @@ fn fractional_powers(
     return (exponents.map(exponent => scalar(base.pow(exponent)).value), :scalar)
   }
 
-  if route is :eigenvectors {
-    spectrum = Spectrum.of(block)
-    return (exponents.map(exponent => spectrum.power(exponent)), :eigenvectors(spectrum.sweeps))
+  match route {
+    :iteration(grouping) => exps_of_log(block, exponents, tolerance, grouping)
+    :slowed(stand_in) => exps_of_log(stand_in, exponents, tolerance, :by_groups)
+    :eigenvectors => {
+      spectrum = Spectrum.of(block)
+      (exponents.map(exponent => spectrum.power(exponent)), :eigenvectors(spectrum.sweeps))
+    }
   }
+}
 
-  reduced = rank.reduce(block, as_one_group: route is :one_group)
-  found = logarithm(reduced.core, tolerance, as_one_group: route is :one_group)
+fn exps_of_log(
+  block: Matrix,
+  exponents: [F64],
+  tolerance: F64,
+  grouping: Grouping,
+) -> (List<Matrix>, Method) fails Problem {
+  reduced = rank.reduce(block, grouping)
+  found = logarithm(reduced.core, tolerance, grouping)
   powers = exponents.map(exponent => exponential(found.value.scaled(exponent)).value)
   (powers.map(power => reduced.expand(power)), :exp_of_log(found.square_roots))
 }

@@ -1,10 +1,14 @@
 import ./helpers { in_mixed_basis, is_close, random_matrix, rotation }
-import ./matfun { Function, apply }
+import ./matfun { Function, apply, default_tolerance }
+
+fn first_try(block: Matrix, whole: Int, fraction: F64) -> Power {
+  find_power(block, whole, fraction, default_tolerance, :iteration(:by_groups))
+}
 
 test "a fractional power's round trip refuses any answer but the right one" (seed: u32) {
   (whole, fraction) = each((-3, -0.25), (-1, -0.9), (0, -0.5), (0, 0.3), (1, 0.5), (6, 0.75))
   block = random_matrix(seed, 3, 3).plus(Matrix.identity(3), 6.0)
-  found = find_power(block, whole, fraction)
+  found = first_try(block, whole, fraction)
   expect found.residual(block, found.value) < 1e-13
 
   right = found.value
@@ -14,7 +18,7 @@ test "a fractional power's round trip refuses any answer but the right one" (see
     right.scaled(1.0 + 1e-8),
     right.select([1, 0, 2]),
     right.times(block),
-    find_power(block, -whole, -fraction).value,
+    first_try(block, -whole, -fraction).value,
     Matrix.zero(3, 3),
   )
 
@@ -24,7 +28,7 @@ test "a fractional power's round trip refuses any answer but the right one" (see
 test "a fractional power's round trip refuses a wrong answer in very different units" {
   block = Matrix([[4, 1e20], [2e-20, 3]])
   (whole, fraction) = each((-2, -0.5), (0, -0.5), (2, 0.5))
-  found = find_power(block, whole, fraction)
+  found = first_try(block, whole, fraction)
   expect found.residual(block, found.value) < 1e-12
   expect found.residual(block, found.value.scaled(1.0 + 1e-8)) > 1e-10
 }

@@ -1,4 +1,5 @@
 // The principal logarithm, by inverse scaling and squaring (Higham, Functions of Matrices, 11.5).
+import ./blocks { Grouping }
 import ./lu
 import ./matrix { Matrix }
 import ./near_identity { NearIdentity }
@@ -36,11 +37,7 @@ const suspect_norm = 1e4
 const doubtful_miss = 1e-6
 
 // The caller still has to make the round trip, whose tolerance this is.
-pub fn logarithm(
-  square: Matrix,
-  tolerance: F64 = doubtful_miss,
-  as_one_group: Bool = false,
-) -> Logarithm fails Problem {
+pub fn logarithm(square: Matrix, tolerance: F64, grouping: Grouping) -> Logarithm fails Problem {
   require square.is_square()
 
   var root = NearIdentity.of(square)
@@ -59,7 +56,7 @@ pub fn logarithm(
       _ = round_trip.accept(forecast(square, root, square_roots), max(tolerance, doubtful_miss))
     }
 
-    root = root.with_square_root(square_root(root.matrix, as_one_group).value)
+    root = root.with_square_root(square_root(root.matrix, grouping).value)
   }
 
   fail :overflow

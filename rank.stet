@@ -1,5 +1,5 @@
 // Recognizes singular matrices, and reduces them to a smaller core that the iterations can work on.
-import ./blocks
+import ./blocks { Grouping }
 import ./fast_states { has_fast_state }
 import ./lu
 import ./matrix { Matrix, add_multiple }
@@ -33,7 +33,7 @@ pub type Reduced { pub readonly core: Matrix, outer: Split? }
 type Split { left: Matrix, right: Matrix, quotient: Matrix? = none }
 
 // Fails if the zero eigenvalues lack a full set of eigenvectors, since there's then no such power.
-pub fn reduce(square: Matrix, as_one_group: Bool = false) -> Reduced fails Problem {
+pub fn reduce(square: Matrix, grouping: Grouping) -> Reduced fails Problem {
   groups = Elimination.of(blocks.cycles_only(square, links: square))
   if groups.pivots.size == square.width { return Reduced { core: square, outer: none } }
   if groups.lacks_eigenvector() { fail :singular }
@@ -41,7 +41,7 @@ pub fn reduce(square: Matrix, as_one_group: Bool = false) -> Reduced fails Probl
   // The links between groups change no eigenvalue, so any rank that they add costs an eigenvector.
   found = Elimination.of(square)
   if found.pivots.count(pivot => pivot.is_firm) > groups.pivots.size { fail :singular }
-  by_groups = if has_fast_state(square) and not as_one_group {
+  by_groups = if grouping is :by_groups and has_fast_state(square) {
     split_at(groups.pivots, square)
   } else {
     none

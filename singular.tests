@@ -9,14 +9,15 @@ import ./rank { is_singular, reduce }
 test "the rank of a product of thin matrices is found despite rounding" (seed: u32, count: u8) {
   rank = 1 + count % 7
   square = plain_product(random_matrix(seed, 8, rank), random_matrix(seed +% 1, rank, 8))
-  reduced = reduce(square)
+  reduced = reduce(square, :by_groups)
   expect is_singular(square) and reduced.core.width == rank
   expect is_close(reduced.expand(reduced.core), square, 1e-9)
 }
 
 test "an invertible matrix is its own core" (seed: u32) {
   square = random_matrix(seed, 6, 6)
-  expect reduce(square).core == square and reduce(square).expand(square) == square
+  expect reduce(square, :by_groups).core == square
+    and reduce(square, :by_groups).expand(square) == square
 }
 
 test "small isn't the same as singular" {
@@ -28,7 +29,7 @@ test "small isn't the same as singular" {
 
 test "noise is recognized in an entry whose own terms are small" {
   square = plain_product(random_matrix(17734343, 8, 2), random_matrix(17734344, 2, 8))
-  expect reduce(square).core.width == 2
+  expect reduce(square, :by_groups).core.width == 2
 }
 
 // Whole numbers from 1 to a million, with each number of digits as likely as any other.
@@ -52,7 +53,7 @@ fn network(seed: u32, size: Size, is_two_way: Bool) -> Matrix {
 test "an exactly singular matrix is recognized, however its entries differ in size" (seed: u32) {
   size = each(3, 4, 6, 40)
   expect is_singular(network(seed, size, false))
-  expect reduce(network(seed, size, true)).core.width == size - 1
+  expect reduce(network(seed, size, true), :by_groups).core.width == size - 1
 }
 
 test "a product of thin matrices of integers is recognized as singular" (seed: u32, count: u8) {
@@ -60,7 +61,7 @@ test "a product of thin matrices of integers is recognized as singular" (seed: u
   (size, rank) = (8, 1 + count % 7)
   thin = Matrix.filled_by(size, rank, (_, _) => F64(rng.between(-1, 1)) * weight(edit rng))
   square = plain_product(thin, Matrix.filled_by(rank, size, (i, j) => thin.at(j, i)))
-  expect is_singular(square) and reduce(square).core.width <= rank
+  expect is_singular(square) and reduce(square, :by_groups).core.width <= rank
 }
 
 test "one weak link to the ground makes a network invertible" (seed: u32) {
@@ -113,7 +114,7 @@ test "a missing eigenvector is noticed where the others' product is only their o
     [-1.318803120066004, -1.4373472207460942, 2.845360824742268, 0],
   ])
 
-  expect reduce(square) fails :singular
+  expect reduce(square, :by_groups) fails :singular
 }
 
 test "no eigenvector is missing from a smooth table, whose eigenvalues fade into noise" (
@@ -121,7 +122,7 @@ test "no eigenvector is missing from a smooth table, whose eigenvalues fade into
 ) {
   points = random_matrix(seed, 1, 12).rows[0]
   weights = points.map(x => points.map(y => (-(x - y) * (x - y) / 10.0).exp()))
-  expect reduce(Matrix(weights.map(row => row.map(x => x / row.sum())))).core.width < 12
+  expect reduce(Matrix(weights.map(row => row.map(x => x / row.sum()))), :by_groups).core.width < 12
 }
 
 test "a transition that forgets where it started is its own root" {

@@ -1,7 +1,7 @@
 // The principal square root. Each group of indexes that all lead to each other gets its own, by the
 // Denman-Beavers iteration (Higham, Functions of Matrices, 6.3), and then Newton's method where
 // that leaves something to correct. The one-way links between groups follow by substitution.
-import ./blocks
+import ./blocks { Grouping }
 import ./lu
 import ./matrix { Matrix, add_multiple }
 import ./problem { Problem }
@@ -26,8 +26,12 @@ const usual_iterations = 10
 // A root that's in doubt by more than this share of its largest entry was chosen by rounding.
 const largest_doubt = 1e-5
 
-pub fn square_root(square: Matrix, as_one_group: Bool = false) -> SquareRoot fails Problem {
-  found = if as_one_group { group_root(square) } else { unchecked_root(square) }
+pub fn square_root(square: Matrix, grouping: Grouping) -> SquareRoot fails Problem {
+  found = match grouping {
+    :by_groups => unchecked_root(square)
+    :one_group => group_root(square)
+  }
+
   if not found.value.is_finite() { fail :overflow }
   found
 }
