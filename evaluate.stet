@@ -2,9 +2,10 @@
 import ./accuracy
 import ./answer { Method }
 import ./blocks { Grouping }
-import ./covariance { Spectrum, counts_as_singular }
+import ./covariance { counts_as_singular }
 import ./exact_blocks { is_exact_power, is_small_power }
 import ./exponential { Attempt, exponential }
+import ./fractional_powers { find_power, not_negative, powers_of }
 import ./logarithm { logarithm }
 import ./matrix { Matrix }
 import ./powers { exact_power, natural_power, rounded_power }
@@ -184,8 +185,8 @@ fn root(block: Matrix, order: u64, tolerance: F64, route: Route) -> Outcome fail
   if order == 1 { return Outcome { value: block, method: :repeated_squaring } }
   if order == 2 and route is :iteration(grouping) { return sqrt(block, grouping) }
   if order == 2 and route is :slowed(stand_in) { return sqrt(stand_in, :by_groups) }
-  (powers, method) = fractional_powers(block, [1.0 / F64(order)], tolerance, route)
-  Outcome { value: powers[0], method }
+  ([value], method) = powers_of(block, [1.0 / F64(order)], tolerance, route)
+  Outcome { value, method }
 }
 
 fn checked_power(block: Matrix, whole: Int, fraction: F64, tolerance: F64, route: Route) -> Outcome
@@ -198,100 +199,12 @@ fn checked_power(block: Matrix, whole: Int, fraction: F64, tolerance: F64, route
   Outcome { value: found.value, method: found.method, residual, error: found.whole_error }
 }
 
-// A power A^t whose fraction is f, and the other powers of A that it's checked with.
-type Power {
-  value: Matrix,
-  method: Method,
-  is_negative: Bool,
-  // A^(t - f).
-  whole: Matrix,
-  // That's on both sides of the round trip, which therefore can't show this error in it.
-  whole_error: F64,
-  // The power that takes A^t up to the next whole one: A^(1 - f), or A^-f if f is negative.
-  rest: Matrix,
-  // How far A^|f| * A^(1 - |f|) is from A.
-  fraction_residual: F64,
-}
-
-fn find_power(block: Matrix, whole: Int, fraction: F64, tolerance: F64, route: Route) -> Power
-    fails Problem {
-  claim if succeeds {
-    result.value.is_square() and result.value.width == block.width
-  }
-
-  order = blocks.triangular_order(block)
-  (ordered, back) = (block.select(order), blocks.inverse_order(order))
-  is_negative = fraction < 0.0
-  if is_negative and counts_as_singular(ordered) { fail :singular }
-
-  var exponents: List<F64> = [fraction.abs(), 1.0 - fraction.abs()]
-  if is_negative { exponents.push(fraction) }
-  (powers, method) = fractional_powers(ordered, exponents, tolerance, route)
-  (part, rest) = if is_negative { (2, 0) } else { (0, 1) }
-  of_whole = rounded_power(ordered, whole)
-  Power {
-    value: of_whole.value.times(powers[part]).select(back),
-    method,
-    is_negative,
-    whole: of_whole.value.select(back),
-    whole_error: of_whole.error,
-    rest: powers[rest].select(back),
-    fraction_residual: powers[0].times(powers[1]).relative_error(ordered),
-  }
-}
-
-// Raising the answer to 1 / t could land on another branch, so that isn't a fair check. Instead,
-// the answer times the rest has to give the next whole power, which needs no logarithm.
-fn Power.residual(self, block: Matrix, value: Matrix) -> F64 {
-  last_factor = if @is_negative { Matrix.identity(block.width) } else { block }
-  max(@fraction_residual, round_trip.product_error(value, @rest, @whole, last_factor))
-}
-
 fn sqrt(block: Matrix, grouping: Grouping) -> Outcome fails Problem {
   if block.width == 1 { return scalar(not_negative(block).sqrt()) }
   reduced = rank.reduce(block, grouping)
   found = square_root(reduced.core, grouping)
   method = Method.denman_beavers(found.iterations, found.corrections)
   Outcome { value: reduced.expand(found.value), method }
-}
-
-// The block to each of these powers, which share one logarithm or one set of eigenvectors.
-fn fractional_powers(
-  block: Matrix,
-  exponents: [F64],
-  tolerance: F64,
-  route: Route,
-) -> (List<Matrix>, Method) fails Problem {
-  if block.width == 1 {
-    base = not_negative(block)
-    return (exponents.map(exponent => scalar(base.pow(exponent)).value), :scalar)
-  }
-
-  match route {
-    :iteration(grouping) => exps_of_log(block, exponents, tolerance, grouping)
-    :slowed(stand_in) => exps_of_log(stand_in, exponents, tolerance, :by_groups)
-    :eigenvectors => {
-      spectrum = Spectrum.of(block)
-      (exponents.map(exponent => spectrum.power(exponent)), :eigenvectors(spectrum.sweeps))
-    }
-  }
-}
-
-fn exps_of_log(
-  block: Matrix,
-  exponents: [F64],
-  tolerance: F64,
-  grouping: Grouping,
-) -> (List<Matrix>, Method) fails Problem {
-  reduced = rank.reduce(block, grouping)
-  found = logarithm(reduced.core, tolerance, grouping)
-  powers = exponents.map(exponent => exponential(found.value.scaled(exponent)).value)
-  (powers.map(power => reduced.expand(power)), :exp_of_log(found.square_roots))
-}
-
-fn not_negative(single: Matrix) -> F64 fails Problem {
-  if single.at(0, 0) < 0.0 { fail :negative_eigenvalue }
-  single.at(0, 0)
 }
 
 fn scalar(value: F64) -> Outcome {
