@@ -10,7 +10,7 @@ import ./logarithm { logarithm }
 import ./matrix { Matrix }
 import ./powers { exact_power, natural_power, rounded_power }
 import ./problem { Problem }
-import ./rank
+import ./reduction { reduce }
 import ./round_trip
 import ./routes { Route, try_logarithm, try_power }
 import ./square_root { square_root }
@@ -201,10 +201,11 @@ fn checked_power(block: Matrix, whole: Int, fraction: F64, tolerance: F64, route
 
 fn sqrt(block: Matrix, grouping: Grouping) -> Outcome fails Problem {
   if block.width == 1 { return scalar(not_negative(block).sqrt()) }
-  reduced = rank.reduce(block, grouping)
-  found = square_root(reduced.core, grouping)
+  reduced = reduce(block, grouping)
+  var found = square_root(reduced.core, grouping)
+  reduced.expand(edit found.value)
   method = Method.denman_beavers(found.iterations, found.corrections)
-  Outcome { value: reduced.expand(found.value), method }
+  Outcome { value: found.value, method }
 }
 
 fn scalar(value: F64) -> Outcome {

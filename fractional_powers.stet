@@ -8,7 +8,7 @@ import ./logarithm { logarithm }
 import ./matrix { Matrix }
 import ./powers { rounded_power }
 import ./problem { Problem }
-import ./rank
+import ./reduction { reduce }
 import ./round_trip
 import ./routes { Route }
 
@@ -108,10 +108,11 @@ fn exps_of_log<n>(
   tolerance: F64,
   grouping: Grouping,
 ) -> ([Matrix; n], Method) fails Problem {
-  reduced = rank.reduce(block, grouping)
+  reduced = reduce(block, grouping)
   found = logarithm(reduced.core, tolerance, grouping)
-  of_core = arrays.map(exponents, t => exponential(found.value.scaled(t)).value)
-  (arrays.map(of_core, power => reduced.expand(power)), :exp_of_log(found.square_roots))
+  var powers = arrays.map(exponents, t => exponential(found.value.scaled(t)).value)
+  for edit power in powers { reduced.expand(edit power) }
+  (powers, :exp_of_log(found.square_roots))
 }
 
 // The only entry of a block, if that has a real root.

@@ -4,20 +4,26 @@ import ./helpers {
   is_close, is_each_close, plain_product, random_matrix, random_units, squares_to, with_diagonal,
 }
 import ./matfun { Function, Matrix, apply }
-import ./rank { is_singular, reduce }
+import ./rank { is_singular }
+import ./reduction { Reduced, reduce }
+
+fn expanded(reduced: Reduced, take power: Matrix) -> Matrix {
+  reduced.expand(edit power)
+  power
+}
 
 test "the rank of a product of thin matrices is found despite rounding" (seed: u32, count: u8) {
   rank = 1 + count % 7
   square = plain_product(random_matrix(seed, 8, rank), random_matrix(seed +% 1, rank, 8))
   reduced = reduce(square, :by_groups)
   expect is_singular(square) and reduced.core.width == rank
-  expect is_close(reduced.expand(reduced.core), square, 1e-9)
+  expect is_close(expanded(reduced, reduced.core), square, 1e-9)
 }
 
 test "an invertible matrix is its own core" (seed: u32) {
   square = random_matrix(seed, 6, 6)
   expect reduce(square, :by_groups).core == square
-    and reduce(square, :by_groups).expand(square) == square
+    and expanded(reduce(square, :by_groups), square) == square
 }
 
 test "small isn't the same as singular" {
