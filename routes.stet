@@ -2,10 +2,11 @@
 // says which tries are made, in what order, and which failure is reported if none succeeds.
 import ./blocks { Grouping }
 import ./covariance { is_covariance }
-import ./fast_states { has_fast_state, slowed }
+import ./fast_states { has_fast_state }
 import ./matrix { Matrix }
 import ./problem { Problem }
 import ./rank { is_singular }
+import ./slowing { find_stand_in }
 
 // How a root or a fractional power of a block is found.
 pub type Route =
@@ -57,11 +58,6 @@ fn may_pass_as_one_group(block: Matrix, miss: Problem) -> Bool fails Problem {
 
   // A singular block's fast states can't be slowed. As one group they count as emptied instead.
   has_fast_state(block) and is_singular(block)
-}
-
-// The stand-in is in triangular order.
-fn find_stand_in(block: Matrix, exponent: F64) -> Matrix? {
-  slowed(block.select(blocks.triangular_order(block)), exponent) catch _ { none }
 }
 
 // Whether any stand-in that the route has is the one for this power of the block.

@@ -3,10 +3,10 @@
 import ./accuracy
 import ./answer { Block, cover }
 import ./blocks { is_independent, is_inseparable }
-import ./fast_states { without_negative_noise }
 import ./figures { Decimals, are_near, has_decimals, nearest_figures }
 import ./matfun { apply, default_tolerance }
 import ./matrix { Matrix }
+import ./negative_noise { without_negative_noise }
 import ./paths { adds_no_moves, without_new_moves }
 import ./powers { precise_power }
 import ./problem { Problem }
