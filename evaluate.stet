@@ -4,7 +4,7 @@ import ./answer { Method }
 import ./blocks { Grouping }
 import ./covariance { counts_as_singular }
 import ./exact_blocks { is_exact_power, is_small_power }
-import ./exponential { Attempt, exponential }
+import ./exponential { Exponential, exponential }
 import ./fractional_powers { find_power, not_negative, powers_of }
 import ./logarithm { logarithm }
 import ./matrix { Matrix }
@@ -130,7 +130,7 @@ fn exp(block: Matrix) -> Outcome fails Problem {
   }
 
   in_triangular_order(block, ordered => {
-    found = Attempt(ordered)
+    found = Exponential(ordered)
     Outcome { value: found.run.value, method: found.method(), error: found.error(ordered) }
   })
 }
@@ -154,7 +154,7 @@ fn checked_log(block: Matrix, tolerance: F64, grouping: Grouping) -> Outcome fai
 fn log_residual(block: Matrix, value: Matrix) -> F64 fails Problem {
   if value.width == 1 { return exp(value).value.relative_error(block) }
   order = blocks.triangular_order(value)
-  exponential(value.select(order)).value.relative_error(block.select(order))
+  exponential(value.select(order)).relative_error(block.select(order))
 }
 
 fn log(block: Matrix, tolerance: F64, grouping: Grouping) -> Outcome fails Problem {

@@ -7,10 +7,8 @@ import ./near_identity { NearIdentity, near }
 import ./precise { Precise }
 import ./problem { Problem }
 
-pub data Exponential { value: Matrix, degree: Int, squarings: Int }
-
 // An exponential, with what it takes to work it out again and so estimate its error.
-pub type Attempt {
+pub type Exponential {
   pub readonly run: Run,
   degree: Int,
   squarings: Int,
@@ -31,16 +29,16 @@ const top_degree_norm = 0.9504
 const precise_degree = 28
 
 // This has no check, and is for answers that get a round trip.
-pub fn exponential(square: Matrix) -> Exponential fails Problem {
+pub fn exponential(square: Matrix) -> Matrix fails Problem {
   require square.is_square()
 
-  found = Attempt(square)
+  found = Exponential(square)
   if not found.run.value.is_finite() { fail :overflow }
-  Exponential { value: found.run.value, degree: found.degree, squarings: found.squarings }
+  found.run.value
 }
 
 // The value may have overflowed, since it takes the check to say whether rounding is to blame.
-pub fn Attempt.new(square: Matrix) -> Attempt fails Problem {
+pub fn Exponential.new(square: Matrix) -> Exponential fails Problem {
   require square.is_square()
 
   if not square.is_finite() { fail :overflow }
@@ -53,13 +51,13 @@ pub fn Attempt.new(square: Matrix) -> Attempt fails Problem {
   norm = scaled.norm()
   degree = low_degrees.first_where(((_, limit)) => norm <= limit)?.0 else top_degree
   start = pade_minus_identity(scaled, degree)
-  Attempt { run: square_up(start, squarings, is_nudged: false), degree, squarings, start }
+  Exponential { run: square_up(start, squarings, is_nudged: false), degree, squarings, start }
 }
 
-pub fn Attempt.method(self) -> Method { :scaling_and_squaring(@degree, @squarings) }
+pub fn Exponential.method(self) -> Method { :scaling_and_squaring(@degree, @squarings) }
 
 // `square` is the matrix that this is the exponential of.
-pub fn Attempt.error(self, square: Matrix) -> F64 {
+pub fn Exponential.error(self, square: Matrix) -> F64 {
   @run.error(@nudged_run(square), () => {
     (value, traces) = @precise_run(Precise.of(square))
     Run { value: value.rounded, traces }
@@ -67,13 +65,13 @@ pub fn Attempt.error(self, square: Matrix) -> F64 {
 }
 
 // The approximant is well conditioned, so only the squarings are repeated.
-pub fn Attempt.nudged_run(self, square: Matrix) -> Run {
+pub fn Exponential.nudged_run(self, square: Matrix) -> Run {
   square_up(@start.plus(@underflow(square)), @squarings, is_nudged: true)
 }
 
 // The power is kept as `ones` on the diagonal, plus the `rest`. So as in NearIdentity, an entry
 // that's near 1 doesn't spend its digits on that 1.
-pub fn Attempt.precise_run(self, square: Precise) -> (Precise, List<F64>) {
+pub fn Exponential.precise_run(self, square: Precise) -> (Precise, List<F64>) {
   var ones = List.filled(square.rounded.width, 1.0), traces = List<F64>()
   var rest = taylor_minus_identity(square.scaled(1.0.ldexp(-@squarings)))
     .plus(Precise.of(@underflow(square.rounded)))
@@ -100,7 +98,7 @@ fn taylor_minus_identity(a: Precise) -> Precise {
 
 // The most that scaling can have taken from each entry by making it too small for a float. Every
 // run would lose that alike, so the later ones add it back to see whether it matters.
-fn Attempt.underflow(self, square: Matrix) -> Matrix {
+fn Exponential.underflow(self, square: Matrix) -> Matrix {
   (least, smallest) = (F64.smallest_normal().ldexp(@squarings), 0.0.nextafter(1.0))
   Matrix.filled_by(square.width, square.width, (i, j) => {
     if @squarings > 0 and 0.0 < square.at(i, j).abs() < least { smallest } else { 0.0 }

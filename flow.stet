@@ -2,7 +2,7 @@
 import ./accuracy { Run }
 import ./answer { Block }
 import ./blocks { separates }
-import ./exponential { Attempt }
+import ./exponential { Exponential }
 import ./matrix { Matrix }
 import ./precise { Precise }
 import ./problem { Problem }
@@ -17,7 +17,7 @@ type Part {
   states: List<Int>,
   // That larger matrix, in triangular order, and its exponential.
   augmented: Matrix,
-  attempt: Attempt,
+  attempt: Exponential,
   // Where that order has put each of its indexes.
   places: List<Int>,
 }
@@ -87,7 +87,7 @@ fn Part.of(a: Matrix, take states: List<Int>) -> Part fails Problem {
   unordered = augment(a.select(states))
   order = blocks.triangular_order(unordered)
   augmented = unordered.select(order)
-  attempt = Attempt(augmented)
+  attempt = Exponential(augmented)
   Part { states, augmented, attempt, places: blocks.inverse_order(order) }
 }
 

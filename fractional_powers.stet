@@ -110,7 +110,7 @@ fn exps_of_log<n>(
 ) -> ([Matrix; n], Method) fails Problem {
   reduced = reduce(block, grouping)
   found = logarithm(reduced.core, tolerance, grouping)
-  var powers = arrays.map(exponents, t => exponential(found.value.scaled(t)).value)
+  var powers = arrays.map(exponents, t => exponential(found.value.scaled(t)))
   for edit power in powers { reduced.expand(edit power) }
   (powers, :exp_of_log(found.square_roots))
 }

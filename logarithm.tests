@@ -6,7 +6,7 @@ test "a logarithm undoes the exponential" (seed: u32, count: u8) {
   // The norm is under pi, so this is the principal logarithm.
   size = 2 + count % 6
   a = random_matrix(seed, size, size).scaled(3.0 / F64(size))
-  expect is_close(logarithm(exponential(a).value, default_tolerance, :by_groups).value, a, 1e-12)
+  expect is_close(logarithm(exponential(a), default_tolerance, :by_groups).value, a, 1e-12)
 }
 
 test "the approximant is accurate up to its limit, on both sides of 1" {
@@ -27,7 +27,7 @@ test "a rate that has all but died out in one step is recovered" {
 
 test "the units that the states are in make no difference to a logarithm" (seed: u32) {
   a = random_matrix(seed, 4, 4).scaled(0.7)
-  (stepped, units) = (exponential(a).value, [1.0, 1e20, 1e10, 1e30])
+  (stepped, units) = (exponential(a), [1.0, 1e20, 1e10, 1e30])
   in_units = Matrix.filled_by(4, 4, (i, j) => stepped.at(i, j) * units[i] / units[j])
   found = logarithm(in_units, default_tolerance, :by_groups).value
   expect is_close(Matrix.filled_by(4, 4, (i, j) => found.at(i, j) * units[j] / units[i]), a, 1e-12)

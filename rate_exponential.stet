@@ -2,7 +2,7 @@
 import ./accuracy { Run }
 import ./answer { Block }
 import ./blocks
-import ./exponential { Attempt }
+import ./exponential { Exponential }
 import ./matrix { Matrix }
 import ./precise { Precise }
 import ./problem { Problem }
@@ -12,7 +12,7 @@ import ./repair { balanced, off_diagonal }
 pub type RateExponential { pub readonly value: Matrix, parts: List<Part> }
 
 // An independent block, with its states in triangular order and its rates times the step.
-type Part { states: List<Int>, scaled: Matrix, attempt: Attempt }
+type Part { states: List<Int>, scaled: Matrix, attempt: Exponential }
 
 // Each diagonal entry is taken as minus the sum of the others in its row.
 pub fn RateExponential.of(rates: Matrix, step: F64) -> RateExponential fails Problem {
@@ -25,7 +25,7 @@ pub fn RateExponential.of(rates: Matrix, step: F64) -> RateExponential fails Pro
     members = blocks.members(labels, label)
     states = blocks.triangular_order(rates.select(members)).map(k => members[k])
     scaled = balanced(rates.select(states).scaled(step))
-    attempt = Attempt(scaled)
+    attempt = Exponential(scaled)
     value.place(states, attempt.run.value)
     parts.push(Part { states, scaled, attempt })
   }
