@@ -1,14 +1,16 @@
 // Chooses a method for one independent block, and runs it.
 import ./accuracy
 import ./answer { Method }
+import ./block_exponential { BlockExponential }
 import ./blocks { Grouping }
 import ./covariance { counts_as_singular }
 import ./exact_blocks { is_exact_power, is_small_power }
-import ./exponential { Exponential, exponential }
+import ./exponential { exponential }
 import ./fractional_powers { find_power, not_negative, powers_of }
 import ./logarithm { logarithm }
 import ./matrix { Matrix }
 import ./powers { exact_power, natural_power, rounded_power }
+import ./precise { Precise }
 import ./problem { Problem }
 import ./reduction { reduce }
 import ./round_trip
@@ -129,10 +131,11 @@ fn exp(block: Matrix) -> Outcome fails Problem {
     return scalar(if block.at(0, 0) == 0.0 { 1.0 } else { block.at(0, 0).exp() })
   }
 
-  in_triangular_order(block, ordered => {
-    found = Exponential(ordered)
-    Outcome { value: found.run.value, method: found.method(), error: found.error(ordered) }
-  })
+  states = List.filled_by(block.width, i => i)
+  found = BlockExponential.of(states, block, order => block.select(order))
+  value = found.exp()
+  error = found.error(value, inputs: none, order => Precise.of(block.select(order)))
+  Outcome { value, method: found.method(), error }
 }
 
 fn whole_power(block: Matrix, exponent: Int) -> Outcome fails Problem {

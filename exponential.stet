@@ -56,25 +56,18 @@ pub fn Exponential.new(square: Matrix) -> Exponential fails Problem {
 
 pub fn Exponential.method(self) -> Method { :scaling_and_squaring(@degree, @squarings) }
 
-// `square` is the matrix that this is the exponential of.
-pub fn Exponential.error(self, square: Matrix) -> F64 {
-  @run.error(@nudged_run(square), () => {
-    (value, traces) = @precise_run(Precise.of(square))
-    Run { value: value.rounded, traces }
-  })
-}
-
-// The approximant is well conditioned, so only the squarings are repeated.
+// `square` is the matrix that this is the exponential of. The approximant is well conditioned, so
+// only the squarings are repeated.
 pub fn Exponential.nudged_run(self, square: Matrix) -> Run {
-  square_up(@start.plus(@underflow(square)), @squarings, is_nudged: true)
+  square_up(@plus_underflow(@start, square), @squarings, is_nudged: true)
 }
 
 // The power is kept as `ones` on the diagonal, plus the `rest`. So as in NearIdentity, an entry
 // that's near 1 doesn't spend its digits on that 1.
 pub fn Exponential.precise_run(self, square: Precise) -> (Precise, List<F64>) {
   var ones = List.filled(square.rounded.width, 1.0), traces = List<F64>()
-  var rest = taylor_minus_identity(square.scaled(1.0.ldexp(-@squarings)))
-    .plus(Precise.of(@underflow(square.rounded)))
+  lost = @plus_underflow(Matrix.zero(ones.size, ones.size), square.rounded)
+  var rest = taylor_minus_identity(square.scaled(1.0.ldexp(-@squarings))).plus(Precise.of(lost))
 
   // This stops where the first run did, if that overflowed.
   for _ in @run.traces {
@@ -96,12 +89,13 @@ fn taylor_minus_identity(a: Precise) -> Precise {
   total
 }
 
-// The most that scaling can have taken from each entry by making it too small for a float. Every
-// run would lose that alike, so the later ones add it back to see whether it matters.
-fn Exponential.underflow(self, square: Matrix) -> Matrix {
+// Adds the most that scaling can have taken from each entry by making it too small for a float.
+// Every run would lose that alike, so the later ones add it back to see whether it matters.
+fn Exponential.plus_underflow(self, base: Matrix, square: Matrix) -> Matrix {
   (least, smallest) = (F64.smallest_normal().ldexp(@squarings), 0.0.nextafter(1.0))
   Matrix.filled_by(square.width, square.width, (i, j) => {
-    if @squarings > 0 and 0.0 < square.at(i, j).abs() < least { smallest } else { 0.0 }
+    is_lost = @squarings > 0 and 0.0 < square.at(i, j).abs() < least
+    base.at(i, j) + if is_lost { smallest } else { 0.0 }
   })
 }
 

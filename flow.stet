@@ -1,26 +1,13 @@
 // What dx/dt = a x + b u does in one step, and how far rounding has put that off.
-import ./accuracy { Run }
 import ./answer { Block }
+import ./block_exponential { BlockExponential, Inputs }
 import ./blocks { separates }
-import ./exponential { Exponential }
 import ./matrix { Matrix }
 import ./precise { Precise }
 import ./problem { Problem }
 
 // exp(a step), and the mean of exp(a t) through the step. Either may have overflowed.
-pub type Flow { pub readonly exp: Matrix, pub readonly mean: Matrix, parts: List<Part> }
-
-// An independent block of states. Its exp and mean are the top half of the exponential of
-// [a step, 1; 0, 0], which needs no inverse of a. With the identity there and not b, b's units
-// don't affect the scaling.
-type Part {
-  states: List<Int>,
-  // That larger matrix, in triangular order, and its exponential.
-  augmented: Matrix,
-  attempt: Exponential,
-  // Where that order has put each of its indexes.
-  places: List<Int>,
-}
+pub type Flow { pub readonly exp: Matrix, pub readonly mean: Matrix, parts: List<BlockExponential> }
 
 // `a` has already been multiplied by the step.
 pub fn Flow.of(a: Matrix) -> Flow fails Problem {
@@ -40,57 +27,42 @@ pub fn Flow.of(a: Matrix) -> Flow fails Problem {
 
   labels = blocks.label(a)
   var exp = Matrix.zero(a.width, a.width), mean = Matrix.zero(a.width, a.width)
-  var parts = List<Part>()
+  var parts = List<BlockExponential>()
   for first, label in labels {
     invariant blocks.keeps_apart(labels, exp) and blocks.keeps_apart(labels, mean)
 
     if label != first { continue }
     states = blocks.members(labels, label)
-    part = Part.of(a, states)
-    (part_exp, part_mean) = part.halves(part.attempt.run.value)
-    exp.place(states, part_exp)
-    mean.place(states, part_mean)
+    augmented = augment(a.select(states))
+    part = BlockExponential.of(states, augmented, order => augmented.select(order))
+    exp.place(states, part.exp())
+    mean.place(states, part.mean())
     parts.push(part)
   }
 
   Flow { exp, mean, parts }
 }
 
-pub fn Flow.blocks(self) -> List<Block> {
-  @parts.map(part => Block { indexes: part.states, method: part.attempt.method(), residual: none })
-}
-
-// What the inputs add to the state, if they're held through a step.
-pub fn held_input(mean: Matrix, step: F64, b: Matrix) -> Matrix {
-  claim result.is_zero_without_terms(mean, b)
-
-  mean.scaled(step).times(b)
-}
+pub fn Flow.blocks(self) -> List<Block> { @parts.map(part => part.block()) }
 
 // The largest error in any block's exp, or in what one of the inputs adds to a block. `a` and `b`
 // are the continuous system's, and `held` is the stepped b.
 pub fn Flow.error(self, a: Matrix, b: Matrix, step: F64, held: Matrix) -> F64 {
   errors = @parts.map(part => {
-    (states, inputs) = (part.states, b.select_rows(part.states))
-    traces = part.attempt.run.traces
-    found = Run { value: @exp.select(states), inputs: held.select_rows(states), traces }
-    found.error(
-      part.nudged_run(inputs, step),
-      () => part.precise_run(a.select(states), inputs, step),
+    states = part.states
+    inputs = Inputs { b: b.select_rows(states), step, held: held.select_rows(states) }
+    part.error(
+      @exp.select(states),
+      inputs,
+      order => augment_precisely(a.select(states), step, order),
     )
   })
 
   errors.max() else 0.0
 }
 
-fn Part.of(a: Matrix, take states: List<Int>) -> Part fails Problem {
-  unordered = augment(a.select(states))
-  order = blocks.triangular_order(unordered)
-  augmented = unordered.select(order)
-  attempt = Exponential(augmented)
-  Part { states, augmented, attempt, places: blocks.inverse_order(order) }
-}
-
+// A block's exp and mean are the top half of the exponential of [a step, 1; 0, 0], which needs no
+// inverse of a. With the identity there and not b, b's units don't affect the scaling.
 fn augment(a: Matrix) -> Matrix {
   size = a.width
   Matrix.filled_by(2 * size, 2 * size, (i, j) => {
@@ -98,25 +70,8 @@ fn augment(a: Matrix) -> Matrix {
   })
 }
 
-// Picks the exp and the mean out of the larger matrix's exponential.
-fn Part.halves(self, value: Matrix) -> (Matrix, Matrix) {
-  (top, bottom) = (@places[..@states.size], @places[@states.size..])
-  (value.pick(top, top), value.pick(top, bottom))
-}
-
-fn Part.nudged_run(self, b: Matrix, step: F64) -> Run {
-  run = @attempt.nudged_run(@augmented)
-  (exp, mean) = @halves(run.value)
-  Run { value: exp, inputs: held_input(mean, step, b), traces: run.traces }
-}
-
 // This starts again from the caller's a, since even multiplying that by the step can ruin it.
-fn Part.precise_run(self, a: Matrix, b: Matrix, step: F64) -> Run {
-  order = blocks.inverse_order(@places)
-  augmented = Precise.of(augment(a).select(order))
+fn augment_precisely(a: Matrix, step: F64, order: [Int]) -> Precise {
+  Precise.of(augment(a).select(order))
     .scaled_by((_, j) => if order[j] < a.width { step } else { 1.0 })
-  (value, traces) = @attempt.precise_run(augmented)
-  (top, bottom) = (@places[..@states.size], @places[@states.size..])
-  held = value.pick(top, bottom).scaled(step).times(Precise.of(b))
-  Run { value: value.rounded.pick(top, top), inputs: held.rounded, traces }
 }

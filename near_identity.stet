@@ -15,10 +15,11 @@ pub fn NearIdentity.of(take matrix: Matrix) -> NearIdentity {
 }
 
 pub fn NearIdentity.identity_plus(difference: Matrix) -> NearIdentity {
-  NearIdentity {
-    matrix: difference.plus(Matrix.identity(difference.width)),
-    excess: List.filled_by(difference.width, i => difference.at(i, i)),
-  }
+  matrix = Matrix.filled_by(difference.width, difference.width, (i, j) => {
+    difference.at(i, j) + if i == j { 1.0 } else { 0.0 }
+  })
+
+  NearIdentity { matrix, excess: List.filled_by(difference.width, i => difference.at(i, i)) }
 }
 
 pub fn NearIdentity.minus_identity(self) -> Matrix {

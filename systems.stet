@@ -2,8 +2,9 @@
 // constant through each step. An output y = C x + D u is the same in both forms.
 import ./accuracy
 import ./answer { Answer, Block, cover }
+import ./block_exponential { held_input }
 import ./blocks { is_independent, is_inseparable, separates }
-import ./flow { Flow, held_input }
+import ./flow { Flow }
 import ./lu
 import ./matfun { apply, default_tolerance }
 import ./matrix { Matrix, is_zero_or_nan }
