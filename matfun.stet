@@ -3,6 +3,7 @@
 pub module
 
 import ./answer
+import ./arguments
 import ./blocks
 import ./evaluate { evaluate, has_passed, is_residual, is_unruined }
 import ./exact
@@ -117,9 +118,7 @@ pub fn apply(square: Matrix, function: Function, tolerance: F64 = default_tolera
     }
   }
 
-  if not square.is_square() { fail :not_square }
-  if not square.is_finite() { fail :not_finite }
-  if not (tolerance.is_finite() and tolerance >= 0.0) { fail :bad_tolerance }
+  arguments.check(square, tolerance)
   task = Task.of(function, square)
 
   labels = blocks.label(square)

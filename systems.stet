@@ -2,6 +2,7 @@
 // constant through each step. An output y = C x + D u is the same in both forms.
 import ./accuracy
 import ./answer { Answer, Block, cover }
+import ./arguments
 import ./block_exponential { held_input }
 import ./blocks { is_independent, is_inseparable, separates }
 import ./flow { Flow }
@@ -64,7 +65,7 @@ pub fn Continuous.to_stepped(
       and accuracy.is_allowed(estimated.error(@a, @b, step, result.system.b), tolerance)
   }
 
-  check_system(@a, @b, step, tolerance)
+  arguments.check(@a, tolerance, step, inputs: @b)
   scaled = over_step(@a, step)
   found = Flow.of(scaled)
   held = held_input(found.mean, step, @b)
@@ -103,7 +104,7 @@ pub fn Stepped.to_continuous(self, tolerance: F64 = default_tolerance) -> Conver
     }
   }
 
-  check_system(@a, @b, @step, tolerance)
+  arguments.check(@a, tolerance, @step, inputs: @b)
   log = apply(@a, :log, tolerance)
   a = per_step(log.value, @step)
   found = Flow.of(over_step(a, @step))
@@ -243,14 +244,6 @@ proof fn parts_are_kept(
   require every input in 0..b.width { is_left_empty(solved.rows, b, input, log.blocks) }
   require keeps_zeros(log.value, new_a), keeps_zeros(solved, new_b)
   claim keeps_parts(a, b, new_a, new_b)
-}
-
-fn check_system(a: Matrix, b: Matrix, step: F64, tolerance: F64) fails Problem {
-  if not a.is_square() { fail :not_square }
-  if b.height() != a.height() { fail :mismatched_inputs }
-  if not a.is_finite() or not b.is_finite() { fail :not_finite }
-  if not (step.is_finite() and step > 0.0) { fail :bad_step }
-  if not (tolerance.is_finite() and tolerance >= 0.0) { fail :bad_tolerance }
 }
 
 fn over_step(matrix: Matrix, step: F64) -> Matrix fails Problem {

@@ -2,6 +2,7 @@
 // Every answer is valid, and has no move that was impossible in what it came from.
 import ./accuracy
 import ./answer { Block, cover }
+import ./arguments
 import ./blocks { is_independent, is_inseparable }
 import ./figures { Decimals, are_near, has_decimals, nearest_figures }
 import ./matfun { apply, default_tolerance }
@@ -64,7 +65,7 @@ pub fn Table.split(
     }
   }
 
-  check_arguments(@chances, @step, tolerance)
+  arguments.check(@chances, tolerance, @step)
   if parts < 1 { fail :bad_order }
   step = @step / F64(parts)
   if step == 0.0 { fail :bad_step }
@@ -110,7 +111,7 @@ pub fn Table.to_rates(self, tolerance: F64 = default_tolerance) -> Repaired<Rate
       }
   }
 
-  check_arguments(@chances, @step, tolerance)
+  arguments.check(@chances, tolerance, @step)
   given = published.chances(@chances)
   log = apply(given, :log, before_repair(tolerance, parts: 1))
   unrepaired = without_new_moves(without_negative_noise(log, given, :log), @chances)
@@ -134,7 +135,7 @@ pub fn Rates.to_table(self, step: F64, tolerance: F64 = default_tolerance) -> Re
       and accuracy.is_allowed(estimated.error(@matrix, step, result.value.chances), tolerance)
   }
 
-  check_arguments(@matrix, step, tolerance)
+  arguments.check(@matrix, tolerance, step)
   published.check_rates(@matrix)
   found = RateExponential.of(@matrix, step)
   chances = nearest_chances(without_new_moves(found.value, @matrix))
@@ -175,11 +176,4 @@ fn check_blocks(found: [Block], misses: [F64], tolerance: F64) -> (List<Block>, 
   for miss in misses { worst = max(worst, miss) }
   checked = List.filled_by(found.size, k => Block { ..found[k], residual: misses[k] })
   (checked, round_trip.accept(worst, tolerance))
-}
-
-fn check_arguments(square: Matrix, step: F64, tolerance: F64) fails Problem {
-  if not square.is_square() { fail :not_square }
-  if not square.is_finite() { fail :not_finite }
-  if not (step.is_finite() and step > 0.0) { fail :bad_step }
-  if not (tolerance.is_finite() and tolerance >= 0.0) { fail :bad_tolerance }
 }
