@@ -1,7 +1,7 @@
 // Rounds a table's chances to a set number of decimals, so that each row still adds up to 1. A
 // unit is one in the last decimal, and `whole` is how many of those make 1.
 import ./matrix { Matrix }
-import ./paths { keeps_zeros }
+import ./paths { keeps_zeros_off_diagonal }
 import ./problem { Problem }
 import ./repair { checked_chances, is_table }
 
@@ -43,7 +43,10 @@ spec fn is_within_a_unit(chance: F64, units: Int, whole: Int) -> Bool {
 
 // The nearest valid table with that many decimals. The chances have to be valid already.
 pub fn nearest_figures(chances: Matrix, decimals: Decimals) -> Matrix fails Problem {
-  claim if succeeds { is_table(result) and keeps_zeros(chances, result) }
+  claim if succeeds {
+    is_table(result) and keeps_zeros_off_diagonal(chances, result)
+  }
+
   claim if succeeds { has_decimals(result, decimals) }
   claim if succeeds { are_near(result, chances, decimals) }
 

@@ -17,7 +17,7 @@ pub spec fn adds_no_moves(answer: Matrix, given: Matrix) -> Bool {
 }
 
 // Whether each zero off the diagonal is still there.
-pub spec fn keeps_zeros(before: Matrix, after: Matrix) -> Bool {
+pub spec fn keeps_zeros_off_diagonal(before: Matrix, after: Matrix) -> Bool {
   after.rows.size == before.rows.size
     and after.width == before.width
     and every i in 0..before.rows.size {

@@ -7,7 +7,7 @@ const leeway = 0.01
 
 // Divides each row by its sum.
 pub fn chances(given: Matrix) -> Matrix fails Problem {
-  if given.rows.find_where(row => not are_chances(row)) is some(i) { fail :bad_row(i) }
+  if given.rows.find_where(row => not are_nearly_chances(row)) is some(i) { fail :bad_row(i) }
 
   // A sum that's 1 but for its own rounding counts as 1. Dividing by it would only spoil a table's
   // symmetry, which a nearly singular one needs for its roots.
@@ -17,21 +17,21 @@ pub fn chances(given: Matrix) -> Matrix fails Problem {
 }
 
 // In floats, 0.33 + 0.33 + 0.33 is a little more than 0.01 from 1.
-fn are_chances(row: [F64]) -> Bool {
+fn are_nearly_chances(row: [F64]) -> Bool {
   row.all(x => x >= 0.0) and (row.sum() - 1.0).abs() <= leeway + noise(row)
 }
 
 pub fn check_rates(given: Matrix) fails Problem {
   for i, row in given.rows {
-    if not are_rates(row, i) { fail :bad_row(i) }
+    if not are_nearly_rates(row, i) { fail :bad_row(i) }
   }
 }
 
 // As shares of the rate at which a state is left, its other rates are the chances of where it goes.
-fn are_rates(row: [F64], state: Int) -> Bool {
+fn are_nearly_rates(row: [F64], state: Int) -> Bool {
   if row[state] >= 0.0 { return row.all(x => x == 0.0) }
   others = row[..state] + row[state + 1..]
-  others.all(x => x >= 0.0) and are_chances(others.map(x => x / -row[state]))
+  others.all(x => x >= 0.0) and are_nearly_chances(others.map(x => x / -row[state]))
 }
 
 // The most that floats can put off a sum that's near 1, by rounding its terms and each addition.

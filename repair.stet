@@ -1,7 +1,7 @@
 // Replaces each row of an answer by the nearest valid one, in the sense of least squares. That
 // raises the negative entries to zero, and pays for it with the same cut from each of the others.
 import ./matrix { Matrix, is_zero_or_nan }
-import ./paths { keeps_zeros }
+import ./paths { keeps_zeros_off_diagonal }
 import ./problem { Problem }
 
 // An entry of a root or a logarithm that was negative. The value isn't divided by the step.
@@ -43,7 +43,9 @@ pub fn negative_entries(square: Matrix) -> List<Repair> {
 
 // The rows have to add up to 1 but for rounding, as those of a table's root do.
 pub fn nearest_chances(square: Matrix) -> Matrix fails Problem {
-  claim if succeeds { is_table(result) and keeps_zeros(square, result) }
+  claim if succeeds {
+    is_table(result) and keeps_zeros_off_diagonal(square, result)
+  }
 
   checked_chances(square.width, square.rows.map(row => nearest_row(row)))
 }
@@ -73,7 +75,7 @@ fn are_chances(row: [F64]) -> Bool {
 // The rows have to add up to 0 but for rounding, as those of a table's logarithm do.
 pub fn nearest_rates(log: Matrix, step: F64) -> Matrix fails Problem {
   require log.is_square(), step > 0.0
-  claim if succeeds { are_rates(result) and keeps_zeros(log, result) }
+  claim if succeeds { are_rates(result) and keeps_zeros_off_diagonal(log, result) }
 
   cuts = List.filled_by(log.width, i => {
     // The diagonal has no floor, so it can bear any cut.
@@ -81,7 +83,7 @@ pub fn nearest_rates(log: Matrix, step: F64) -> Matrix fails Problem {
   })
 
   moves = Matrix.filled_by(log.width, log.width, (i, j) => rate(log.at(i, j), cuts[i], step))
-  prove keeps_zeros(log, moves)
+  prove keeps_zeros_off_diagonal(log, moves)
   balanced(moves)
 }
 

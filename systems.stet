@@ -71,7 +71,7 @@ pub fn Continuous.to_stepped(
   held = held_input(found.mean, step, @b)
   accuracy.accept(found.error(@a, @b, step, held), tolerance)
   system = Stepped { a: finite(found.exp), b: finite(held), step }
-  proof step_keeps_parts(@a, @b, scaled, found.exp, found.mean, system.b)
+  proof to_stepped_keeps_parts(@a, @b, scaled, found.exp, found.mean, system.b)
   Conversion { system, blocks: found.blocks(), residual: none }
 }
 
@@ -110,11 +110,11 @@ pub fn Stepped.to_continuous(self, tolerance: F64 = default_tolerance) -> Conver
   found = Flow.of(over_step(a, @step))
   solved = solve_by_blocks(found.mean, @b, log.blocks)
   b = per_step(solved, @step)
-  proof parts_are_kept(@a, @b, log, solved, a, b)
+  proof to_continuous_keeps_parts(@a, @b, log, solved, a, b)
 
   held = held_input(found.mean, @step, b)
   again = Stepped { a: finite(found.exp), b: finite(held), step: @step }
-  (checked, worst) = @check_blocks(again, log.blocks, tolerance)
+  (checked, worst) = @accept_each_miss(again, log.blocks, tolerance)
   accuracy.accept(found.error(a, b, @step, held), tolerance)
 
   // That's what `to_stepped` would give, without finding the exponential a second time.
@@ -123,9 +123,14 @@ pub fn Stepped.to_continuous(self, tolerance: F64 = default_tolerance) -> Conver
   Conversion { system: Continuous { a, b }, blocks: checked, residual: worst }
 }
 
-// Adds each block's miss to its residual, and returns the blocks with the largest of those.
-fn Stepped.check_blocks(self, again: Stepped, found: [Block], tolerance: F64) -> (List<Block>, F64)
-    fails Problem {
+// Adds each block's miss to its residual, and returns the blocks with the largest of those. A
+// failure has the residual of the first block that misses the tolerance.
+fn Stepped.accept_each_miss(
+  self,
+  again: Stepped,
+  found: [Block],
+  tolerance: F64,
+) -> (List<Block>, F64) fails Problem {
   claim if succeeds { have_same_indexes(result.0, found) }
   claim if succeeds and tolerance >= 0.0 { result.1 <= tolerance }
   claim if succeeds {
@@ -208,7 +213,9 @@ spec fn is_left_empty(rows: [List<F64>], before: Matrix, input: Int, found: [Blo
   }
 }
 
-proof fn step_keeps_parts(
+// From continuous to stepped time. The exp and the mean can be cut wherever a can. The stepped b is
+// a multiple of mean * b, so it has no terms for an input in a part that the input doesn't drive.
+proof fn to_stepped_keeps_parts(
   a: Matrix,
   b: Matrix,
   scaled: Matrix,
@@ -216,7 +223,7 @@ proof fn step_keeps_parts(
   mean: Matrix,
   held: Matrix,
 ) {
-  require a.is_square(), b.height() == a.width, keeps_zeros(a, scaled)
+  require a.is_square(), b.height() == a.width, keeps_every_zero(a, scaled)
   require exp.is_square(), exp.width == a.width, mean.is_square(), mean.width == a.width
   require every side: List<Bool> {
     if separates(side, scaled) { separates(side, exp) and separates(side, mean) }
@@ -226,7 +233,9 @@ proof fn step_keeps_parts(
   claim keeps_parts(a, b, exp, held)
 }
 
-proof fn parts_are_kept(
+// From stepped to continuous time. The logarithm can be cut wherever a can. The continuous b is
+// solved a block at a time, and no cut goes through a block, so no input spreads across one.
+proof fn to_continuous_keeps_parts(
   a: Matrix,
   b: Matrix,
   log: Answer,
@@ -242,23 +251,24 @@ proof fn parts_are_kept(
   require every block in log.blocks { is_inseparable(block.indexes, a) }
   require solved.height() == b.height(), solved.width == b.width
   require every input in 0..b.width { is_left_empty(solved.rows, b, input, log.blocks) }
-  require keeps_zeros(log.value, new_a), keeps_zeros(solved, new_b)
+  require keeps_every_zero(log.value, new_a), keeps_every_zero(solved, new_b)
   claim keeps_parts(a, b, new_a, new_b)
 }
 
 fn over_step(matrix: Matrix, step: F64) -> Matrix fails Problem {
-  claim if succeeds { keeps_zeros(matrix, result) }
+  claim if succeeds { keeps_every_zero(matrix, result) }
 
   finite(matrix.scaled(step))
 }
 
 fn per_step(matrix: Matrix, step: F64) -> Matrix fails Problem {
-  claim if succeeds { result.is_finite() and keeps_zeros(matrix, result) }
+  claim if succeeds { result.is_finite() and keeps_every_zero(matrix, result) }
 
   finite(Matrix.filled_by(matrix.height(), matrix.width, (i, j) => matrix.at(i, j) / step))
 }
 
-spec fn keeps_zeros(before: Matrix, after: Matrix) -> Bool {
+// Whether there's a zero wherever there was a zero or a NaN, on the diagonal too.
+spec fn keeps_every_zero(before: Matrix, after: Matrix) -> Bool {
   after.height() == before.height()
     and after.width == before.width
     and every i in 0..before.height() {

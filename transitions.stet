@@ -77,7 +77,7 @@ pub fn Table.split(
   var chances = nearest_chances(unrepaired)
   if places is some(count) { chances = nearest_figures(chances, count) }
   misses = root.blocks.map(block => @split_miss(chances, parts, block.indexes))
-  (checked, residual) = check_blocks(root.blocks, misses, tolerance)
+  (checked, residual) = accept_largest_miss(root.blocks, misses, tolerance)
   repairs = negative_entries(unrepaired)
   Repaired { value: Table { chances, step }, blocks: checked, residual, repairs }
 }
@@ -118,7 +118,7 @@ pub fn Table.to_rates(self, tolerance: F64 = default_tolerance) -> Repaired<Rate
   value = Rates { matrix: nearest_rates(unrepaired, @step) }
   again = value.to_table(@step, tolerance).value
   misses = log.blocks.map(block => @miss(again, block.indexes))
-  (checked, residual) = check_blocks(log.blocks, misses, tolerance)
+  (checked, residual) = accept_largest_miss(log.blocks, misses, tolerance)
   Repaired { value, blocks: checked, residual, repairs: negative_entries(off_diagonal(unrepaired)) }
 }
 
@@ -161,7 +161,8 @@ fn before_repair(tolerance: F64, parts: Int) -> F64 {
 
 // Makes each block's miss its residual, and returns the blocks with the largest of those. A failure
 // has the largest too, since that's the tolerance that the caller would need.
-fn check_blocks(found: [Block], misses: [F64], tolerance: F64) -> (List<Block>, F64) fails Problem {
+fn accept_largest_miss(found: [Block], misses: [F64], tolerance: F64) -> (List<Block>, F64)
+    fails Problem {
   require misses.size == found.size
   claim if succeeds {
     result.1 <= tolerance and result.0.size == found.size and every k in 0..found.size {
