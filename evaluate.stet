@@ -146,6 +146,10 @@ fn whole_power(block: Matrix, exponent: Int) -> Outcome fails Problem {
 }
 
 fn checked_log(block: Matrix, tolerance: F64, grouping: Grouping) -> Outcome fails Problem {
+  claim if succeeds {
+    result.value.is_square() and result.value.width == block.width
+  }
+
   claim if succeeds { result.residual is some(residual) and residual <= tolerance }
   claim if succeeds { result.residual == log_residual(block, result.value) }
 
@@ -168,6 +172,10 @@ fn log(block: Matrix, tolerance: F64, grouping: Grouping) -> Outcome fails Probl
 }
 
 fn checked_root(block: Matrix, order: u64, tolerance: F64, route: Route) -> Outcome fails Problem {
+  claim if succeeds {
+    result.value.is_square() and result.value.width == block.width
+  }
+
   claim if succeeds { result.residual is some(residual) and residual <= tolerance }
   claim if succeeds { result.residual == root_residual(block, result.value, order) }
 
@@ -194,7 +202,14 @@ fn root(block: Matrix, order: u64, tolerance: F64, route: Route) -> Outcome fail
 
 fn checked_power(block: Matrix, whole: Int, fraction: F64, tolerance: F64, route: Route) -> Outcome
     fails Problem {
+  claim if succeeds {
+    result.value.is_square() and result.value.width == block.width
+  }
+
   claim if succeeds { result.residual is some(residual) and residual <= tolerance }
+  claim if succeeds and route.is_for(block, F64(whole) + fraction) {
+    is_residual(result.residual, :fractional_power(whole, fraction), block, result.value, tolerance)
+  }
 
   found = find_power(block, whole, fraction, tolerance, route)
   if not found.value.is_finite() { fail :overflow }

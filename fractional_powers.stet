@@ -102,7 +102,8 @@ pub fn powers_of<n>(
   }
 }
 
-fn exps_of_log<n>(
+// Without `inline`, the prover lists this as code that it can't read.
+inline fn exps_of_log<n>(
   block: Matrix,
   exponents: [F64; n],
   tolerance: F64,

@@ -45,7 +45,7 @@ fn lifted(first: Matrix, chances: Matrix, function: Function) -> Matrix {
     lowest = negatives.min_by(entry => entry.value) else break
     if lowest.value < -limit { break }
 
-    moved = nudged_answer(chances, function, seed: nudges) catch _ { break }
+    moved = nudged_answer(copy chances, function, seed: nudges) catch _ { break }
     nudges += 1
     direction = sparing(lifts, moved.minus(first))
     distance = -lowest.value / direction.at(lowest.row, lowest.column)
