@@ -14,31 +14,27 @@
 11. A fast state doesn't cost me an answer that my table holds. But rule 4 comes first: if no valid split or rates are found within my tolerance, I'm refused, and told the tolerance that's needed.
 
 ## Other rules that a user would notice
-- Roots and logarithms are real and principal. So a matrix with a negative eigenvalue is refused, even where it has another real root, as -8 has the cube root -2.
 - An overflow that only rounding caused fails with `:ruined_by_rounding`, and its estimated error is infinite.
 - If the true answer cancels to almost nothing, it's still judged by its own largest entry. So an undamped swing that's stepped by a whole cycle is refused, since its b is then only noise.
 - `to_continuous` and `to_rates` fail with `:ruined_by_rounding` if `to_stepped` or `to_table` would on their answers.
 - A covariance whose slightly negative eigenvalues count as zero fails with `:singular` for a logarithm or a negative power.
-- Any nonzero entry links two indexes into a block, however small it is and whichever way it points.
 - If state j can't be reached from state i, entry (i, j) of the answer is zero too, so an absorbing state is never left. In `apply`'s root or fractional power of a singular block, that only holds to within rounding.
 - A block counts as singular if elimination cancels it to within rounding, which happens from a condition number of about 1e14. A block with small entries, or a triangular one with no zero on its diagonal, doesn't count.
-- A singular block has no logarithm and no negative power. It has roots and positive powers, which keep its zero eigenvalues at zero. If those lack a full set of eigenvectors, as in [[0, 1], [0, 0]], only whole powers are given.
+- A singular block has no logarithm and no negative power. Its roots and positive powers keep its zero eigenvalues at zero.
 - Apart from a covariance's noise, a negative determinant fails with `:negative_eigenvalue`. An even number of negative eigenvalues in one block fails with `:no_convergence` or `:failed_round_trip`. Rarely, a repeated one is missed, and the answer is then a real root or logarithm that isn't principal.
-- An exact power overflows if it, or a lower power on the way to it, doesn't fit an Int. Terms that cancel never cause an overflow, however large they are. Through `apply`, it also overflows if a float can't hold an entry exactly. The powers 0 and 1 never overflow.
+- The powers 0 and 1 never overflow, even if the entries don't fit an Int.
 - An entry of an answer that's too small for a float becomes zero, and isn't a failure, unless a round trip needs it. `to_continuous` fails if any one input to a block is lost that way, however large the other inputs and blocks are.
 - A square root reports the most iterations and corrections that any group of its indexes took. Both are 0 if all its links are one-way.
 - If a huge logarithm's square roots already miss by more than the tolerance and 1e-6, the failure has their residual. The whole round trip may need a wider tolerance still. That goes for the roots, powers, splits and rates that are made from it too.
 - If a root, a logarithm or a fractional power is tried in a second way and fails again, the first failure is reported. A covariance reports that of its eigenvectors.
-- A root of order p has a residual of about p times 1e-16 at best, so an order above 100,000 or so needs a wider tolerance. The first root is the matrix itself.
+- A root of order p has a residual of about p times 1e-16 at best, so an order above 100,000 or so needs a wider tolerance. The first root of any matrix is the matrix itself, even with a negative eigenvalue.
 - A matrix with no rows is square, and so is its answer.
 - A row that's exactly 1% off, such as 0.33, 0.33, 0.33, is accepted, though its floats may add up to a hair more than 1% off.
-- `:bad_decimals` comes after any bad shape, number, step, tolerance or order, and `:bad_row` comes after all of those.
+- Of several bad arguments, the first in this order is reported: `:not_square`, `:mismatched_inputs`, `:not_finite`, `:bad_step`, `:bad_tolerance`, `:bad_order` or `:bad_exponent`, `:bad_decimals` and `:bad_row`.
 - Before its repair, a root or a logarithm is held to the caller's tolerance, but no less than the default, or than 1e-13 for each part. One that misses by more fails as it does in `apply`, with its own residual.
-- A split fails with `:bad_step` if one part's step is too small for a float.
-- If the repairs of several blocks miss the tolerance, the failure has the largest of their residuals.
+- A split fails with `:bad_step` if one part's step is too small for a float. That comes just before `:bad_decimals`.
+- If the repairs of several blocks miss the tolerance, the failure has the largest of their residuals. `to_continuous` fails with the residual of the first block that misses.
 - Rounding noise in an entry that has no path is dropped, and isn't listed as a repair.
 - A table from rates is judged after its rows are made to add up to 1. So it may be given where the plain exponential is refused.
 - If rounding has left nothing of a row, `split` and `to_table` fail with `:ruined_by_rounding` and an infinite error, whatever the tolerance.
-- If two of a row's chances have an equal claim to be rounded up, the earlier column is.
-- A state that's seldom left may never be left in a split's figures, if the tolerance allows that.
 - If a row's chances miss 1 by a whole unit of the last decimal, and no figures within a unit of them add up, the split fails with `:ruined_by_rounding` and an infinite error. That would take 12 decimals and a block of some 9,000 states, with every rounding going the same way.
