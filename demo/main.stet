@@ -18,8 +18,8 @@ fn monthly_transitions() {
     [0, 0, 0, 0.6, 0.4],
   ])
 
-  monthly = matfun.apply(yearly, :root(12))
-  print_matrix("Monthly transitions:", monthly.value)
+  monthly = Table { chances: yearly, step: 1.0 }.split(12)
+  print_matrix("Monthly transitions:", monthly.value.chances)
   for block in monthly.blocks { Console.print("States {block.indexes}, by {block.method}") }
   if monthly.residual is some(residual) { Console.print("Twelve months miss a year by {residual}") }
 }
@@ -51,6 +51,11 @@ fn stepped_spring() {
   Console.print("Its stiffness, recovered from those: {stiffness.to_fixed(5)}")
 }
 
+// This root turns independent noise into noise that has the covariance.
+fn covariance_root() {
+  print_matrix("A covariance's square root:", matfun.apply(Matrix([[5, 4], [4, 5]]), :sqrt).value)
+}
+
 fn fibonacci(n: Int) {
   power = matfun.integer_power([[1, 1], [1, 0]], n) catch problem {
     Console.print("Fibonacci number {n}: {problem}")
@@ -64,6 +69,7 @@ fn main() {
   monthly_transitions()
   repaired_transitions()
   stepped_spring()
+  covariance_root()
   fibonacci(90)
   fibonacci(100)
 }

@@ -13,6 +13,7 @@ test "the demo prints each of its results" {
   expect lines.has("  -0.05501   0.05501   0.00000") and lines.has("   0.99894   0.00106   0.00000")
   expect lines.has("   0.98033   0.09737")
   expect lines.has("Its stiffness, recovered from those: 4.00000")
+  expect lines.has("   2.00000   1.00000")
   expect lines.has("Fibonacci number 90: 2880067194370816120")
   expect lines.has(
     "Fibonacci number 100: the answer, or a value on the way to it, is too large to hold"
