@@ -196,8 +196,8 @@ fn root(block: Matrix, order: u64, tolerance: F64, route: Route) -> Outcome fail
   if order == 1 { return Outcome { value: block, method: :repeated_squaring } }
   if order == 2 and route is :iteration(grouping) { return sqrt(block, grouping) }
   if order == 2 and route is :slowed(stand_in) { return sqrt(stand_in, :by_groups) }
-  ([value], method) = powers_of(block, [1.0 / F64(order)], tolerance, route)
-  Outcome { value, method }
+  (powers, method) = powers_of(block, [1.0 / F64(order)], tolerance, route)
+  Outcome { value: powers[0], method }
 }
 
 fn checked_power(block: Matrix, whole: Int, fraction: F64, tolerance: F64, route: Route) -> Outcome

@@ -1,5 +1,4 @@
 // Fractional powers of a block, and what their round trip is made from.
-import arrays
 import ./answer { Method }
 import ./blocks { Grouping }
 import ./covariance { Spectrum, counts_as_singular }
@@ -67,29 +66,30 @@ pub fn Power.residual(self, block: Matrix, value: Matrix) -> F64 {
 fn Fraction.of(block: Matrix, fraction: F64, tolerance: F64, route: Route) -> Fraction
     fails Problem {
   if fraction > 0.0 {
-    ([value, rest], method) = powers_of(block, [fraction, 1.0 - fraction], tolerance, route)
+    (powers, method) = powers_of(block, [fraction, 1.0 - fraction], tolerance, route)
+    [value, rest] = powers else panic("each exponent has a power")
     residual = value.times(rest).relative_error(block)
     return Fraction { value, method, rest, residual }
   }
 
   if counts_as_singular(block) { fail :singular }
-  ([value, rest, complement], method) =
-    powers_of(block, [fraction, -fraction, 1.0 + fraction], tolerance, route)
+  (powers, method) = powers_of(block, [fraction, -fraction, 1.0 + fraction], tolerance, route)
+  [value, rest, complement] = powers else panic("each exponent has a power")
   residual = rest.times(complement).relative_error(block)
   Fraction { value, method, rest, residual }
 }
 
 // The block to each of these powers, which share one logarithm or one set of eigenvectors. The
 // block has to be in triangular order, as a stand-in is.
-pub fn powers_of<n>(
+pub fn powers_of(
   block: Matrix,
-  exponents: [F64; n],
+  exponents: [F64],
   tolerance: F64,
   route: Route,
-) -> ([Matrix; n], Method) fails Problem {
+) -> (List<Matrix>, Method) fails Problem {
   if block.width == 1 {
     base = not_negative(block)
-    return (arrays.map(exponents, t => Matrix.filled_by(1, 1, (_, _) => base.pow(t))), :scalar)
+    return (exponents.map(t => Matrix.filled_by(1, 1, (_, _) => base.pow(t))), :scalar)
   }
 
   match route {
@@ -97,21 +97,20 @@ pub fn powers_of<n>(
     :slowed(stand_in) => exps_of_log(stand_in, exponents, tolerance, :by_groups)
     :eigenvectors => {
       spectrum = Spectrum.of(block)
-      (arrays.map(exponents, t => spectrum.power(t)), :eigenvectors(spectrum.sweeps))
+      (exponents.map(t => spectrum.power(t)), :eigenvectors(spectrum.sweeps))
     }
   }
 }
 
-// Without `inline`, the prover lists this as code that it can't read.
-inline fn exps_of_log<n>(
+fn exps_of_log(
   block: Matrix,
-  exponents: [F64; n],
+  exponents: [F64],
   tolerance: F64,
   grouping: Grouping,
-) -> ([Matrix; n], Method) fails Problem {
+) -> (List<Matrix>, Method) fails Problem {
   reduced = reduce(block, grouping)
   found = logarithm(reduced.core, tolerance, grouping)
-  var powers = arrays.map(exponents, t => exponential(found.value.scaled(t)))
+  var powers = exponents.map(t => exponential(found.value.scaled(t)))
   for edit power in powers { reduced.expand(edit power) }
   (powers, :exp_of_log(found.square_roots))
 }
