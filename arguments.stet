@@ -3,7 +3,7 @@ import ./matrix { Matrix }
 import ./problem { Problem }
 
 // Fails with the first problem, in this order. `inputs` is a system's b.
-pub fn check(square: Matrix, tolerance: F64, step: F64? = none, inputs: read Matrix? = none)
+pub inline fn check(square: Matrix, tolerance: F64, step: F64? = none, inputs: read Matrix? = none)
     fails Problem {
   if not square.is_square() { fail :not_square }
   if inputs is some(b) and b.height() != square.height() { fail :mismatched_inputs }
